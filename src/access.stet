@@ -9,6 +9,7 @@ pub const developer = 0   // reads everything
 pub const builder = 1     // posts results
 pub const maintainer = 2  // defines the matrix, and accepts rules
 
+pub type Developer = http.SignedIn<Text>
 pub type Maintainer = http.Staff<Text>
 
 pub type Team { maintainers: config.Tokens, builders: config.Tokens, developers: config.Tokens }

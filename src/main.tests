@@ -70,3 +70,22 @@ test "of two maintainers who edit the same matrix, one is refused" with scenario
     expect statuses.sorted() == [200, 409]
   })
 }
+
+test "a developer reads the matrix, and the configurations that exist" with scenarios {
+  with_server(() => {
+    excluded = `[{"os":["mac"],"mode":["debug"]}]`
+    body = "\{\"version\":0,\"dimensions\":[{os},{mode}],\"excluded\":{excluded}}"
+    expect maintainer().put("/matrix", body).status() == 200
+
+    listed = developer().get("/configurations")
+    expect listed.int_at("configurations.size") == 3
+    expect listed.json_at("configurations.2") == `{"os":"mac","mode":"release"}`
+
+    // What's read can be edited and sent back.
+    shown = developer().get("/matrix")
+    expect shown.json_at("excluded") == excluded
+    expect maintainer().put("/matrix", shown.body).int_at("version") == 2
+    expect maintainer().put("/matrix", body.replace(`["mac"]`, `["win"]`)).text_at("field")
+      == "excluded[0].os"
+  })
+}

@@ -1,16 +1,11 @@
-// The build matrix: the dimensions along which builds differ.
+// The build matrix: the dimensions along which builds differ, and the combinations that exist.
+import error
 import json { Json }
+import server/store
+import ./selector { Configuration, Name, Selector, Values, matches }
 
-const name_characters =
-  ascii_set_where(c => c is 'a'..='z' | 'A'..='Z' | '0'..='9' | '_' | '-' | '.' | '+')
-
-// The name of a dimension, or of one of its values.
-pub type Name = Text
-  where 1 <= it.size <= 64 and it.bytes.all(c => name_characters.has(c)),
-    "must be 1 to 64 letters, digits, or any of _ - . +"
-
-pub type Values = List<Name>
-  where 1 <= it.size <= 64 and Set.of(it).size == it.size, "must list 1 to 64 different values"
+const max_configurations = 4_096
+const max_before_exclusions = 65_536
 
 // `default` is the value of a build that doesn't name this dimension, as none did before it was
 // added.
@@ -22,4 +17,108 @@ pub type Dimensions = List<Dimension>
   where it.size <= 32 and Set.of(it.map(each => each.name)).size == it.size,
     "must list at most 32 dimensions, with different names"
 
-pub data Matrix { dimensions: Dimensions = [] }
+pub type Combinations = List<Selector> where it.size <= max_configurations
+pub type Exclusions = List<Selector> where it.size <= 256
+
+// What a configuration's results are stored under, such as "mode=debug,os=linux". It leaves out
+// default values, so it stays the same when a dimension is added.
+pub type ConfigurationKey = Text
+
+// A configuration exists if one of `combinations` selects it, and none of `excluded` does.
+pub type Matrix {
+  pub readonly dimensions: Dimensions = [],
+  pub readonly combinations: Combinations = [],
+  pub readonly excluded: Exclusions = [],
+  pub readonly configurations: Map<ConfigurationKey, Frozen<Configuration>> = Map(),
+}
+
+pub Matrix is store.Row
+
+pub fn Matrix.empty() -> Matrix { Matrix {} }
+
+pub fn Matrix.new(
+  dimensions: Dimensions,
+  combinations: Combinations,
+  excluded: Exclusions,
+) -> Matrix {
+  var matrix = Matrix { dimensions, combinations, excluded }
+  for i, selector in combinations { matrix.check_names(selector, "combinations[{i}]") }
+  for i, selector in excluded { matrix.check_names(selector, "excluded[{i}]") }
+
+  var room = max_before_exclusions
+  for selector in combinations {
+    selected = expand(dimensions, selector, room)
+    room -= selected.size
+    for configuration in take selected {
+      if excluded.any(exclusion => matches(exclusion, configuration)) { continue }
+      key = matrix.key(configuration)
+      matrix.configurations[key] = Frozen.of(configuration)
+      if matrix.configurations.size > max_configurations {
+        fail error.bad_request(
+          "at most {max_configurations} configurations may exist",
+          code: "too_many",
+        )
+      }
+    }
+  }
+
+  matrix
+}
+
+// Lists the configurations that a selector selects, or fails if there are more than `room`.
+fn expand(dimensions: [Dimension], selector: Selector, room: Int) -> List<Configuration> {
+  var found: List<Configuration> = [Map()]
+  for dimension in dimensions {
+    values = selector.get(dimension.name) else dimension.values
+    if found.size * values.size > room {
+      fail error.bad_request(
+        "at most {max_before_exclusions} combinations may be listed, before exclusions",
+        code: "too_many",
+      )
+    }
+
+    var longer = List<Configuration>()
+    for partial in take found {
+      for value in values {
+        var configuration = copy partial
+        configuration[dimension.name] = value
+        longer.push(configuration)
+      }
+    }
+
+    found = longer
+  }
+
+  found
+}
+
+fn Matrix.key(self, configuration: Configuration) -> ConfigurationKey {
+  named = @dimensions.filter_map(dimension => {
+    value = configuration[dimension.name]
+    if value == dimension.default { none } else { "{dimension.name}={value}" }
+  })
+
+  named.sorted().join(",")
+}
+
+pub fn Matrix.dimension(self, name: Str) -> read Dimension? {
+  @dimensions.first_where(dimension => dimension.name == name)
+}
+
+// Refuses a selector that names an unknown dimension or value, which would silently select nothing.
+pub fn Matrix.check_names(self, selector: Selector, field: Str) {
+  for name, values in selector {
+    for value in values { @check_value(name, value, field) }
+  }
+}
+
+fn Matrix.check_value(self, name: Str, value: Name, field: Str) {
+  dimension = @dimension(name) else fail invalid("{field}.{name}", "isn't a dimension")
+  if not dimension.values.has(value) {
+    fail invalid("{field}.{name}", "has a value that isn't in the matrix")
+  }
+}
+
+fn invalid(field: Str, take reason: error.Sentence) -> error.Error {
+  error.with_field(error.bad_request(reason), field)
+}

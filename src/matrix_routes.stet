@@ -1,25 +1,60 @@
-// Defining the build matrix.
+// Defining and reading the build matrix.
 import error
 import json { Json }
 import server/http { Request, Response }
 import server/verbs { Verbs }
-import ./access { Maintainer }
-import ./matrix { Dimensions, Matrix }
-import ./state { database }
+import ./access { Developer, Maintainer }
+import ./matrix { Combinations, Dimensions, Exclusions, Matrix }
+import ./selector { Configuration }
+import ./state { database, State }
 
-pub fn add_routes(edit router: http.Router<Text>) { router.write("PUT /matrix", define) }
+pub fn add_routes(edit router: http.Router<Text>) {
+  router.read("GET /matrix", show)
+  router.read("GET /configurations", list_configurations)
+  router.write("PUT /matrix", define)
+}
 
 // In a request, `version` is that of the matrix that the maintainer edited.
-data Definition is Json { version: Int, dimensions: Dimensions }
+data Definition is Json {
+  version: Int,
+  dimensions: Dimensions,
+  combinations: Combinations = [Map()],
+  excluded: Exclusions = [],
+}
+
+fn current_definition(state: State) -> Definition {
+  current = state.matrix()
+  Definition {
+    version: state.matrix_version(),
+    dimensions: current.dimensions,
+    combinations: current.combinations,
+    excluded: current.excluded,
+  }
+}
+
+fn show(_: Developer, request: Request) -> Definition {
+  database.read(request, state => current_definition(state))
+}
+
+data ConfigurationList is Json { configurations: List<Frozen<Configuration>> }
+
+fn list_configurations(_: Developer, request: Request) -> ConfigurationList {
+  database.read(request, state => ConfigurationList {
+    configurations: state.matrix().configurations.values(),
+  })
+}
 
 fn define(caller: Maintainer, request: Request, definition: Definition) -> Response {
-  defined = Frozen.of(Matrix { dimensions: definition.dimensions })
+  defined = request.compute(() => {
+    Frozen.of(Matrix(definition.dimensions, definition.combinations, definition.excluded))
+  })
+
   database.write(request, caller, (state, _) => {
     if definition.version != state.matrix_version() {
       fail error.conflict("the matrix is now at version {state.matrix_version()}", code: "stale")
     }
 
     state.set_matrix(defined)
-    http.json_of(200, Definition { ..definition, version: state.matrix_version() })
+    http.json_of(200, current_definition(state))
   })
 }

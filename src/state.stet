@@ -15,7 +15,7 @@ pub const database = saved_state.Database<State>.new()
 pub fn State.matrix_version(self) -> Int { @matrices.all().keys().last() else 0 }
 
 pub fn State.matrix(self) -> Frozen<Matrix> {
-  @matrices.get(@matrix_version()) else Frozen.of(Matrix {})
+  @matrices.get(@matrix_version()) else Frozen.of(Matrix.empty())
 }
 
 pub fn State.set_matrix(edit self, take matrix: Frozen<Matrix>) {

@@ -10,6 +10,6 @@ fn is_allowed(role: Int, make_edit: fn(edit State)) -> Bool {
 
 test "only a maintainer changes the matrix" {
   role = each(access.developer, access.builder, access.maintainer)
-  expect is_allowed(role, state => state.set_matrix(Frozen.of(Matrix {})))
+  expect is_allowed(role, state => state.set_matrix(Frozen.of(Matrix.empty())))
     == (role == access.maintainer)
 }

@@ -1,0 +1,29 @@
+// A short notation for the values that tests need.
+import ./matrix { Dimension, Matrix }
+import ./selector { Name, Selector }
+
+// Reads "os=linux|mac mode=debug".
+pub fn selector_of(text: Str) -> Selector {
+  var selector: Selector = Map()
+  for word in text.words() {
+    (name, values) = word.cut('=')
+    selector[Name(name)] = (values else "").split('|').map(value => Name(value))
+  }
+
+  selector
+}
+
+// Reads "os=linux|mac asan=off*|on", where a star marks a default. Every combination exists.
+pub fn matrix_of(text: Str) -> Matrix {
+  dimensions = text.words().map(word => {
+    (name, rest) = word.cut('=')
+    values = (rest else "").split('|').list()
+    Dimension {
+      name,
+      values: values.map(value => Name(value.trim_suffix("*"))),
+      default: values.filter_map(value => Name(try value.strip_suffix("*"))).first(),
+    }
+  })
+
+  Matrix(dimensions, [Map()], [])
+}

@@ -1,0 +1,33 @@
+// Configurations, and the selectors that pick out sets of them.
+
+const name_characters =
+  ascii_set_where(c => c is 'a'..='z' | 'A'..='Z' | '0'..='9' | '_' | '-' | '.' | '+')
+
+// The name of a dimension, or of one of its values.
+pub type Name = Text
+  where 1 <= it.size <= 64 and it.bytes.all(c => name_characters.has(c)),
+    "must be 1 to 64 letters, digits, or any of _ - . +"
+
+pub type Values = List<Name>
+  where 1 <= it.size <= 64 and Set.of(it).size == it.size, "must list 1 to 64 different values"
+
+// One build's value for each dimension.
+pub type Configuration = Map<Name, Name>
+
+// The values that are allowed for some dimensions. The others may have any value, including those
+// that are added later.
+pub type Selector = Map<Name, Values>
+
+pub spec fn selects(selector: Selector, configuration: Configuration) -> Bool {
+  every dimension, values in selector {
+    configuration.get(dimension) is some(value) and values.has(value)
+  }
+}
+
+pub fn matches(selector: Selector, configuration: Configuration) -> Bool {
+  claim result == selects(selector, configuration)
+
+  selector.all((dimension, values) => {
+    configuration.get(dimension) is some(value) and values.has(value)
+  })
+}
