@@ -1,0 +1,50 @@
+fn history_of(results: [(Revision, Outcome)]) -> History {
+  var history = History()
+  for (revision, outcome) in results { _ = history.record(revision, outcome) }
+  history
+}
+
+expect history_of([]).behavior() is none
+expect history_of([(1, :failed), (2, :passed)]).behavior() == :passing
+expect history_of([(2, :passed), (1, :failed)]).behavior() == :passing
+expect history_of([(1, :failed), (1, :failed)]).behavior() == :failing
+expect history_of([(2, :passed), (1, :failed), (1, :passed)]).behavior() == :unreliable
+
+test "a test stays unreliable until ten newer revisions have run" {
+  var history = history_of([(1, :failed), (1, :passed)])
+  for revision in 2..=11 {
+    expect history.behavior() == :unreliable
+    expect history.record(revision, :passed)
+  }
+
+  expect history.behavior() == :passing
+  expect not history.record(1, :failed)
+}
+
+type SmallRevision = Int where 0 <= it < 16
+
+test "a history agrees with a list of every result, in any order" (
+  results: List<(SmallRevision, Outcome)>,
+  is_busy: Bool,
+) {
+  var all: List<(Revision, Outcome)> =
+    results.map(((revision, outcome)) => (Revision(revision), outcome))
+  if is_busy {
+    for revision in 3..12 { all.push((revision, :failed)) }
+  }
+
+  newest = Set.of(all.map(result => result.0)).keys().sorted().reversed()
+  expected: Behavior? = if newest.is_empty() {
+    none
+  } else if newest.first_items(10)
+      .any(each => all.has((each, :passed)) and all.has((each, :failed))) {
+    :unreliable
+  } else if all.has((newest[0], :passed)) {
+    :passing
+  } else {
+    :failing
+  }
+
+  expect history_of(all).behavior() == expected
+  expect history_of(all) == history_of(all.reversed())
+}
