@@ -3,6 +3,7 @@ import settings
 import server/auth
 import server/config
 import server/http
+import server/verbs
 
 // Each role may also do what the lower ones may.
 pub const developer = 0   // reads everything
@@ -10,6 +11,7 @@ pub const builder = 1     // posts results
 pub const maintainer = 2  // defines the matrix, and accepts rules
 
 pub type Developer = http.SignedIn<Text>
+pub type Builder = verbs.HasRole<Text, builder>
 pub type Maintainer = http.Staff<Text>
 
 pub type Team { maintainers: config.Tokens, builders: config.Tokens, developers: config.Tokens }

@@ -9,10 +9,14 @@ import server/http
 import server/saved_state
 import ./access
 import ./matrix_routes
+import ./result_routes
 import ./state { database }
+import ./test_routes
 
 fn add_routes(edit router: http.Router<Text>) {
   matrix_routes.add_routes(edit router)
+  result_routes.add_routes(edit router)
+  test_routes.add_routes(edit router)
   router.health("/healthz", () => true)
 }
 

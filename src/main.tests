@@ -1,6 +1,8 @@
 // These tests run the real server on a simulated network, disk and clock.
+import json
 import tasks
 import server/scenarios { Reply, TestClient, anonymous, as_user, kill, start }
+import ./samples { configuration_of }
 
 fn token(name: Str) -> Text { "{name}-0123456789abcdef" }
 
@@ -87,5 +89,117 @@ test "a developer reads the matrix, and the configurations that exist" with scen
     expect maintainer().put("/matrix", shown.body).int_at("version") == 2
     expect maintainer().put("/matrix", body.replace(`["mac"]`, `["win"]`)).text_at("field")
       == "excluded[0].os"
+  })
+}
+
+// `on` is written as "os=linux mode=debug".
+fn post(revision: Int, on: Str, name: Str, outcome: Str) -> Reply {
+  builder().post("/results", results_json(revision, on, name, outcome))
+}
+
+fn results_json(revision: Int, on: Str, name: Str, outcome: Str) -> Text {
+  result = json.object().put("test", name).put("outcome", outcome).finish()
+  configuration = json.encode(configuration_of(on))
+  "\{\"revision\":{revision},\"configuration\":{configuration},\"results\":[{result}]}"
+}
+
+fn report(name: Str) -> Reply { developer().get("/test?name={name.percent_encode()}") }
+
+// The configurations are in the order of these constants.
+const linux_debug = "os=linux mode=debug"
+const linux_release = "os=linux mode=release"
+const mac_debug = "os=mac mode=debug"
+const mac_release = "os=mac mode=release"
+
+fn with_matrix(scene: fn()) {
+  with_server(() => {
+    expect define(0, [os, mode]).status() == 200
+    scene()
+  })
+}
+
+test "a test's report has what it did, and calls the configurations that never ran guesses"
+    with scenarios {
+  with_matrix(() => {
+    expect report("es6/a b.js").status() == 404
+    expect post(7, linux_debug, "es6/a b.js", "failed").int_at("recorded") == 1
+    expect post(6, linux_debug, "es6/a b.js", "passed").int_at("recorded") == 1
+
+    shown = report("es6/a b.js")
+    expect shown.text_at("configurations.0.observed") == "failing"
+    expect shown.int_at("configurations.0.runs.size") == 2
+    expect [0, 1, 2, 3].map(i => shown.json_at("configurations.{i}.is_guess"))
+      == ["false", "true", "true", "true"]
+  })
+}
+
+test "a result is refused from a developer, or for a configuration that doesn't exist"
+    with scenarios {
+  with_matrix(() => {
+    expect developer().post("/results", results_json(1, mac_debug, "a.js", "failed")).status()
+      == 403
+    expect post(1, "os=mac", "a.js", "failed").text_at("field") == "configuration.mode"
+    expect post(1, "os=win mode=debug", "a.js", "failed").text_at("field") == "configuration.os"
+    expect post(-1, mac_debug, "a.js", "failed").status() == 400
+    expect post(1, mac_debug, "a.js", "skipped").status() == 400
+
+    body = "\{\"version\":1,\"dimensions\":[{os},{mode}],\"combinations\":[\{\"os\":[\"linux\"]}]}"
+    expect maintainer().put("/matrix", body).status() == 200
+    expect post(1, mac_debug, "a.js", "failed").text_at("field") == "configuration"
+    expect report("a.js").status() == 404
+  })
+}
+
+test "a result from before the ten newest revisions is reported as too old" with scenarios {
+  with_matrix(() => {
+    for revision in 2..=11 { _ = post(revision, mac_debug, "a.js", "passed") }
+    expect post(1, mac_debug, "a.js", "failed").body == `{"recorded":0,"too_old":1}`
+  })
+}
+
+test "two machines that disagree at the same moment make a test unreliable" with scenarios {
+  with_matrix(() => {
+    _ = post(1, linux_debug, "a.js", "passed")
+    _ = post(2, linux_debug, "a.js", "failed")
+    _ = post(2, mac_release, "a.js", "passed")
+    expect report("a.js").json_at("is_unreliable") == "false"
+
+    _ = simulate(
+      only: [],
+      () => tasks.map(["passed", "failed"], outcome => post(2, mac_debug, "a.js", outcome)),
+    )
+    expect report("a.js").json_at("is_unreliable") == "true"
+    expect report("a.js").text_at("configurations.2.observed") == "unreliable"
+  })
+}
+
+test "whatever fails, an acknowledged result is kept, and posting it again changes nothing"
+    with scenarios {
+  with_matrix(() => {
+    replies = simulate(() => tasks.map_index(2, i => post(1, linux_debug, "{i}.js", "failed")))
+    for i, reply in replies {
+      if reply.end is :status(200) { expect report("{i}.js").status() == 200 }
+      expect post(1, linux_debug, "{i}.js", "failed").status() == 200
+      expect report("{i}.js").json_at("configurations.0.runs")
+        == `[{"revision":1,"passed":false,"failed":true}]`
+    }
+  })
+}
+
+const asan = `{"name":"asan","values":["off","on"],"default":"off"}`
+
+test "earlier results stand for a new dimension's default, and its other values are guesses"
+    with scenarios {
+  with_matrix(() => {
+    _ = post(1, linux_debug, "a.js", "failed")
+    expect define(1, [os, mode, `{"name":"asan","values":["off","on"]}`]).text_at("error")
+      == "has_results"
+    expect define(1, [os, mode, asan]).status() == 200
+
+    shown = report("a.js")
+    expect shown.text_at("configurations.0.configuration.asan") == "off"
+    expect shown.text_at("configurations.0.observed") == "failing"
+    expect shown.text_at("configurations.1.configuration.asan") == "on"
+    expect shown.json_at("configurations.1.is_guess") == "true"
   })
 }

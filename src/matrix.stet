@@ -101,6 +101,40 @@ fn Matrix.key(self, configuration: Configuration) -> ConfigurationKey {
   named.sorted().join(",")
 }
 
+// Finds the configuration that a caller means, who may leave out a dimension that has a default.
+pub fn Matrix.resolve(self, given: Configuration) -> (ConfigurationKey, Frozen<Configuration>) {
+  for name, value in given { @check_value(name, value, "configuration") }
+
+  var whole = copy given
+  for dimension in @dimensions {
+    if whole.has(dimension.name) { continue }
+    whole[dimension.name] =
+      dimension.default else fail invalid("configuration.{dimension.name}", "is needed")
+  }
+
+  key = @key(whole)
+  (
+    key,
+    @configurations.get(key) else fail invalid("configuration", "isn't a combination that exists"),
+  )
+}
+
+// Returns why results that were posted under `earlier` couldn't be read under this matrix, or none
+// if each would still be about the build that ran it.
+pub fn Matrix.misreads(self, earlier: Matrix) -> error.Sentence? {
+  for before in earlier.dimensions {
+    after =
+      @dimension(before.name) else return "a dimension can't be removed once there are results"
+    if after.default != before.default { return "a default can't change once there are results" }
+  }
+
+  if @dimensions.any(each => each.default is none and earlier.dimension(each.name) is none) {
+    return "a new dimension needs a default, which is the value that earlier builds had"
+  }
+
+  none
+}
+
 pub fn Matrix.dimension(self, name: Str) -> read Dimension? {
   @dimensions.first_where(dimension => dimension.name == name)
 }

@@ -1,4 +1,4 @@
-import ./samples { matrix_of, selector_of }
+import ./samples { configuration_of, matrix_of, selector_of }
 
 fn keys(matrix: Matrix) -> List<Text> { matrix.configurations.keys() }
 
@@ -37,4 +37,28 @@ fn switches(count: Int) -> Matrix {
 test "too many configurations are refused" {
   expect switches(12).configurations.size == 4_096
   expect switches(each(13, 32)) fails error.Error { status: 400, .. }
+}
+
+test "a configuration may leave out only a dimension that has a default" {
+  matrix = matrix_of("os=linux|mac asan=off*|on")
+  expect matrix.resolve(configuration_of("os=mac")).1.value == configuration_of("os=mac asan=off")
+  expect matrix.resolve(configuration_of("asan=off os=mac")).0 == "os=mac"
+  bad = each("asan=on", "os=win", "os=mac cpu=arm")
+  expect matrix.resolve(configuration_of(bad)) fails error.Error { status: 400, .. }
+}
+
+test "a matrix may grow, but not so that earlier results mean something else" {
+  earlier = matrix_of("os=linux|mac asan=off*|on")
+  for allowed in ["asan=off* os=win|linux", "os=linux|mac asan=off*|on jit=on*|off"] {
+    expect matrix_of(allowed).misreads(earlier) is none
+  }
+
+  for refused in [
+    "os=linux|mac",
+    "os=linux|mac asan=off|on*",
+    "os=linux*|mac asan=off*|on",
+    "os=linux|mac asan=off*|on jit=on|off",
+  ] {
+    expect matrix_of(refused).misreads(earlier) is not none
+  }
 }

@@ -54,6 +54,10 @@ fn define(caller: Maintainer, request: Request, definition: Definition) -> Respo
       fail error.conflict("the matrix is now at version {state.matrix_version()}", code: "stale")
     }
 
+    if state.results.size() > 0 and defined.misreads(state.matrix()) is some(reason) {
+      fail error.conflict(reason, code: "has_results")
+    }
+
     state.set_matrix(defined)
     http.json_of(200, current_definition(state))
   })

@@ -1,6 +1,6 @@
 // A short notation for the values that tests need.
 import ./matrix { Dimension, Matrix }
-import ./selector { Name, Selector }
+import ./selector { Configuration, Name, Selector }
 
 // Reads "os=linux|mac mode=debug".
 pub fn selector_of(text: Str) -> Selector {
@@ -11,6 +11,11 @@ pub fn selector_of(text: Str) -> Selector {
   }
 
   selector
+}
+
+// Reads "os=linux mode=debug".
+pub fn configuration_of(text: Str) -> Configuration {
+  Map.of_pairs(selector_of(text).map((name, values) => (name, values[0])))
 }
 
 // Reads "os=linux|mac asan=off*|on", where a star marks a default. Every combination exists.

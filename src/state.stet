@@ -2,11 +2,20 @@
 import server/saved_state { Tx }
 import server/store
 import ./access
-import ./matrix { Matrix }
+import ./history { History, Outcome, Revision }
+import ./matrix { ConfigurationKey, Matrix }
 
-// `matrices` holds the current matrix alone, under its version. It's a table, and not a field, so
-// that other changes don't copy it.
-pub type State { matrices: store.Table<Int, Frozen<Matrix>> = store.Table() }
+pub type TestName = Text where 1 <= it.size <= 500, "must be 1 to 500 bytes"
+
+pub type State {
+  // This holds the current matrix alone, under its version. It's a table, and not a field, so that
+  // other changes don't copy it.
+  matrices: store.Table<Int, Frozen<Matrix>> = store.Table(),
+
+  // A configuration that leaves the matrix keeps its rows, which count again if it comes back.
+  pub readonly results: store.Table<(Text, ConfigurationKey), History> = store.Table(),
+}
+
 pub State is store.Tables
 
 pub const database = saved_state.Database<State>.new()
@@ -24,16 +33,39 @@ pub fn State.set_matrix(edit self, take matrix: Frozen<Matrix>) {
   @matrices.insert(version + 1, matrix)
 }
 
+pub fn State.history(self, name: Str, key: Str) -> History {
+  @results.get((name, key)) else History()
+}
+
+// Returns false if the revision is too old to be kept.
+pub fn State.record(
+  edit self,
+  name: TestName,
+  key: Str,
+  revision: Revision,
+  outcome: Outcome,
+) -> Bool {
+  var recent = @history(name, key)
+  if not recent.record(revision, outcome) { return false }
+  @results.put((name, key), recent)
+  true
+}
+
 pub State is saved_state.Stored {
   // This runs after every change. If a rule is broken, nothing is saved.
   fn rules(before: State, after: State, edit tx: Tx) {
     // A new table won't compile until it's listed here.
-    State { matrices } = after
+    State { matrices, results } = after
     is_maintainer = tx.role >= access.maintainer
 
     tx.guard_rule(
       "only a maintainer changes the matrix",
       matrices.all_changes(before.matrices, (_, _, _) => is_maintainer),
+    )
+
+    tx.guard_rule(
+      "a developer can't change results",
+      results.all_changes(before.results, (_, _, _) => tx.role >= access.builder),
     )
   }
 }

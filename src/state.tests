@@ -13,3 +13,9 @@ test "only a maintainer changes the matrix" {
   expect is_allowed(role, state => state.set_matrix(Frozen.of(Matrix.empty())))
     == (role == access.maintainer)
 }
+
+test "a developer can't change results" {
+  role = each(access.developer, access.builder, access.maintainer)
+  expect is_allowed(role, state => { _ = state.record("a.js", "os=mac", 1, :failed) })
+    == (role != access.developer)
+}
