@@ -8,6 +8,7 @@ import server/config
 import server/http
 import server/saved_state
 import ./access
+import ./expectation_routes
 import ./matrix_routes
 import ./result_routes
 import ./state { database }
@@ -16,6 +17,7 @@ import ./test_routes
 fn add_routes(edit router: http.Router<Text>) {
   matrix_routes.add_routes(edit router)
   result_routes.add_routes(edit router)
+  expectation_routes.add_routes(edit router)
   test_routes.add_routes(edit router)
   router.health("/healthz", () => true)
 }

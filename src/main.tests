@@ -2,7 +2,8 @@
 import json
 import tasks
 import server/scenarios { Reply, TestClient, anonymous, as_user, kill, start }
-import ./samples { configuration_of }
+import ./rules { Rule }
+import ./samples { configuration_of, failing, unreliable }
 
 fn token(name: Str) -> Text { "{name}-0123456789abcdef" }
 
@@ -201,5 +202,57 @@ test "earlier results stand for a new dimension's default, and its other values 
     expect shown.text_at("configurations.0.observed") == "failing"
     expect shown.text_at("configurations.1.configuration.asan") == "on"
     expect shown.json_at("configurations.1.is_guess") == "true"
+  })
+}
+
+fn replacement(name: Str, version: Int, rules: List<Rule>) -> Text {
+  json.object().put("test", name).put("version", version).put("rules", rules).finish()
+}
+
+fn acceptance(replacements: [Text]) -> Text { "\{\"tests\":[{replacements.join(",")}]}" }
+
+fn accept(name: Str, version: Int, rules: List<Rule>) -> Reply {
+  maintainer().post("/expectations", acceptance([replacement(name, version, rules)]))
+}
+
+test "accepted rules say what's expected on each configuration" with scenarios {
+  with_matrix(() => {
+    rules: List<Rule> = [failing("os=linux"), unreliable("os=mac mode=debug")]
+    expect builder().post("/expectations", acceptance([replacement("a.js", 0, rules)])).status()
+      == 403
+    expect accept("a.js", 0, rules).int_at("version") == 1
+
+    kill()
+    start([])
+    shown = report("a.js")
+    expect shown.int_at("version") == 1
+    expect [0, 1, 2, 3].map(i => shown.text_at("configurations.{i}.expected"))
+      == ["failing", "failing", "unreliable", "passing"]
+  })
+}
+
+test "rules that conflict, are stale or name an unknown value are refused, with the rest of their request"
+    with scenarios {
+  with_matrix(() => {
+    for (bad, field) in [
+      (replacement("b.js", 0, [failing("os=mac"), unreliable("mode=debug")]), "tests[1].rules"),
+      (replacement("b.js", 0, [failing("os=win")]), "tests[1].rules[0].when.os"),
+      (replacement("b.js", 3, []), "tests[1].version"),
+      (replacement("a.js", 0, []), "tests[1].version"),
+    ] {
+      body = acceptance([replacement("a.js", 0, [failing("")]), bad])
+      expect maintainer().post("/expectations", body).text_at("field") == field
+      expect report("a.js").status() == 404
+    }
+  })
+}
+
+test "of two maintainers who replace the same rules, one is refused" with scenarios {
+  with_matrix(() => {
+    statuses = simulate(
+      only: [],
+      () => tasks.map(["os=mac", "os=linux"], when => accept("a.js", 0, [failing(when)]).status()),
+    )
+    expect statuses.sorted() == [200, 409]
   })
 }

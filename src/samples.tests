@@ -1,5 +1,6 @@
 // A short notation for the values that tests need.
 import ./matrix { Dimension, Matrix }
+import ./rules { Rule, RuleSet }
 import ./selector { Configuration, Name, Selector }
 
 // Reads "os=linux|mac mode=debug".
@@ -32,3 +33,8 @@ pub fn matrix_of(text: Str) -> Matrix {
 
   Matrix(dimensions, [Map()], [])
 }
+
+pub fn failing(when: Str) -> Rule { Rule { behavior: :failing, when: selector_of(when) } }
+pub fn unreliable(when: Str) -> Rule { Rule { behavior: :unreliable, when: selector_of(when) } }
+
+pub fn rule_set(rules: [Rule]) -> RuleSet { RuleSet.of(rules) else panic("the rules conflict") }

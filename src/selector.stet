@@ -31,3 +31,17 @@ pub fn matches(selector: Selector, configuration: Configuration) -> Bool {
     configuration.get(dimension) is some(value) and values.has(value)
   })
 }
+
+// Returns true if the selectors allow no common value for some dimension.
+pub fn are_apart(a: Selector, b: Selector) -> Bool {
+  claim if result {
+    every configuration: Configuration {
+      not (selects(a, configuration) and selects(b, configuration))
+    }
+  }
+
+  a.any(
+    (dimension, ours) => b.get(dimension) is some(theirs)
+      and not ours.any(value => theirs.has(value))
+  )
+}

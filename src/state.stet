@@ -4,8 +4,12 @@ import server/store
 import ./access
 import ./history { History, Outcome, Revision }
 import ./matrix { ConfigurationKey, Matrix }
+import ./rules { RuleSet }
 
 pub type TestName = Text where 1 <= it.size <= 500, "must be 1 to 500 bytes"
+
+// A test's accepted rules. The version is 0 until a maintainer first accepts some.
+pub data Accepted { version: Int = 0, set: RuleSet = RuleSet.empty() }
 
 pub type State {
   // This holds the current matrix alone, under its version. It's a table, and not a field, so that
@@ -14,6 +18,10 @@ pub type State {
 
   // A configuration that leaves the matrix keeps its rows, which count again if it comes back.
   pub readonly results: store.Table<(Text, ConfigurationKey), History> = store.Table(),
+
+  // Every test that has results or rules.
+  pub readonly tests: store.Table<Text, Accepted> = store.Table(),
+  last_version: Int = 0,
 }
 
 pub State is store.Tables
@@ -48,14 +56,27 @@ pub fn State.record(
   var recent = @history(name, key)
   if not recent.record(revision, outcome) { return false }
   @results.put((name, key), recent)
+  if not @tests.has(name) { @tests.insert(name, Accepted {}) }
   true
+}
+
+pub fn State.accepted(self, name: Str) -> Accepted { @tests.get(name) else Accepted {} }
+
+// All tests share one counter, so a version is never used again for other rules.
+pub fn State.new_version(edit self) -> Int {
+  @last_version += 1
+  @last_version
+}
+
+pub fn State.accept(edit self, name: TestName, version: Int, take set: RuleSet) {
+  @tests.put(name, Accepted { version, set })
 }
 
 pub State is saved_state.Stored {
   // This runs after every change. If a rule is broken, nothing is saved.
   fn rules(before: State, after: State, edit tx: Tx) {
     // A new table won't compile until it's listed here.
-    State { matrices, results } = after
+    State { matrices, results, tests, last_version: _ } = after
     is_maintainer = tx.role >= access.maintainer
 
     tx.guard_rule(
@@ -66,6 +87,15 @@ pub State is saved_state.Stored {
     tx.guard_rule(
       "a developer can't change results",
       results.all_changes(before.results, (_, _, _) => tx.role >= access.builder),
+    )
+
+    // A test's first result adds a row that has no rules.
+    tx.guard_rule(
+      "only a maintainer changes accepted rules",
+      tests.all_changes(
+        before.tests,
+        (_, was, now) => is_maintainer or (was is none and now == Accepted {}),
+      ),
     )
   }
 }

@@ -15,6 +15,7 @@ data Named is http.Query { name: TestName }
 
 data Cell {
   configuration: Frozen<Configuration>,
+  expected: Behavior,
   is_guess: Bool,
   observed: Behavior?,
   runs: List<Run>,
@@ -22,17 +23,18 @@ data Cell {
 
 Cell is Json { writes_null = true }
 
-data Report { name: Text, is_unreliable: Bool, configurations: List<Cell> }
+data Report { name: Text, version: Int, is_unreliable: Bool, configurations: List<Cell> }
 Report is Json { name as "test" }
 
 fn show(_: Developer, request: Request, named: Named) -> Report {
   name = named.name
   database.read(request, state => {
-    if state.results.count_under(name) == 0 { fail error.not_found() }
+    accepted = error.found(state.tests.get(name))
     cells = state.matrix().configurations.map((key, configuration) => {
       recent = state.history(name, key)
       Cell {
         configuration,
+        expected: accepted.set.expected(configuration.value),
         is_guess: recent.runs.is_empty(),
         observed: recent.behavior(),
         runs: recent.runs,
@@ -41,6 +43,7 @@ fn show(_: Developer, request: Request, named: Named) -> Report {
 
     Report {
       name,
+      version: accepted.version,
       is_unreliable: cells.any(cell => cell.observed == :unreliable),
       configurations: cells,
     }

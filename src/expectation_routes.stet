@@ -1,0 +1,58 @@
+// The accepted rules, which results are judged by.
+import error
+import json { Json }
+import server/http { Request, Response }
+import server/verbs { Verbs }
+import ./access { Maintainer }
+import ./rules { Rule, RuleSet }
+import ./state { database, TestName }
+
+pub fn add_routes(edit router: http.Router<Text>) {
+  // Other fields are ignored, so that a page of proposals can be sent back as it is.
+  router.with(http.Options { ignores_unknown_names: true }, group => {
+    group.write("POST /expectations", accept)
+  })
+}
+
+type Rules = List<Rule> where it.size <= 8_192, "must have at most 8,192 rules"
+
+// `version` is that of the accepted rules which these replace.
+data Replacement { name: TestName, version: Int, rules: Rules }
+Replacement is Json { name as "test" }
+
+type Replacements = List<Replacement> where it.size <= 1_000, "must have at most 1,000 tests"
+
+data Acceptance is Json { tests: Replacements }
+data Receipt is Json { version: Int }
+
+fn accept(caller: Maintainer, request: Request, acceptance: Acceptance) -> Response {
+  tests = acceptance.tests
+  sets = request.compute(() => List.filled_by(tests.size, i => {
+    RuleSet.of(tests[i].rules) else {
+      conflict = error.bad_request(
+        "could expect one configuration to be both failing and unreliable",
+        code: "conflicting_rules",
+      )
+      fail error.with_field(conflict, "tests[{i}].rules")
+    }
+  }))
+
+  database.write(request, caller, (state, _) => {
+    current = state.matrix()
+    version = state.new_version()
+    for i, replacement in tests {
+      if replacement.version != state.accepted(replacement.name).version {
+        stale = error.conflict("isn't the version of the test's accepted rules", code: "stale")
+        fail error.with_field(stale, "tests[{i}].version")
+      }
+
+      for j, rule in replacement.rules {
+        current.check_names(rule.when, "tests[{i}].rules[{j}].when")
+      }
+
+      state.accept(replacement.name, version, sets[i])
+    }
+
+    http.json_of(200, Receipt { version })
+  })
+}

@@ -1,0 +1,19 @@
+import ./samples { configuration_of, failing, rule_set, unreliable }
+
+test "a test is expected to pass wherever no rule applies" {
+  set = rule_set([failing("mode=debug os=linux|mac"), unreliable("os=win")])
+  expect set.expected(configuration_of("os=mac mode=debug")) == :failing
+  expect set.expected(configuration_of("os=win mode=debug")) == :unreliable
+  expect set.expected(configuration_of("os=mac mode=release")) == :passing
+}
+
+test "rules conflict if they differ, and some configuration could ever meet both" {
+  expect RuleSet.of([failing("os=mac"), failing("mode=debug")]) is not none
+  expect RuleSet.of([failing("os=mac"), unreliable("os=win mode=debug")]) is not none
+  expect RuleSet.of([failing("os=mac"), unreliable(each("mode=debug", "os=win|mac", ""))]) is none
+}
+
+expect failing("").describe() == "fails everywhere"
+
+expect unreliable("mode=debug os=linux|mac").describe()
+  == "is unreliable where mode is debug and os is linux or mac"
