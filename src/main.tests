@@ -256,3 +256,38 @@ test "of two maintainers who replace the same rules, one is refused" with scenar
     expect statuses.sorted() == [200, 409]
   })
 }
+
+fn ask(on: Str, name: Str, outcome: Str) -> Reply {
+  developer().post("/checks", results_json(0, on, name, outcome).replace(`"revision":0,`, ""))
+}
+
+test "a result is a surprise if the accepted rules don't allow it" with scenarios {
+  with_matrix(() => {
+    _ = accept("a.js", 0, [failing("os=linux"), unreliable("os=mac mode=debug")])
+    for (on, if_passed, if_failed) in [
+      (linux_debug, 1, 0),
+      (mac_debug, 0, 0),
+      (mac_release, 0, 1),
+    ] {
+      expect ask(on, "a.js", "passed").int_at("surprises") == if_passed
+      expect ask(on, "a.js", "failed").int_at("surprises") == if_failed
+    }
+
+    expect ask("os=win mode=debug", "a.js", "failed").status() == 400
+  })
+}
+
+test "an answer is a guess until the test has run on that configuration, and asking isn't a run"
+    with scenarios {
+  with_matrix(() => {
+    expect ask(mac_debug, "new.js", "failed").json_at("results.0")
+      == `{"test":"new.js","outcome":"failed","is_surprise":true,"expected":"passing","rule":null,"is_guess":true,"observed":null}`
+    expect report("new.js").status() == 404
+
+    _ = post(1, mac_debug, "new.js", "failed")
+    _ = accept("new.js", 0, [failing("os=mac")])
+    expect ask(mac_debug, "new.js", "failed").json_at("results.0")
+      == `{"test":"new.js","outcome":"failed","is_surprise":false,"expected":"failing","rule":"fails where os is mac","is_guess":false,"observed":"failing"}`
+    expect ask(mac_release, "new.js", "failed").json_at("results.0.is_guess") == "true"
+  })
+}

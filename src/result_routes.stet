@@ -1,16 +1,21 @@
-// Build machines post what they saw.
+// Build machines post what they saw, and developers ask whether a result is a surprise.
+import format
 import json { Json }
 import server/http { Request, Response }
 import server/verbs { Verbs }
-import ./access { Builder }
+import ./access { Builder, Developer }
 import ./history { Outcome, Revision }
+import ./outlook { Outlook }
 import ./selector { Configuration }
 import ./state { database, TestName }
 
 // Other writers wait for a change, so this is as many tests as one may touch.
 const batch_size = 10_000
 
-pub fn add_routes(edit router: http.Router<Text>) { router.write("POST /results", record) }
+pub fn add_routes(edit router: http.Router<Text>) {
+  router.write("POST /results", record)
+  router.read("POST /checks", judge)
+}
 
 data TestResult { name: TestName, outcome: Outcome }
 TestResult is Json { name as "test" }
@@ -29,5 +34,30 @@ fn record(by: Builder, request: Request, posting: Posting) -> Response {
     }
 
     http.json_of(200, Receipt { recorded, too_old: posting.results.size - recorded })
+  })
+}
+
+data Question is Json { configuration: Configuration, results: TestResults }
+
+data Verdict { name: Text, outcome: Outcome, is_surprise: Bool, outlook: format.Flat<Outlook> }
+Verdict is Json { name as "test" }
+
+data Verdicts is Json { surprises: Int, results: List<Verdict> }
+
+// This saves nothing, since a developer's results may come from code that never lands.
+fn judge(_: Developer, request: Request, question: Question) -> Verdicts {
+  database.read(request, state => {
+    (key, configuration) = state.matrix().resolve(question.configuration)
+    results = question.results.map((TestResult { name, outcome }) => {
+      known = Outlook(state.accepted(name).set, configuration.value, state.history(name, key))
+      Verdict {
+        name,
+        outcome,
+        is_surprise: known.is_surprised_by(outcome),
+        outlook: format.Flat { value: known },
+      }
+    })
+
+    Verdicts { surprises: results.count(verdict => verdict.is_surprise), results }
   })
 }

@@ -1,10 +1,12 @@
 // What's known about a test.
 import error
+import format
 import json { Json }
 import server/http { Request }
 import server/verbs { Verbs }
 import ./access { Developer }
-import ./history { Behavior, Run }
+import ./history { Run }
+import ./outlook { Outlook }
 import ./selector { Configuration }
 import ./state { database, TestName }
 
@@ -13,15 +15,11 @@ pub fn add_routes(edit router: http.Router<Text>) { router.read("GET /test", sho
 // The name is in the query, since it's usually a path and may have any characters.
 data Named is http.Query { name: TestName }
 
-data Cell {
+data Cell is Json {
   configuration: Frozen<Configuration>,
-  expected: Behavior,
-  is_guess: Bool,
-  observed: Behavior?,
+  outlook: format.Flat<Outlook>,
   runs: List<Run>,
 }
-
-Cell is Json { writes_null = true }
 
 data Report { name: Text, version: Int, is_unreliable: Bool, configurations: List<Cell> }
 Report is Json { name as "test" }
@@ -32,19 +30,14 @@ fn show(_: Developer, request: Request, named: Named) -> Report {
     accepted = error.found(state.tests.get(name))
     cells = state.matrix().configurations.map((key, configuration) => {
       recent = state.history(name, key)
-      Cell {
-        configuration,
-        expected: accepted.set.expected(configuration.value),
-        is_guess: recent.runs.is_empty(),
-        observed: recent.behavior(),
-        runs: recent.runs,
-      }
+      known = Outlook(accepted.set, configuration.value, recent)
+      Cell { configuration, outlook: format.Flat { value: known }, runs: recent.runs }
     })
 
     Report {
       name,
       version: accepted.version,
-      is_unreliable: cells.any(cell => cell.observed == :unreliable),
+      is_unreliable: cells.any(cell => cell.outlook.value.observed == :unreliable),
       configurations: cells,
     }
   })
