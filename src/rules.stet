@@ -61,3 +61,6 @@ pub fn RuleSet.expected(self, configuration: Configuration) -> Behavior {
 
   @rule_for(configuration)?.behavior else :passing
 }
+
+// What a test was seen to do on a configuration.
+pub data Observation { configuration: Frozen<Configuration>, behavior: Behavior }

@@ -1,0 +1,102 @@
+import ./history { Behavior }
+import ./rules { Rule }
+import ./samples { failing, matrix_of, rule_set, unreliable }
+import ./selector { Configuration }
+
+fn engine() -> Matrix {
+  matrix_of("os=linux|mac|win cpu=x64|arm mode=debug|release optimizer=on|off")
+}
+
+// What would be seen on every configuration of a test that follows `truth`.
+fn observe(matrix: Matrix, truth: [Rule]) -> List<Observation> {
+  set = rule_set(truth)
+  matrix.configurations.map((_, configuration) => {
+    Observation { configuration, behavior: set.expected(configuration.value) }
+  })
+}
+
+fn words(set: RuleSet) -> List<Text> { set.rules.map(rule => rule.describe()).sorted() }
+
+fn condense(truth: [Rule]) -> List<Text> { words(propose(engine(), observe(engine(), truth))) }
+
+expect condense([]).is_empty()
+expect condense([failing("os=linux"), failing("os=mac|win")]) == ["fails everywhere"]
+
+expect condense([failing("mode=debug optimizer=off")])
+  == ["fails where mode is debug and optimizer is off"]
+
+expect condense([failing("os=win"), failing("mode=debug optimizer=off")])
+  == ["fails where mode is debug and optimizer is off", "fails where os is win"]
+
+expect condense([failing("os=linux|mac cpu=arm"), unreliable("os=win")])
+  == ["fails where os is linux or mac and cpu is arm", "is unreliable where os is win"]
+
+test "the check refuses rules that expect too much, too little or the wrong thing" {
+  seen = observe(engine(), [failing("os=mac")])
+  expect reproduces(rule_set([failing("os=mac")]), seen)
+  for wrong in [failing("os=mac|win"), failing("os=mac cpu=arm"), unreliable("os=mac")] {
+    expect not reproduces(rule_set([wrong]), seen)
+  }
+}
+
+// This is written apart from the code's own matching, and lists every rule that applies.
+fn said_by(rules: [Rule], configuration: Configuration) -> List<Behavior> {
+  rules
+    .filter(rule => rule.when.all((name, values) => values.has(configuration[name])))
+    .map(rule => rule.behavior)
+}
+
+fn is_exact(rules: [Rule], seen: [Observation]) -> Bool {
+  seen.all(each => {
+    said = said_by(rules, each.configuration.value)
+    said.all(behavior => behavior == each.behavior)
+      and said.is_empty() == (each.behavior is :passing)
+  })
+}
+
+// None stands for a configuration that never ran.
+fn observations_from(matrix: Matrix, behaviors: [Behavior?]) -> List<Observation> {
+  var seen = List<Observation>()
+  for i, configuration in matrix.configurations.values() {
+    if behaviors[i] is some(behavior) { seen.push(Observation { configuration, behavior }) }
+  }
+
+  seen
+}
+
+test "every way that six configurations can behave gets exact rules" {
+  matrix = matrix_of("os=linux|mac|win mode=debug|release")
+  choices: List<Behavior?> = [none, :passing, :failing, :unreliable]
+  for code in 0..4_096 {
+    seen = observations_from(matrix, List.filled_by(6, i => choices[(code >> (2 * i)) & 3]))
+    expect is_exact(propose(matrix, seen).rules, seen)
+  }
+}
+
+test "rules are exact, and none can be left out" (behaviors: [Behavior?; 24]) {
+  seen = observations_from(engine(), behaviors)
+  rules = propose(engine(), seen).rules
+  expect is_exact(rules, seen)
+  for rule in rules {
+    expect not is_exact(rules.filter(other => other != rule), seen)
+  }
+}
+
+test "one rule is found where one is enough, and it needs each of its conditions" (
+  has_run: [Bool; 24],
+) {
+  truth =
+    failing(each("os=linux|win cpu=arm", "mode=debug optimizer=off", "os=mac cpu=x64 mode=release"))
+  all = observe(engine(), [truth])
+  seen = List.filled_by(24, i => i).filter(i => has_run[i]).map(i => all[i])
+  rules = propose(engine(), seen).rules
+  expect rules.size <= 1
+  for rule in rules {
+    for name, _ in rule.when {
+      expect not is_exact(
+        [Rule { ..rule, when: rule.when.filter((other, _) => other != name) }],
+        seen,
+      )
+    }
+  }
+}

@@ -1,0 +1,136 @@
+// A greedy search for few and short rules, after the Espresso logic minimizer. Nothing here is
+// trusted, since proposal.stet checks each answer.
+import bitset { BitSet }
+import ./history { Behavior }
+import ./matrix { Dimension }
+import ./rules { Observation, Rule }
+import ./selector { Configuration, Selector }
+
+// Each value of each dimension has a bit. A selector is the set of values that it allows, and a
+// configuration has one bit for each dimension. So a selector selects a configuration if it has all
+// of its bits, and the union of two selectors is the narrowest one that covers both.
+type Axis { dimension: Dimension, first_bit: Size, bits: BitSet }
+
+fn axes_of(dimensions: [Dimension]) -> List<Axis> {
+  var axes = List<Axis>(), first_bit: Size = 0
+  for dimension in dimensions {
+    var bits = BitSet()
+    _ = bits.add_range(first_bit, first_bit + dimension.values.size)
+    axes.push(Axis { dimension, first_bit, bits })
+    first_bit += dimension.values.size
+  }
+
+  axes
+}
+
+fn Axis.bit(self, value: Str) -> Size {
+  @first_bit
+    + (@dimension.values.find_where(each => each == value) else panic("the value is in the matrix"))
+}
+
+fn configuration_bits(axes: [Axis], configuration: Configuration) -> BitSet {
+  BitSet.of(axes.map(axis => axis.bit(configuration[axis.dimension.name])))
+}
+
+fn selector_from(axes: [Axis], bits: BitSet) -> Selector {
+  var selector: Selector = Map()
+  for axis in axes {
+    if bits.has_all(axis.bits) { continue }
+    selector[axis.dimension.name] = axis.dimension.values.filter(value => bits.has(axis.bit(value)))
+  }
+
+  selector
+}
+
+fn overlap(axes: [Axis], a: BitSet, b: BitSet) -> Bool {
+  var common = copy a
+  common.retain_all(b)
+  axes.all(axis => common.has_any(axis.bits))
+}
+
+// An observation, or a rule in the making.
+type Region { behavior: Behavior, bits: BitSet }
+
+// What the rules for one behavior have to stay clear of.
+type Obstacles { configurations: List<BitSet>, rules: List<BitSet> }
+
+fn Obstacles.new(behavior: Behavior, seen: [Region], drafts: [Region]) -> Obstacles {
+  Obstacles {
+    configurations: seen.filter(each => each.behavior != behavior).map(each => each.bits),
+    rules: drafts.filter(each => each.behavior != behavior).map(each => each.bits),
+  }
+}
+
+// Adds `more` to `bits`, unless that would run into an obstacle.
+fn Obstacles.widen(edit self, axes: [Axis], edit bits: BitSet, more: BitSet) -> ignorable Bool {
+  if bits.has_all(more) { return true }
+  var wider = copy bits
+  wider.add_all(more)
+
+  if @configurations.find_where(each => wider.has_all(each)) is some(at) {
+    // What blocked this try is likely to block the next, so it moves toward the front.
+    @configurations.swap(at, at / 8)
+    return false
+  }
+
+  if @rules.any(rule => overlap(axes, wider, rule)) { return false }
+  bits = wider
+  true
+}
+
+// Adds rules until every configuration that showed `behavior` has one. Each starts from one such
+// configuration, and takes in as many others as it can.
+fn cover(axes: [Axis], seen: [Region], behavior: Behavior, edit drafts: List<Region>) {
+  var obstacles = Obstacles(behavior, seen, drafts)
+  var uncovered = seen.filter(each => each.behavior == behavior)
+  while uncovered.first() is some(seed) {
+    var bits = copy seed.bits
+    uncovered.retain(each => not obstacles.widen(axes, edit bits, each.bits))
+    drafts.push(Region { behavior, bits })
+  }
+}
+
+// Drops the conditions that no observation needs, longest first. This waits until all the rules
+// exist, or one rule's guesses could force another to be split.
+fn shorten(axes: [Axis], seen: [Region], behavior: Behavior, edit drafts: List<Region>) {
+  var obstacles = Obstacles(behavior, seen, drafts)
+  for edit draft in drafts {
+    if draft.behavior != behavior { continue }
+    order = List.filled_by(axes.size, i => i).sorted_by(i => draft.bits.count_shared(axes[i].bits))
+    for i in reverse order { obstacles.widen(axes, edit draft.bits, axes[i].bits) }
+  }
+}
+
+// Removes each rule whose observations the others cover, trying the smallest first.
+fn prune(seen: [Region], edit drafts: List<Region>) {
+  positions = List.filled_by(seen.size, i => i)
+  covered = drafts.map(draft => positions.filter(i => draft.bits.has_all(seen[i].bits)))
+  var rule_counts = List.filled(seen.size, 0)
+  for observations in covered {
+    for i in observations { rule_counts[i] += 1 }
+  }
+
+  var needless = List<Int>()
+  for at in List.filled_by(drafts.size, i => i).sorted_by(i => covered[i].size) {
+    if covered[at].any(i => rule_counts[i] == 1) { continue }
+    for i in covered[at] { rule_counts[i] -= 1 }
+    needless.push(at)
+  }
+
+  for at in reverse needless.sorted() { _ = drafts.remove(at) }
+}
+
+// Each observation has to be of a different configuration of these dimensions.
+pub fn find_rules(dimensions: [Dimension], observations: [Observation]) -> List<Rule> {
+  axes = axes_of(dimensions)
+  seen = observations.map(each => Region {
+    behavior: each.behavior,
+    bits: configuration_bits(axes, each.configuration.value),
+  })
+
+  var drafts = List<Region>()
+  for behavior in [Behavior.failing, :unreliable] { cover(axes, seen, behavior, edit drafts) }
+  for behavior in [Behavior.failing, :unreliable] { shorten(axes, seen, behavior, edit drafts) }
+  prune(seen, edit drafts)
+  drafts.map(draft => Rule { behavior: draft.behavior, when: selector_from(axes, draft.bits) })
+}
