@@ -1,5 +1,4 @@
 import ./history { Behavior }
-import ./rules { Rule }
 import ./samples { failing, matrix_of, rule_set, unreliable }
 import ./selector { Configuration }
 
@@ -17,7 +16,11 @@ fn observe(matrix: Matrix, truth: [Rule]) -> List<Observation> {
 
 fn words(set: RuleSet) -> List<Text> { set.rules.map(rule => rule.describe()).sorted() }
 
-fn condense(truth: [Rule]) -> List<Text> { words(propose(engine(), observe(engine(), truth))) }
+fn revise(accepted: [Rule], truth: [Rule]) -> List<Text> {
+  words(propose(engine(), observe(engine(), truth), rule_set(accepted)))
+}
+
+fn condense(truth: [Rule]) -> List<Text> { revise([], truth) }
 
 expect condense([]).is_empty()
 expect condense([failing("os=linux"), failing("os=mac|win")]) == ["fails everywhere"]
@@ -69,13 +72,13 @@ test "every way that six configurations can behave gets exact rules" {
   choices: List<Behavior?> = [none, :passing, :failing, :unreliable]
   for code in 0..4_096 {
     seen = observations_from(matrix, List.filled_by(6, i => choices[(code >> (2 * i)) & 3]))
-    expect is_exact(propose(matrix, seen).rules, seen)
+    expect is_exact(propose(matrix, seen, RuleSet.empty()).rules, seen)
   }
 }
 
 test "rules are exact, and none can be left out" (behaviors: [Behavior?; 24]) {
   seen = observations_from(engine(), behaviors)
-  rules = propose(engine(), seen).rules
+  rules = propose(engine(), seen, RuleSet.empty()).rules
   expect is_exact(rules, seen)
   for rule in rules {
     expect not is_exact(rules.filter(other => other != rule), seen)
@@ -89,7 +92,7 @@ test "one rule is found where one is enough, and it needs each of its conditions
     failing(each("os=linux|win cpu=arm", "mode=debug optimizer=off", "os=mac cpu=x64 mode=release"))
   all = observe(engine(), [truth])
   seen = List.filled_by(24, i => i).filter(i => has_run[i]).map(i => all[i])
-  rules = propose(engine(), seen).rules
+  rules = propose(engine(), seen, RuleSet.empty()).rules
   expect rules.size <= 1
   for rule in rules {
     for name, _ in rule.when {
@@ -97,6 +100,57 @@ test "one rule is found where one is enough, and it needs each of its conditions
         [Rule { ..rule, when: rule.when.filter((other, _) => other != name) }],
         seen,
       )
+    }
+  }
+}
+
+test "a fix removes or narrows a rule, and a failure that spreads widens it" {
+  accepted = [failing("mode=debug os=linux")]
+  expect revise(accepted, []).is_empty()
+  expect revise(accepted, [failing("mode=debug os=linux cpu=arm")])
+    == ["fails where os is linux and cpu is arm and mode is debug"]
+  expect revise(accepted, [failing("mode=debug")]) == ["fails where mode is debug"]
+}
+
+test "a rule that nothing speaks against stays as it was written" {
+  rules: List<Rule> = [failing("mode=debug os=mac"), failing("mode=debug os=linux")]
+  accepted = rule_set(rules)
+  expect propose(engine(), [], accepted) == accepted
+  expect propose(engine(), observe(engine(), rules), accepted) == accepted
+
+  more = rules + [unreliable("os=win")]
+  expect propose(engine(), observe(engine(), more), accepted).rules == more
+}
+
+test "what has left the matrix leaves the rules" {
+  accepted = rule_set([failing("os=linux|beos"), failing("os=beos"), failing("gpu=on")])
+  expect propose(engine(), [], accepted).rules == [failing("os=linux")]
+}
+
+test "a revision is exact, keeps the guesses that still stand, and settles" (
+  earlier: [Behavior?; 24],
+  changes: List<(u8, Behavior?)>,
+) {
+  matrix = engine()
+  accepted = propose(matrix, observations_from(matrix, earlier), RuleSet.empty())
+  var later = earlier
+  for (at, behavior) in changes { later[at % 24] = behavior }
+
+  seen = observations_from(matrix, later)
+  revised = propose(matrix, seen, accepted)
+  expect is_exact(revised.rules, seen)
+  expect propose(matrix, seen, revised) == revised
+
+  for rule in accepted.rules {
+    if seen.any(
+      each => said_by([rule], each.configuration.value).any(said => said != each.behavior)
+    ) {
+      continue
+    }
+
+    for _, configuration in matrix.configurations {
+      if said_by([rule], configuration.value).is_empty() { continue }
+      expect revised.expected(configuration.value) == rule.behavior
     }
   }
 }

@@ -32,6 +32,12 @@ fn configuration_bits(axes: [Axis], configuration: Configuration) -> BitSet {
   BitSet.of(axes.map(axis => axis.bit(configuration[axis.dimension.name])))
 }
 
+fn selector_bits(axes: [Axis], selector: Selector) -> BitSet {
+  BitSet.of(axes.flat_map(axis => {
+    (selector.get(axis.dimension.name) else axis.dimension.values).map(value => axis.bit(value))
+  }))
+}
+
 fn selector_from(axes: [Axis], bits: BitSet) -> Selector {
   var selector: Selector = Map()
   for axis in axes {
@@ -48,13 +54,16 @@ fn overlap(axes: [Axis], a: BitSet, b: BitSet) -> Bool {
   axes.all(axis => common.has_any(axis.bits))
 }
 
-// An observation, or a rule in the making.
-type Region { behavior: Behavior, bits: BitSet }
+type Point { behavior: Behavior, bits: BitSet }
+
+// A rule in the making. One that's merged has taken the place of rules that were to be kept.
+type Draft { behavior: Behavior, bits: BitSet, origin: Origin }
+type Origin = kept(Rule) | merged | fresh
 
 // What the rules for one behavior have to stay clear of.
 type Obstacles { configurations: List<BitSet>, rules: List<BitSet> }
 
-fn Obstacles.new(behavior: Behavior, seen: [Region], drafts: [Region]) -> Obstacles {
+fn Obstacles.new(behavior: Behavior, seen: [Point], drafts: [Draft]) -> Obstacles {
   Obstacles {
     configurations: seen.filter(each => each.behavior != behavior).map(each => each.bits),
     rules: drafts.filter(each => each.behavior != behavior).map(each => each.bits),
@@ -79,30 +88,44 @@ fn Obstacles.widen(edit self, axes: [Axis], edit bits: BitSet, more: BitSet) -> 
 }
 
 // Adds rules until every configuration that showed `behavior` has one. Each starts from one such
-// configuration, and takes in as many others as it can.
-fn cover(axes: [Axis], seen: [Region], behavior: Behavior, edit drafts: List<Region>) {
+// configuration, and takes in as many others as it can, and then as many rules.
+fn cover(axes: [Axis], seen: [Point], behavior: Behavior, edit drafts: List<Draft>) {
   var obstacles = Obstacles(behavior, seen, drafts)
-  var uncovered = seen.filter(each => each.behavior == behavior)
+  var uncovered = seen.filter(each => {
+    each.behavior == behavior and not drafts.any(draft => draft.bits.has_all(each.bits))
+  })
+
   while uncovered.first() is some(seed) {
     var bits = copy seed.bits
     uncovered.retain(each => not obstacles.widen(axes, edit bits, each.bits))
-    drafts.push(Region { behavior, bits })
+
+    count = drafts.size
+    drafts.retain(draft => {
+      can_merge = draft.behavior == behavior and draft.origin is :kept(_)
+      not (can_merge and obstacles.widen(axes, edit bits, draft.bits))
+    })
+
+    drafts.push(Draft {
+      behavior,
+      bits,
+      origin: if drafts.size < count { :merged } else { :fresh },
+    })
   }
 }
 
 // Drops the conditions that no observation needs, longest first. This waits until all the rules
 // exist, or one rule's guesses could force another to be split.
-fn shorten(axes: [Axis], seen: [Region], behavior: Behavior, edit drafts: List<Region>) {
+fn shorten(axes: [Axis], seen: [Point], behavior: Behavior, edit drafts: List<Draft>) {
   var obstacles = Obstacles(behavior, seen, drafts)
   for edit draft in drafts {
-    if draft.behavior != behavior { continue }
+    if draft.behavior != behavior or draft.origin is :kept(_) { continue }
     order = List.filled_by(axes.size, i => i).sorted_by(i => draft.bits.count_shared(axes[i].bits))
     for i in reverse order { obstacles.widen(axes, edit draft.bits, axes[i].bits) }
   }
 }
 
-// Removes each rule whose observations the others cover, trying the smallest first.
-fn prune(seen: [Region], edit drafts: List<Region>) {
+// Removes each fresh rule whose observations the others cover, trying the smallest first.
+fn prune(seen: [Point], edit drafts: List<Draft>) {
   positions = List.filled_by(seen.size, i => i)
   covered = drafts.map(draft => positions.filter(i => draft.bits.has_all(seen[i].bits)))
   var rule_counts = List.filled(seen.size, 0)
@@ -112,7 +135,7 @@ fn prune(seen: [Region], edit drafts: List<Region>) {
 
   var needless = List<Int>()
   for at in List.filled_by(drafts.size, i => i).sorted_by(i => covered[i].size) {
-    if covered[at].any(i => rule_counts[i] == 1) { continue }
+    if drafts[at].origin is not :fresh or covered[at].any(i => rule_counts[i] == 1) { continue }
     for i in covered[at] { rule_counts[i] -= 1 }
     needless.push(at)
   }
@@ -120,17 +143,30 @@ fn prune(seen: [Region], edit drafts: List<Region>) {
   for at in reverse needless.sorted() { _ = drafts.remove(at) }
 }
 
-// Each observation has to be of a different configuration of these dimensions.
-pub fn find_rules(dimensions: [Dimension], observations: [Observation]) -> List<Rule> {
+// Each observation has to be of a different configuration of these dimensions. The rules in `kept`
+// have to fit the observations, and each is returned as it is or as part of a wider one.
+pub fn find_rules(
+  dimensions: [Dimension],
+  observations: [Observation],
+  kept: [Rule],
+) -> List<Rule> {
   axes = axes_of(dimensions)
-  seen = observations.map(each => Region {
+  seen = observations.map(each => Point {
     behavior: each.behavior,
     bits: configuration_bits(axes, each.configuration.value),
   })
 
-  var drafts = List<Region>()
+  var drafts = kept.map(rule => Draft {
+    behavior: rule.behavior,
+    bits: selector_bits(axes, rule.when),
+    origin: :kept(rule),
+  })
+
   for behavior in [Behavior.failing, :unreliable] { cover(axes, seen, behavior, edit drafts) }
   for behavior in [Behavior.failing, :unreliable] { shorten(axes, seen, behavior, edit drafts) }
   prune(seen, edit drafts)
-  drafts.map(draft => Rule { behavior: draft.behavior, when: selector_from(axes, draft.bits) })
+  drafts.map(draft => match draft.origin {
+    :kept(rule) => rule
+    :merged | :fresh => Rule { behavior: draft.behavior, when: selector_from(axes, draft.bits) }
+  })
 }
