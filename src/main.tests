@@ -291,3 +291,79 @@ test "an answer is a guess until the test has run on that configuration, and ask
     expect ask(mac_release, "new.js", "failed").json_at("results.0.is_guess") == "true"
   })
 }
+
+// Posts a.js's outcomes on the four configurations, where "-" leaves one out.
+fn run_all(revision: Int, outcomes: Str) {
+  for i, on in [linux_debug, linux_release, mac_debug, mac_release] {
+    outcome = outcomes.words().list()[i]
+    if outcome != "-" { expect post(revision, on, "a.js", outcome).status() == 200 }
+  }
+}
+
+fn accept_proposal(name: Str) {
+  expect maintainer().post("/expectations", acceptance([report(name).json_at("proposal")])).status()
+    == 200
+  expect report(name).json_at("proposal") == "null"
+}
+
+test "failures become a proposed rule, which says where it's a guess" with scenarios {
+  with_matrix(() => {
+    run_all(1, "failed passed - passed")
+    shown = report("a.js")
+    expect shown.json_at("proposal.rules")
+      == `[{"expect":"failing","when":{"mode":["debug"]},"text":"fails where mode is debug","guesses":1}]`
+    expect shown.int_at("proposal.guesses") == 1
+    expect shown.text_at("configurations.2.proposed") == "failing"
+    expect shown.text_at("configurations.2.expected") == "passing"
+    expect shown.json_at("configurations.2.is_guess") == "true"
+
+    accept_proposal("a.js")
+    expect report("a.js").json_at("rules") == shown.json_at("proposal.rules")
+    expect ask(linux_debug, "a.js", "failed").int_at("surprises") == 0
+  })
+}
+
+test "a fix narrows the rule and then removes it, and a late failure doesn't bring it back"
+    with scenarios {
+  with_matrix(() => {
+    run_all(1, "failed passed failed passed")
+    accept_proposal("a.js")
+
+    run_all(3, "passed - - -")
+    expect report("a.js").json_at("proposal.removed") == `["fails where mode is debug"]`
+    expect report("a.js").json_at("proposal.added") == `["fails where os is mac and mode is debug"]`
+
+    run_all(3, "- - passed -")
+    run_all(2, "failed failed failed failed")
+    run_all(3, "- passed - passed")
+    expect report("a.js").json_at("proposal.rules") == "[]"
+    accept_proposal("a.js")
+  })
+}
+
+test "a rule extends to a new dimension as a guess, until a result disagrees" with scenarios {
+  with_matrix(() => {
+    run_all(1, "failed passed failed passed")
+    accept_proposal("a.js")
+    _ = define(1, [os, mode, asan])
+    expect report("a.js").int_at("rules.0.guesses") == 2
+    expect report("a.js").json_at("proposal") == "null"
+
+    _ = post(2, "{linux_debug} asan=on", "a.js", "passed")
+    expect report("a.js").json_at("proposal.added")
+      == `["fails where mode is debug and asan is off"]`
+  })
+}
+
+test "a retired configuration's results don't count, until it comes back" with scenarios {
+  with_matrix(() => {
+    run_all(1, "passed passed failed failed")
+    accept_proposal("a.js")
+    _ = define(1, [`{"name":"os","values":["linux"]}`, mode])
+    expect report("a.js").json_at("proposal.removed") == `["fails where os is mac"]`
+    accept_proposal("a.js")
+
+    _ = define(2, [mode, os])
+    expect report("a.js").json_at("proposal.added") == `["fails where os is mac"]`
+  })
+}

@@ -4,7 +4,8 @@ import server/store
 import ./access
 import ./history { History, Outcome, Revision }
 import ./matrix { ConfigurationKey, Matrix }
-import ./rules { RuleSet }
+import ./rules { Observation, RuleSet }
+import ./selector { Configuration }
 
 pub type TestName = Text where 1 <= it.size <= 500, "must be 1 to 500 bytes"
 
@@ -43,6 +44,24 @@ pub fn State.set_matrix(edit self, take matrix: Frozen<Matrix>) {
 
 pub fn State.history(self, name: Str, key: Str) -> History {
   @results.get((name, key)) else History()
+}
+
+// What a test did on each configuration that exists, and on which it ran.
+pub fn State.observations(self, name: Str) -> List<Observation> {
+  current = @matrix()
+  @results.all().under(name).filter_map(row => {
+    configuration = try current.configurations.get(row.key().1)
+    Observation {
+      configuration,
+      behavior: row.value().behavior() else panic("a stored history has a run"),
+    }
+  })
+}
+
+// The other configurations that exist.
+pub fn State.never_run(self, name: Str) -> List<Frozen<Configuration>> {
+  has_run = Set.of(@results.all().under(name).map(row => row.key().1))
+  @matrix().configurations.filter((key, _) => not has_run.has(key)).values()
 }
 
 // Returns false if the revision is too old to be kept.

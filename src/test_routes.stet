@@ -5,10 +5,12 @@ import json { Json }
 import server/http { Request }
 import server/verbs { Verbs }
 import ./access { Developer }
-import ./history { Run }
+import ./history { Behavior, Run }
 import ./outlook { Outlook }
+import ./proposal { propose }
 import ./selector { Configuration }
-import ./state { database, TestName }
+import ./state { database, State, TestName }
+import ./views { Proposal, RuleView, rule_views }
 
 pub fn add_routes(edit router: http.Router<Text>) { router.read("GET /test", show) }
 
@@ -18,27 +20,49 @@ data Named is http.Query { name: TestName }
 data Cell is Json {
   configuration: Frozen<Configuration>,
   outlook: format.Flat<Outlook>,
+  proposed: Behavior,
   runs: List<Run>,
 }
 
-data Report { name: Text, version: Int, is_unreliable: Bool, configurations: List<Cell> }
-Report is Json { name as "test" }
+data Report {
+  name: Text,
+  version: Int,
+  is_unreliable: Bool,
+  rules: List<RuleView>,
+  proposal: Proposal?,
+  configurations: List<Cell>,
+}
+
+Report is Json {
+  name as "test"
+  writes_null = true
+}
 
 fn show(_: Developer, request: Request, named: Named) -> Report {
-  name = named.name
-  database.read(request, state => {
-    accepted = error.found(state.tests.get(name))
-    cells = state.matrix().configurations.map((key, configuration) => {
-      recent = state.history(name, key)
-      known = Outlook(accepted.set, configuration.value, recent)
-      Cell { configuration, outlook: format.Flat { value: known }, runs: recent.runs }
-    })
+  database.read(request, state => report(state, named.name))
+}
 
-    Report {
-      name,
-      version: accepted.version,
-      is_unreliable: cells.any(cell => cell.outlook.value.observed == :unreliable),
-      configurations: cells,
+fn report(state: State, name: Str) -> Report {
+  accepted = error.found(state.tests.get(name))
+  (current, observations, never_run) =
+    (state.matrix(), state.observations(name), state.never_run(name))
+  proposed = propose(current.value, observations, accepted.set)
+  cells = current.configurations.map((key, configuration) => {
+    recent = state.history(name, key)
+    Cell {
+      configuration,
+      outlook: format.Flat(Outlook(accepted.set, configuration.value, recent)),
+      proposed: proposed.expected(configuration.value),
+      runs: recent.runs,
     }
   })
+
+  Report {
+    name,
+    version: accepted.version,
+    is_unreliable: observations.any(seen => seen.behavior is :unreliable),
+    rules: rule_views(accepted.set.rules, never_run),
+    proposal: Proposal.of(name, accepted, proposed, never_run),
+    configurations: cells,
+  }
 }
