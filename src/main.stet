@@ -9,6 +9,7 @@ import server/http
 import server/saved_state
 import ./access
 import ./expectation_routes
+import ./list_routes
 import ./matrix_routes
 import ./result_routes
 import ./state { database }
@@ -19,6 +20,7 @@ fn add_routes(edit router: http.Router<Text>) {
   result_routes.add_routes(edit router)
   expectation_routes.add_routes(edit router)
   test_routes.add_routes(edit router)
+  list_routes.add_routes(edit router)
   router.health("/healthz", () => true)
 }
 

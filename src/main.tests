@@ -367,3 +367,38 @@ test "a retired configuration's results don't count, until it comes back" with s
     expect report("a.js").json_at("proposal.added") == `["fails where os is mac"]`
   })
 }
+
+test "a page of proposals is accepted by sending it back" with scenarios {
+  with_matrix(() => {
+    for name in ["a.js", "c.js", "d.js"] { _ = post(1, mac_debug, name, "failed") }
+    _ = post(1, mac_debug, "b.js", "passed")
+
+    first = developer().get("/proposals?limit=2")
+    expect first.text_at("tests.0.test") == "a.js" and first.text_at("tests.1.test") == "c.js"
+    expect first.int_at("tests.0.guesses") == 3
+    second = developer().get("/proposals?limit=2&from={first.text_at("next")}")
+    expect second.int_at("tests.size") == 1 and second.json_at("next") == "null"
+    expect developer().get("/proposals?from=zz").text_at("field") == "from"
+
+    expect maintainer().post("/expectations", first.body).status() == 200
+    expect developer().get("/proposals").body == second.body
+
+    accepted = developer().get("/expectations")
+    expect accepted.int_at("tests.size") == 2 and accepted.int_at("tests.1.guesses") == 3
+    expect accepted.json_at("tests.1.rules") == first.json_at("tests.1.rules")
+  })
+}
+
+test "unreliable tests are listed with where, and get a rule that allows both outcomes"
+    with scenarios {
+  with_matrix(() => {
+    run_all(1, "passed passed passed passed")
+    run_all(1, "- - failed -")
+    run_all(2, "passed passed passed passed")
+    _ = post(2, mac_debug, "b.js", "failed")
+    expect developer().get("/unreliable").json_at("tests")
+      == `[{"test":"a.js","configurations":[{"os":"mac","mode":"debug"}]}]`
+    expect report("a.js").json_at("proposal.added")
+      == `["is unreliable where os is mac and mode is debug"]`
+  })
+}

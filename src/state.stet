@@ -29,6 +29,8 @@ pub State is store.Tables
 
 pub const database = saved_state.Database<State>.new()
 
+pub fn State.new() -> State { State {} }
+
 // This is 0 until a matrix is defined.
 pub fn State.matrix_version(self) -> Int { @matrices.all().keys().last() else 0 }
 

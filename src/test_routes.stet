@@ -62,7 +62,11 @@ fn report(state: State, name: Str) -> Report {
     version: accepted.version,
     is_unreliable: observations.any(seen => seen.behavior is :unreliable),
     rules: rule_views(accepted.set.rules, never_run),
-    proposal: Proposal.of(name, accepted, proposed, never_run),
+    proposal: if proposed == accepted.set {
+      none
+    } else {
+      Proposal(name, accepted, proposed, never_run)
+    },
     configurations: cells,
   }
 }

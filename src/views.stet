@@ -29,14 +29,12 @@ pub data Proposal {
 
 pub Proposal is Json { name as "test" }
 
-// Returns none if there's nothing to change.
-pub fn Proposal.of(
+pub fn Proposal.new(
   name: Str,
   accepted: Accepted,
   proposed: RuleSet,
   never_run: [Frozen<Configuration>],
-) -> Proposal? {
-  if proposed == accepted.set { return none }
+) -> Proposal {
   before = Set.of(accepted.set.rules.map(rule => rule.describe()))
   after = Set.of(proposed.rules.map(rule => rule.describe()))
   Proposal {

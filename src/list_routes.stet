@@ -1,0 +1,94 @@
+// Lists of tests, in the order of their names.
+import codec
+import error
+import json { Json }
+import server/http { Request }
+import server/verbs { Verbs }
+import ./access { Developer }
+import ./proposal { propose }
+import ./selector { Configuration }
+import ./state { Accepted, database, State }
+import ./views { Proposal, RuleView, rule_views }
+
+pub fn add_routes(edit router: http.Router<Text>) {
+  router.read("GET /proposals", list_proposals)
+  router.read("GET /expectations", list_expectations)
+  router.read("GET /unreliable", list_unreliable)
+}
+
+type PageSize = Int where 1 <= it <= 1_000
+data Wanted is http.Query { from: Text = "", limit: PageSize = 100 }
+
+data Page<Item> { tests: List<Item>, next: Text? }
+Page<Item: Json> is Json { writes_null = true }
+
+// Most tests may have nothing to list, so a page also ends after this much work, which is about a
+// second's. One unit is matching a rule against a configuration.
+const work_per_page = 10_000_000
+
+fn work_for(state: State, name: Str, rule_count: Int) -> Int {
+  20 * (1 + state.results.count_under(name))
+    + rule_count * (1_000 + state.matrix().configurations.size)
+}
+
+// `examine` returns a test's item if it has one, and how many rules it handled.
+fn page_of<Item: Owned>(
+  state: State,
+  wanted: Wanted,
+  examine: fn(Str, Accepted) -> (Item?, Int),
+  budget: Int = work_per_page,
+) -> Page<Item> {
+  first = codec.from_hex(wanted.from)?.into_text()
+    else fail error.with_field(error.bad_request("isn't the `next` of a page"), "from")
+
+  var tests = List<Item>(), work = 0
+  for row in state.tests.all().from(first) {
+    name = row.key()
+    if tests.size == wanted.limit or work >= budget { return Page { tests, next: codec.hex(name) } }
+    (item, rule_count) = examine(name, row.value())
+    if take item is some(found) { tests.push(found) }
+    work += work_for(state, name, rule_count)
+  }
+
+  Page { tests, next: none }
+}
+
+fn list_proposals(_: Developer, request: Request, wanted: Wanted) -> Page<Proposal> {
+  database.read(request, state => page_of(state, wanted, (name, accepted) => {
+    proposed = propose(state.matrix().value, state.observations(name), accepted.set)
+    change = if proposed == accepted.set {
+      none
+    } else {
+      some(Proposal(name, accepted, proposed, state.never_run(name)))
+    }
+
+    (change, accepted.set.rules.size + proposed.rules.size)
+  }))
+}
+
+data Expectations { name: Text, version: Int, rules: List<RuleView>, guesses: Int }
+Expectations is Json { name as "test" }
+
+fn list_expectations(_: Developer, request: Request, wanted: Wanted) -> Page<Expectations> {
+  database.read(request, state => page_of<Expectations>(state, wanted, (name, accepted) => {
+    if accepted.set.rules.is_empty() { return (none, 0) }
+    never_run = state.never_run(name)
+    rules = rule_views(accepted.set.rules, never_run)
+    (Expectations { name, version: accepted.version, rules, guesses: never_run.size }, rules.size)
+  }))
+}
+
+data Unreliable { name: Text, configurations: List<Frozen<Configuration>> }
+Unreliable is Json { name as "test" }
+
+fn list_unreliable(_: Developer, request: Request, wanted: Wanted) -> Page<Unreliable> {
+  database.read(request, state => page_of<Unreliable>(state, wanted, (name, _) => {
+    configurations = state.observations(name)
+      .filter(seen => seen.behavior is :unreliable)
+      .map(seen => seen.configuration)
+    if configurations.is_empty() { return (none, 0) }
+
+    // A configuration takes as much room in the reply as a rule does.
+    (Unreliable { name, configurations }, configurations.size)
+  }))
+}
