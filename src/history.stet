@@ -84,6 +84,16 @@ pub fn History.record(edit self, revision: Revision, outcome: Outcome) -> Bool {
   true
 }
 
+pub fn History.retract(edit self, revision: Revision) {
+  claim every other: Revision {
+    every seen: Outcome {
+      @saw(other, seen) == ((old self).saw(other, seen) and other != revision)
+    }
+  }
+
+  if @runs.find_where(run => run.revision == revision) is some(at) { _ = @runs.remove(at) }
+}
+
 // Returns none if the test never ran. One lucky pass doesn't clear an unreliable test: it stays so
 // for as long as the run that showed it is kept.
 pub fn History.behavior(self) -> Behavior? {

@@ -402,3 +402,39 @@ test "unreliable tests are listed with where, and get a rule that allows both ou
       == `["is unreliable where os is mac and mode is debug"]`
   })
 }
+
+fn retraction(revision: Int, on: Str) -> Text {
+  json.object().put("revision", revision).put("configuration", configuration_of(on)).finish()
+}
+
+test "a maintainer takes back a revision that was posted by mistake" with scenarios {
+  with_matrix(() => {
+    run_all(9_999_999, "failed failed - -")
+    run_all(5, "passed passed - -")
+    _ = post(9_999_999, linux_debug, "b.js", "failed")
+
+    body = retraction(9_999_999, linux_debug)
+    expect builder().post("/retractions", body).status() == 403
+    expect maintainer().post("/retractions", body).int_at("retracted") == 2
+    expect maintainer().post("/retractions", body).int_at("retracted") == 0
+    expect report("a.js").text_at("configurations.0.observed") == "passing"
+    expect report("a.js").text_at("configurations.1.observed") == "failing"
+    expect report("b.js").json_at("configurations.0.is_guess") == "true"
+    expect report("b.js").json_at("proposal") == "null"
+  })
+}
+
+test "a forgotten test loses its results and rules, and no other test does" with scenarios {
+  with_matrix(() => {
+    for name in ["a.js", "a.json"] { _ = post(1, mac_debug, name, "failed") }
+    accept_proposal("a.js")
+    expect builder().delete("/test?name=a.js").status() == 403
+    expect maintainer().delete("/test?name=a.js").status() == 204
+    expect maintainer().delete("/test?name=a.js").status() == 404
+    expect ask(mac_debug, "a.js", "failed").json_at("results.0.is_guess") == "true"
+    expect report("a.json").text_at("configurations.2.observed") == "failing"
+
+    // Its earlier version isn't given to its new rules.
+    expect accept("a.js", 0, []).int_at("version") == 2
+  })
+}

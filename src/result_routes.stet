@@ -3,7 +3,7 @@ import format
 import json { Json }
 import server/http { Request, Response }
 import server/verbs { Verbs }
-import ./access { Builder, Developer }
+import ./access { Builder, Developer, Maintainer }
 import ./history { Outcome, Revision }
 import ./outlook { Outlook }
 import ./selector { Configuration }
@@ -14,6 +14,7 @@ const batch_size = 10_000
 
 pub fn add_routes(edit router: http.Router<Text>) {
   router.write("POST /results", record)
+  router.write("POST /retractions", retract)
   router.read("POST /checks", judge)
 }
 
@@ -35,6 +36,31 @@ fn record(by: Builder, request: Request, posting: Posting) -> Response {
 
     http.json_of(200, Receipt { recorded, too_old: posting.results.size - recorded })
   })
+}
+
+data Retraction is Json { revision: Revision, configuration: Configuration }
+data Retracted is Json { retracted: Int }
+
+// Takes back what was posted for a revision, as by a broken machine. A revision number that's far
+// too high would otherwise hide every real result after it. This makes a change for each batch of
+// tests, so if it fails partway, sending it again does the rest.
+fn retract(caller: Maintainer, request: Request, retraction: Retraction) -> Retracted {
+  revision = retraction.revision
+  (key, names) = database.read(request, state => {
+    (found, _) = state.matrix().resolve(retraction.configuration)
+    (
+      found,
+      state.tests.all()
+        .keys()
+        .filter(name => state.history(name, found).runs.any(run => run.revision == revision)),
+    )
+  })
+
+  for batch in names.chunks(batch_size) {
+    database.change(caller, (state, _) => for name in batch { state.retract(name, key, revision) })
+  }
+
+  Retracted { retracted: names.size }
 }
 
 data Question is Json { configuration: Configuration, results: TestResults }

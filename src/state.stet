@@ -20,7 +20,7 @@ pub type State {
   // A configuration that leaves the matrix keeps its rows, which count again if it comes back.
   pub readonly results: store.Table<(Text, ConfigurationKey), History> = store.Table(),
 
-  // Every test that has results or rules.
+  // Every test that has had results or rules.
   pub readonly tests: store.Table<Text, Accepted> = store.Table(),
   last_version: Int = 0,
 }
@@ -79,6 +79,22 @@ pub fn State.record(
   @results.put((name, key), recent)
   if not @tests.has(name) { @tests.insert(name, Accepted {}) }
   true
+}
+
+pub fn State.retract(edit self, name: Str, key: Str, revision: Revision) {
+  var recent = @history(name, key)
+  recent.retract(revision)
+  if recent.runs.is_empty() {
+    @results.remove((name, key))
+  } else {
+    @results.put((name, key), recent)
+  }
+}
+
+// Removes a test's results and rules.
+pub fn State.forget(edit self, name: Str) {
+  _ = @results.remove_range(:under(name))
+  @tests.remove(name)
 }
 
 pub fn State.accepted(self, name: Str) -> Accepted { @tests.get(name) else Accepted {} }

@@ -2,9 +2,9 @@
 import error
 import format
 import json { Json }
-import server/http { Request }
+import server/http { Request, Response }
 import server/verbs { Verbs }
-import ./access { Developer }
+import ./access { Developer, Maintainer }
 import ./history { Behavior, Run }
 import ./outlook { Outlook }
 import ./proposal { propose }
@@ -12,7 +12,10 @@ import ./selector { Configuration }
 import ./state { database, State, TestName }
 import ./views { Proposal, RuleView, rule_views }
 
-pub fn add_routes(edit router: http.Router<Text>) { router.read("GET /test", show) }
+pub fn add_routes(edit router: http.Router<Text>) {
+  router.read("GET /test", show)
+  router.write("DELETE /test", forget)
+}
 
 // The name is in the query, since it's usually a path and may have any characters.
 data Named is http.Query { name: TestName }
@@ -69,4 +72,14 @@ fn report(state: State, name: Str) -> Report {
     },
     configurations: cells,
   }
+}
+
+// For a test that has been deleted or renamed.
+fn forget(caller: Maintainer, request: Request, named: Named) -> Response {
+  database.write(request, caller, (state, tx) => {
+    if not state.tests.has(named.name) { fail error.not_found() }
+    tx.allow_when_full()
+    state.forget(named.name)
+    http.empty(204)
+  })
 }
