@@ -1,6 +1,8 @@
 // These tests run the real server on a simulated network, disk and clock.
 import json
 import tasks
+import server/access_test { Customer }
+import server/request_search
 import server/scenarios { Reply, TestClient, anonymous, as_user, kill, start }
 import ./rules { Rule }
 import ./samples { configuration_of, failing, unreliable }
@@ -437,4 +439,123 @@ test "a forgotten test loses its results and rules, and no other test does" with
     // Its earlier version isn't given to its new rules.
     expect accept("a.js", 0, []).int_at("version") == 2
   })
+}
+
+type Build = Int where 0 <= it < 8
+type SmallRevision = Int where 0 <= it < 3
+data Posted { build: Int, revision: Int, has_passed: Bool }
+
+type Action =
+  | run(Build, SmallRevision, Bool)
+  | take_back(Build, SmallRevision)
+  | add_asan
+  | approve
+  | crash
+
+type Actions = List<Action> where it.size <= 24
+
+// What the spec's words say about a build, from a list of everything that was posted.
+fn model_behavior(posted: [Posted], build: Int) -> Text? {
+  own = posted.filter(each => each.build == build)
+  newest = try own.max_by(each => each.revision)
+  if own.any(a => own.any(b => a.revision == b.revision and a.has_passed != b.has_passed)) {
+    return "unreliable"
+  }
+
+  if newest.has_passed { "passing" } else { "failing" }
+}
+
+// Builds from 4 on have asan. The others don't name it, like machines that haven't heard of it.
+fn build_name(build: Int) -> Text {
+  plain = [linux_debug, linux_release, mac_debug, mac_release][build % 4]
+  if build < 4 { plain } else { "{plain} asan=on" }
+}
+
+test "the server agrees with a plain list of results" (actions: Actions) with scenarios {
+  set_time_limit(5m)
+  with_matrix(() => {
+    _ = accept("a.js", 0, [])
+    var posted = List<Posted>(), builds = 4
+    for action in actions {
+      match action {
+        :run(build, revision, has_passed) => {
+          reply =
+            post(revision, build_name(build), "a.js", if has_passed { "passed" } else { "failed" })
+          expect reply.status() == if build < builds { 200 } else { 400 }
+          if build < builds { posted.push(Posted { build, revision, has_passed }) }
+        }
+        :take_back(build, revision) => {
+          _ = maintainer().post("/retractions", retraction(revision, build_name(build)))
+          posted.retain(each => each.build != build or each.revision != revision)
+        }
+        :add_asan => if builds == 4 {
+          expect define(1, [asan, os, mode]).status() == 200
+          builds = 8
+        }
+        :approve => if report("a.js").json_at("proposal") != "null" {
+          accept_proposal("a.js")
+          for each in posted {
+            if posted.any(other => other.build == each.build and other.revision > each.revision) {
+              continue
+            }
+
+            outcome = if each.has_passed { "passed" } else { "failed" }
+            expect ask(build_name(each.build), "a.js", outcome).int_at("surprises") == 0
+          }
+        }
+        :crash => {
+          kill()
+          start([])
+        }
+      }
+
+      shown = report("a.js")
+      expect shown.int_at("configurations.size") == builds
+      var guesses = 0
+      for build in 0..builds {
+        behavior = model_behavior(posted, build)
+        expect shown.json_at("configurations.{build}.is_guess") == "{behavior is none}"
+        if behavior is some(name) {
+          expect shown.text_at("configurations.{build}.observed") == name
+          expect shown.text_at("configurations.{build}.proposed") == name
+        } else {
+          guesses += 1
+        }
+      }
+
+      if shown.json_at("proposal") != "null" { expect shown.int_at("proposal.guesses") == guesses }
+    }
+  })
+}
+
+// Gives the next two tests a working request for each route. There's one team, so every name gets
+// the same people.
+fn set_up_team(name: Str) -> Customer {
+  _ = define(developer().get("/matrix").int_at("version"), [os, mode, asan])
+  for outcome in ["passed", "failed"] { _ = post(1, mac_debug, "{name}.js", outcome) }
+  _ = post(1, linux_debug, "{name}.js", "failed")
+  accept_proposal("{name}.js")
+  _ = post(2, linux_debug, "{name}.js", "passed")
+  _ = ask(mac_debug, "{name}.js", "failed")
+  _ = post(3, mac_release, "{name}-old.js", "failed")
+  _ = maintainer().post("/retractions", retraction(3, mac_release))
+  _ = maintainer().delete("/test?name={name}-old.js")
+
+  Customer {
+    people: [maintainer(), builder(), developer()],
+    refused: [
+      (developer(), "POST PUT DELETE /* except /checks"),
+      (builder(), "POST PUT DELETE /* except /checks /results"),
+    ],
+  }
+}
+
+test "each route refuses strangers, and roles that are too low" with scenarios {
+  set_time_limit(5m)
+  access_test.run(with_server, set_up_team, [:shared("/*")])
+}
+
+// This sends thousands of generated requests, and fails on a broken rule, a panic or a 500.
+test "no sequence of requests breaks a rule" (seed: request_search.Seed) with scenarios {
+  request_search.run(with_server, seed, set_up_team)
 }
