@@ -8,19 +8,28 @@ import ./rules { Rule, RuleSet }
 import ./state { database, TestName }
 
 pub fn add_routes(edit router: http.Router<Text>) {
-  // Other fields are ignored, so that a page of proposals can be sent back as it is.
-  router.with(http.Options { ignores_unknown_names: true }, group => {
-    group.write("POST /expectations", accept)
-  })
+  // Other fields are ignored, so that a page of proposals can be sent back as it is. Looking
+  // for conflicts takes seconds if a test has thousands of rules.
+  options = http.Options {
+    ignores_unknown_names: true,
+    max_body: 16_000_000,
+    cpu: 10s,
+    memory: 512 << 20,
+  }
+
+  router.with(options, group => { group.write("POST /expectations", accept) })
 }
 
-type Rules = List<Rule> where it.size <= 8_192, "must have at most 8,192 rules"
+type Rules = List<Rule> where it.size <= 5_000, "must have at most 5,000 rules"
 
 // `version` is that of the accepted rules which these replace.
 data Replacement { name: TestName, version: Int, rules: Rules }
 Replacement is Json { name as "test" }
 
-type Replacements = List<Replacement> where it.size <= 1_000, "must have at most 1,000 tests"
+// A page of proposals is within both limits.
+type Replacements = List<Replacement>
+  where it.size <= 1_000 and it.sum(each => each.rules.size) <= 15_000,
+    "must have at most 1,000 tests and 15,000 rules"
 
 data Acceptance is Json { tests: Replacements }
 data Receipt is Json { version: Int }

@@ -29,7 +29,7 @@ fn main() {
   host = settings.host("HOST") else "127.0.0.1"
   port = settings.port("PORT") else 8080
   team = access.Team.from_settings()
-  http_config = http.Config { max_body: 4_000_000, staff_role: access.maintainer }
+  http_config = http.Config { max_body: 8_000_000, cpu: 1s, staff_role: access.maintainer }
 
   // Check the settings first, since opening the data may upgrade it, and that can't be undone.
   http_config.validate(host)

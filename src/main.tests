@@ -283,13 +283,13 @@ test "an answer is a guess until the test has run on that configuration, and ask
     with scenarios {
   with_matrix(() => {
     expect ask(mac_debug, "new.js", "failed").json_at("results.0")
-      == `{"test":"new.js","outcome":"failed","is_surprise":true,"expected":"passing","rule":null,"is_guess":true,"observed":null}`
+      == `{"test":"new.js","outcome":"failed","is_surprise":true,"expected":"passing","is_guess":true,"observed":null,"rule":null}`
     expect report("new.js").status() == 404
 
     _ = post(1, mac_debug, "new.js", "failed")
     _ = accept("new.js", 0, [failing("os=mac")])
     expect ask(mac_debug, "new.js", "failed").json_at("results.0")
-      == `{"test":"new.js","outcome":"failed","is_surprise":false,"expected":"failing","rule":"fails where os is mac","is_guess":false,"observed":"failing"}`
+      == `{"test":"new.js","outcome":"failed","is_surprise":false,"expected":"failing","is_guess":false,"observed":"failing","rule":"fails where os is mac"}`
     expect ask(mac_release, "new.js", "failed").json_at("results.0.is_guess") == "true"
   })
 }

@@ -47,9 +47,11 @@ pub fn Matrix.new(
 
   var room = max_before_exclusions
   for selector in combinations {
-    selected = expand(dimensions, selector, room)
-    room -= selected.size
-    for configuration in take selected {
+    choices = dimensions.map(each => (each.name, selector.get(each.name) else each.values))
+    count = count_within(choices, room)
+    room -= count
+    for number in 0..count {
+      configuration = nth_configuration(choices, count, number)
       if excluded.any(exclusion => matches(exclusion, configuration)) { continue }
       key = matrix.key(configuration)
       matrix.configurations[key] = Frozen.of(configuration)
@@ -65,31 +67,32 @@ pub fn Matrix.new(
   matrix
 }
 
-// Lists the configurations that a selector selects, or fails if there are more than `room`.
-fn expand(dimensions: [Dimension], selector: Selector, room: Int) -> List<Configuration> {
-  var found: List<Configuration> = [Map()]
-  for dimension in dimensions {
-    values = selector.get(dimension.name) else dimension.values
-    if found.size * values.size > room {
+// Counts the ways to choose a value for each dimension, or fails if there are more than `room`.
+fn count_within(choices: [(Name, Values)], room: Int) -> Int {
+  var count = 1
+  for (_, values) in choices {
+    count *= values.size
+    if count > room {
       fail error.bad_request(
         "at most {max_before_exclusions} combinations may be listed, before exclusions",
         code: "too_many",
       )
     }
-
-    var longer = List<Configuration>()
-    for partial in take found {
-      for value in values {
-        var configuration = copy partial
-        configuration[dimension.name] = value
-        longer.push(configuration)
-      }
-    }
-
-    found = longer
   }
 
-  found
+  count
+}
+
+// The last dimension changes fastest, as an odometer's last digit does. They're made one at a time,
+// since most may be excluded.
+fn nth_configuration(choices: [(Name, Values)], count: Int, number: Int) -> Configuration {
+  var configuration: Configuration = Map(), stride = count
+  for (name, values) in choices {
+    stride /= values.size
+    configuration[name] = values[number / stride % values.size]
+  }
+
+  configuration
 }
 
 fn Matrix.key(self, configuration: Configuration) -> ConfigurationKey {

@@ -8,7 +8,6 @@ import ./selector { Configuration }
 // leave out that it's a guess.
 pub type Outlook {
   pub readonly expected: Behavior,
-  pub readonly rule: Text?,
   pub readonly is_guess: Bool,
   pub readonly observed: Behavior?,
 }
@@ -21,12 +20,7 @@ pub fn Outlook.new(accepted: RuleSet, configuration: Configuration, recent: Hist
   claim result.observed == recent.behavior()
 
   observed = recent.behavior()
-  Outlook {
-    expected: accepted.expected(configuration),
-    rule: accepted.rule_for(configuration).map(rule => rule.describe()),
-    is_guess: observed is none,
-    observed,
-  }
+  Outlook { expected: accepted.expected(configuration), is_guess: observed is none, observed }
 }
 
 pub fn Outlook.is_surprised_by(self, outcome: Outcome) -> Bool {

@@ -7,7 +7,7 @@ import ./access { Builder, Developer, Maintainer }
 import ./history { Outcome, Revision }
 import ./outlook { Outlook }
 import ./selector { Configuration }
-import ./state { database, TestName }
+import ./state { database, State, TestName }
 
 // Other writers wait for a change, so this is as many tests as one may touch.
 const batch_size = 10_000
@@ -65,8 +65,18 @@ fn retract(caller: Maintainer, request: Request, retraction: Retraction) -> Retr
 
 data Question is Json { configuration: Configuration, results: TestResults }
 
-data Verdict { name: Text, outcome: Outcome, is_surprise: Bool, outlook: format.Flat<Outlook> }
-Verdict is Json { name as "test" }
+data Verdict {
+  name: Text,
+  outcome: Outcome,
+  is_surprise: Bool,
+  outlook: format.Flat<Outlook>,
+  rule: Text?,
+}
+
+Verdict is Json {
+  name as "test"
+  writes_null = true
+}
 
 data Verdicts is Json { surprises: Int, results: List<Verdict> }
 
@@ -74,16 +84,30 @@ data Verdicts is Json { surprises: Int, results: List<Verdict> }
 fn judge(_: Developer, request: Request, question: Question) -> Verdicts {
   database.read(request, state => {
     (key, configuration) = state.matrix().resolve(question.configuration)
-    results = question.results.map((TestResult { name, outcome }) => {
-      known = Outlook(state.accepted(name).set, configuration.value, state.history(name, key))
-      Verdict {
+
+    // A test may be listed many times, and its rules may be long, so each is looked up once.
+    var found = Map<Text, (Outlook, Text?)>(), results = List<Verdict>()
+    for TestResult { name, outcome } in question.results {
+      (known, rule) =
+        found.get_or_insert_by(name, () => look_up(state, name, key, configuration.value))
+      results.push(Verdict {
         name,
         outcome,
         is_surprise: known.is_surprised_by(outcome),
-        outlook: format.Flat { value: known },
-      }
-    })
+        outlook: format.Flat(known),
+        rule,
+      })
+    }
 
     Verdicts { surprises: results.count(verdict => verdict.is_surprise), results }
   })
+}
+
+// Returns what to expect, and the words of the rule that says so.
+fn look_up(state: State, name: Str, key: Str, configuration: Configuration) -> (Outlook, Text?) {
+  set = state.accepted(name).set
+  (
+    Outlook(set, configuration, state.history(name, key)),
+    set.rule_for(configuration).map(rule => rule.describe()),
+  )
 }
