@@ -1,0 +1,99 @@
+// Runs the built server on real sockets and files, with the largest matrix, the largest posting,
+// and a test whose failures can't be condensed at all. Behavior is tested in src/main.tests.
+import exec
+import json { Json }
+import settings
+import unix
+import web
+
+const token = "a-token-only-for-this-script"
+const dimension_count = 12
+const configuration_count = 4_096
+
+data Receipt is Json { recorded: Int }
+data Verdicts is Json { surprises: Int }
+data Retracted is Json { retracted: Int }
+
+fn start() -> exec.Child {
+  program = settings.program("PROGRAM") else panic("PROGRAM isn't set")
+  options = exec.Start {
+    output: :pipe,
+    env: [exec.Variable { name: "MAINTAINER_TOKENS", value: "mia:{token}" }],
+    overrides: exec.any_environment(),
+  }
+
+  :started(server) = exec.start(program, options) else panic("the server didn't start")
+  if Exec.stream(server, :output)?.next() is none { panic("the server didn't start") }
+  server
+}
+
+fn json_request(method: Literal, body: Str) -> web.Request {
+  web.Request { method, body: :bytes("application/json", body.bytes) }
+}
+
+// Bit i of the number is the value of dimension i.
+fn configuration(number: Int) -> Map<Text, Text> {
+  Map.of_pairs(List.filled_by(dimension_count, i => ("d{i}", "{(number >> i) & 1}")))
+}
+
+data TestResult { name: Text, outcome: Text }
+TestResult is Json { name as "test" }
+
+data Posting is Json { revision: Int?, configuration: Map<Text, Text>, results: List<TestResult> }
+
+// It fails where an odd number of dimensions are 1, so no two of its failures can share a rule.
+fn parity(number: Int) -> TestResult {
+  ones = configuration(number).count((_, value) => value == "1")
+  TestResult { name: "parity.js", outcome: if ones % 2 == 1 { "failed" } else { "passed" } }
+}
+
+fn posting(revision: Int?, number: Int, results: List<TestResult>) -> Posting {
+  Posting { revision, configuration: configuration(number), results }
+}
+
+fn main() {
+  url = settings.url("URL") else panic("URL isn't set")
+  api = web.Client { site: web.site(url), auth: web.bearer_from_secret(token, url), timeout: 60s }
+  var server = start()
+
+  dimensions = List.filled_by(dimension_count, i => "\{\"name\":\"d{i}\",\"values\":[\"0\",\"1\"]}")
+  _ = api.request(
+    "/matrix",
+    json_request("PUT", "\{\"version\":0,\"dimensions\":[{dimensions.join(",")}]}"),
+  )
+  for number in 0..configuration_count {
+    _ = api.post_json<Receipt>("/results", json.encode(posting(1, number, [parity(number)])))
+  }
+
+  proposals = api.get_json<json.RawJson>("/proposals")
+  if json.parse(proposals.text()).at("tests").item(0).at("rules").items().count() != 2_048 {
+    panic("each failure should have a rule")
+  }
+
+  _ = api.request("/expectations", json_request("POST", proposals.text()))
+
+  longest =
+    List.filled_by(10_000, i => TestResult { name: i.zero_pad(5).repeat(100), outcome: "failed" })
+  if api.post_json<Receipt>("/results", json.encode(posting(1, 0, longest))).recorded != 10_000 {
+    panic("the largest posting wasn't recorded")
+  }
+
+  // It's all really on the disk.
+  _ = exec.stop(server, :kill, 0s)
+  server = start()
+  question = posting(none, 1, List.filled(10_000, parity(1)))
+  if api.post_json<Verdicts>("/checks", json.encode(question)).surprises != 0 {
+    panic("the accepted rules are lost")
+  }
+
+  retraction = json.object().put("revision", 1).put("configuration", configuration(0)).finish()
+  if api.post_json<Retracted>("/retractions", retraction).retracted != 10_001 {
+    panic("results are lost")
+  }
+
+  // On Windows, :term is a kill.
+  stopped = exec.stop(server, :term, 10s)
+  if stopped is not :exited(0) and Process.system() is not :windows {
+    panic("the server didn't stop cleanly")
+  }
+}
