@@ -1,5 +1,5 @@
 import ./history { Behavior }
-import ./samples { failing, matrix_of, rule_set, unreliable }
+import ./samples { configuration_of, failing, matrix_of, rule_set, unreliable }
 import ./selector { Configuration }
 
 fn engine() -> Matrix {
@@ -153,4 +153,22 @@ test "a revision is exact, keeps the guesses that still stand, and settles" (
       expect revised.expected(configuration.value) == rule.behavior
     }
   }
+}
+
+test "a rule doesn't sprawl over failures that a shorter one explains" {
+  matrix = matrix_of("os=linux|mac|win cpu=x64|arm|riscv mode=debug|release")
+  seen = [
+    ("os=linux cpu=x64 mode=debug", Behavior.failing),
+    ("os=win cpu=arm mode=debug", :failing),
+    ("os=win cpu=riscv mode=release", :failing),
+    ("os=linux cpu=riscv mode=debug", :passing),
+    ("os=mac cpu=arm mode=debug", :passing),
+    ("os=linux cpu=arm mode=release", :passing),
+  ].map(((on, behavior)) => Observation {
+    configuration: Frozen.of(configuration_of(on)),
+    behavior,
+  })
+
+  expect words(propose(matrix, seen, RuleSet.empty()))
+    == ["fails where cpu is x64", "fails where os is win"]
 }

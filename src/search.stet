@@ -6,6 +6,11 @@ import ./matrix { Dimension }
 import ./rules { Observation, Rule }
 import ./selector { Configuration, Selector }
 
+const ruled_behaviors: [Behavior; 2] = [:failing, :unreliable]
+
+// A test with more rules than this has no short description, so it isn't worth searching further.
+const max_regrouped = 64
+
 // Each value of each dimension has a bit. A selector is the set of values that it allows, and a
 // configuration has one bit for each dimension. So a selector selects a configuration if it has all
 // of its bits, and the union of two selectors is the narrowest one that covers both.
@@ -60,6 +65,10 @@ type Point { behavior: Behavior, bits: BitSet }
 type Draft { behavior: Behavior, bits: BitSet, origin: Origin }
 type Origin = kept(Rule) | merged | fresh
 
+fn covers(drafts: [Draft], point: Point) -> Bool {
+  drafts.any(draft => draft.bits.has_all(point.bits))
+}
+
 // What the rules for one behavior have to stay clear of.
 type Obstacles { configurations: List<BitSet>, rules: List<BitSet> }
 
@@ -91,10 +100,7 @@ fn Obstacles.widen(edit self, axes: [Axis], edit bits: BitSet, more: BitSet) -> 
 // configuration, and takes in as many others as it can, and then as many rules.
 fn cover(axes: [Axis], seen: [Point], behavior: Behavior, edit drafts: List<Draft>) {
   var obstacles = Obstacles(behavior, seen, drafts)
-  var uncovered = seen.filter(each => {
-    each.behavior == behavior and not drafts.any(draft => draft.bits.has_all(each.bits))
-  })
-
+  var uncovered = seen.filter(each => each.behavior == behavior and not covers(drafts, each))
   while uncovered.first() is some(seed) {
     var bits = copy seed.bits
     uncovered.retain(each => not obstacles.widen(axes, edit bits, each.bits))
@@ -143,6 +149,48 @@ fn prune(seen: [Point], edit drafts: List<Draft>) {
   for at in reverse needless.sorted() { _ = drafts.remove(at) }
 }
 
+// How much there is to read: one for each rule, and one for each value that it names.
+fn length(axes: [Axis], draft: Draft) -> Int {
+  1 + axes.sum(axis => if draft.bits.has_all(axis.bits) {
+    0
+  } else {
+    draft.bits.count_shared(axis.bits)
+  })
+}
+
+// Narrows each fresh rule to the observations that only it covers, longest rule first, and then
+// joins those that can be joined. Where few configurations have run, a rule from `cover` may sprawl
+// over failures that a later, shorter rule explains.
+fn regroup(axes: [Axis], seen: [Point], behavior: Behavior, edit drafts: List<Draft>) {
+  var obstacles = Obstacles(behavior, seen, drafts)
+  var loose = drafts.filter(draft => draft.behavior == behavior and draft.origin is :fresh)
+  drafts.retain(draft => draft.behavior != behavior or draft.origin is not :fresh)
+  loose.sort_by(draft => length(axes, draft))
+
+  var narrowed = List<Draft>()
+  while loose.pop() is some(draft) {
+    var bits = BitSet()
+    for point in seen {
+      if not draft.bits.has_all(point.bits) { continue }
+      if covers(loose, point) or covers(narrowed, point) or covers(drafts, point) { continue }
+      bits.add_all(point.bits)
+    }
+
+    if not bits.is_empty() { narrowed.push(Draft { ..draft, bits }) }
+  }
+
+  while narrowed.pop() is some(draft) {
+    var bits = copy draft.bits
+    narrowed.retain(other => not obstacles.widen(axes, edit bits, other.bits))
+    drafts.push(Draft { ..draft, bits })
+  }
+}
+
+fn tidy(axes: [Axis], seen: [Point], edit drafts: List<Draft>) {
+  for behavior in ruled_behaviors { shorten(axes, seen, behavior, edit drafts) }
+  prune(seen, edit drafts)
+}
+
 // Each observation has to be of a different configuration of these dimensions. The rules in `kept`
 // have to fit the observations, and each is returned as it is or as part of a wider one.
 pub fn find_rules(
@@ -162,9 +210,16 @@ pub fn find_rules(
     origin: :kept(rule),
   })
 
-  for behavior in [Behavior.failing, :unreliable] { cover(axes, seen, behavior, edit drafts) }
-  for behavior in [Behavior.failing, :unreliable] { shorten(axes, seen, behavior, edit drafts) }
-  prune(seen, edit drafts)
+  for behavior in ruled_behaviors { cover(axes, seen, behavior, edit drafts) }
+  tidy(axes, seen, edit drafts)
+  while drafts.size <= max_regrouped {
+    var other = copy drafts
+    for behavior in ruled_behaviors { regroup(axes, seen, behavior, edit other) }
+    tidy(axes, seen, edit other)
+    if other.sum(draft => length(axes, draft)) >= drafts.sum(draft => length(axes, draft)) { break }
+    drafts = other
+  }
+
   drafts.map(draft => match draft.origin {
     :kept(rule) => rule
     :merged | :fresh => Rule { behavior: draft.behavior, when: selector_from(axes, draft.bits) }
