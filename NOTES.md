@@ -9,9 +9,12 @@
 ## Rules that must always hold
 1. Proposed rules reproduce every observed outcome exactly.
 2. No configuration gets two conflicting expectations, even one that is added later.
-3. A test that both passed and failed on the same revision and configuration is called unreliable.
+3. A test is called unreliable on a configuration exactly when a pass and a failure for one revision are both kept there, as rule 5 says. So a pair for a revision that's older than the ten kept counts for nothing.
 4. A configuration on which a test never ran is always reported as a guess.
-5. A result that was acknowledged counts, whatever order results arrive in, and a late one never hides a newer one.
+5. For each test and configuration, the results of the ten newest revisions are kept, and only those count.
+   - A result is `too_old` exactly when ten newer revisions are already kept there. Its posting still gets 200, and that result changes nothing.
+   - Any other result is `recorded`. It stays until ten newer revisions are kept there, or a maintainer retracts it or forgets the test. A late one never pushes out a newer one.
+   - The order in which results arrive doesn't change which are kept, unless a retraction comes between them. That makes room for an older revision, but doesn't bring back a result that was pushed out or too old.
 6. Only maintainers change the dimensions or the accepted rules, and none overwrites another's change unseen.
 
 ## Other rules
@@ -19,10 +22,8 @@
 - An accepted rule stays, even if a shorter one would do, until a result contradicts it, it applies to no configuration, or a new rule takes it in. A value that has left the matrix is proposed for removal from it.
 - A new rule leaves out the conditions that no result or other rule calls for, so a test that has only ever failed is guessed to fail everywhere.
 - A failing rule and an unreliable one conflict unless they name different values of some dimension, even if no configuration meets both today.
-- Only the ten newest revisions are kept for a test and configuration. A result from before those is counted as `too_old` in the reply, and changes nothing.
 - Posting a result twice is the same as posting it once. A crash or a timeout is posted as `failed`, and a skipped test isn't posted.
 - A caller may leave out a dimension that has a default, and then means the default.
 - Once there are results, a dimension can't be removed, and its default can't change. Values and combinations can go: their results stop counting, and count again if they come back.
-- A retraction doesn't bring back an older revision that the retracted one pushed out.
 - A name of a dimension or a value has 1 to 64 letters, digits, or any of `_ - . +`, and case matters.
 - A matrix has at most 256 exclusions, and 65,536 combinations before them. An acceptance has at most 1,000 tests, 5,000 rules for each, and 15,000 in all.

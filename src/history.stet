@@ -1,4 +1,6 @@
 // What one test has done lately on one configuration.
+part proofs/history
+
 import json { Json }
 import server/store
 
@@ -68,6 +70,17 @@ pub fn History.record(edit self, revision: Revision, outcome: Outcome) -> Bool {
         (old self).saw(other, seen) or (other == revision and seen == outcome)
       }
     }
+  }
+
+  // A late result never pushes out a newer one, and what's too old stays so.
+  claim every other: Revision {
+    every seen: Outcome {
+      if other >= revision and (old self).saw(other, seen) { @saw(other, seen) }
+    }
+  }
+
+  claim every other: Revision {
+    if (old self).has_moved_past(other) { @has_moved_past(other) }
   }
 
   (passed, failed) = (outcome is :passed, outcome is :failed)

@@ -1,9 +1,3 @@
-fn history_of(results: [(Revision, Outcome)]) -> History {
-  var history = History()
-  for (revision, outcome) in results { _ = history.record(revision, outcome) }
-  history
-}
-
 expect history_of([]).behavior() is none
 expect history_of([(1, :failed), (2, :passed)]).behavior() == :passing
 expect history_of([(2, :passed), (1, :failed)]).behavior() == :passing
@@ -19,6 +13,14 @@ test "a test stays unreliable until ten newer revisions have run" {
 
   expect history.behavior() == :passing
   expect not history.record(1, :failed)
+}
+
+test "a retraction makes room for an old revision, but doesn't bring back what it did" {
+  var history =
+    history_of([(1, :passed)] + List.filled_by(10, i => (Revision(i + 2), Outcome.passed)))
+  history.retract(11)
+  expect history.record(1, :failed)
+  expect history.behavior() == :passing
 }
 
 type SmallRevision = Int where 0 <= it < 16

@@ -156,7 +156,17 @@ test "a result is refused from a developer, or for a configuration that doesn't 
 test "a result from before the ten newest revisions is reported as too old" with scenarios {
   with_matrix(() => {
     for revision in 2..=11 { _ = post(revision, mac_debug, "a.js", "passed") }
-    expect post(1, mac_debug, "a.js", "failed").body == `{"recorded":0,"too_old":1}`
+    before = report("a.js").body
+    for outcome in ["failed", "passed"] {
+      expect post(1, mac_debug, "a.js", outcome).body == `{"recorded":0,"too_old":1}`
+    }
+
+    expect report("a.js").body == before
+
+    // The tenth newest still counts, and so does that old revision on another configuration.
+    expect post(2, mac_debug, "a.js", "failed").body == `{"recorded":1,"too_old":0}`
+    expect report("a.js").text_at("configurations.2.observed") == "unreliable"
+    expect post(1, linux_debug, "a.js", "failed").body == `{"recorded":1,"too_old":0}`
   })
 }
 

@@ -1,0 +1,60 @@
+// What holds of a whole series of results, with no retraction among them.
+part of history
+
+type Posted = (Revision, Outcome)
+
+// The history holds each of the results that isn't behind ten newer revisions, and nothing else.
+spec fn History.sums_up(self, results: [Posted]) -> Bool {
+  (every (revision, outcome) in results { @saw(revision, outcome) or @has_moved_past(revision) })
+    and every revision: Revision {
+      every outcome: Outcome {
+        if @saw(revision, outcome) { results.has((revision, outcome)) }
+      }
+    }
+}
+
+fn history_of(results: [Posted]) -> History {
+  claim result.sums_up(results)
+
+  var history = History()
+  for at, (revision, outcome) in results {
+    invariant history.sums_up(results[..at])
+
+    _ = history.record(revision, outcome)
+  }
+
+  history
+}
+
+// Rule 3, with its limit.
+pub proof fn disagreement_is_unreliable(results: [Posted]) {
+  claim (history_of(results).behavior() == :unreliable) == any revision: Revision {
+    results.has((revision, :passed))
+      and results.has((revision, :failed))
+      and not history_of(results).has_moved_past(revision)
+  }
+}
+
+// Neither the order in which results arrive nor a repeat changes which of them count.
+pub proof fn order_is_ignored(a: [Posted], b: [Posted], posted: Posted) {
+  require every each in a { b.has(each) }, every each in b { a.has(each) }
+  claim history_of(a).saw(posted.0, posted.1) == history_of(b).saw(posted.0, posted.1)
+
+  keeps_no_less(history_of(a), history_of(b), a, posted)
+  keeps_no_less(history_of(b), history_of(a), a, posted)
+}
+
+proof fn keeps_no_less(ours: History, theirs: History, results: [Posted], posted: Posted) {
+  require ours.sums_up(results), theirs.sums_up(results)
+  claim if ours.saw(posted.0, posted.1) { theirs.saw(posted.0, posted.1) }
+
+  if ours.saw(posted.0, posted.1) and theirs.has_moved_past(posted.0) {
+    // Ours would have to hold their ten revisions as well as this one.
+    prove every run in theirs.runs { ours.runs.map(each => each.revision).has(run.revision) } by {
+      prove theirs.saw(run.revision, if run.passed { :passed } else { :failed })
+      prove ours.saw(run.revision, if run.passed { :passed } else { :failed })
+    }
+
+    pigeonhole(theirs.runs, run => run.revision, ours.runs.map(run => run.revision))
+  }
+}
