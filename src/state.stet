@@ -31,6 +31,19 @@ pub const database = saved_state.Database<State>.new()
 
 pub fn State.new() -> State { State {} }
 
+// A new server starts like this, and `rules` has the proof that every change keeps it so.
+pub spec fn State.is_valid(self) -> Bool {
+  every name: Text {
+    every key: ConfigurationKey {
+      if @results.row((name, key)) is some(recent) {
+        not recent.runs.is_empty() and @tests.row(name) is not none
+      }
+    }
+  }
+}
+
+pub proof fn new_state_is_valid() { claim State {}.is_valid() }
+
 // This is 0 until a matrix is defined.
 pub fn State.matrix_version(self) -> Int { @matrices.all().keys().last() else 0 }
 
@@ -134,5 +147,26 @@ pub State is saved_state.Stored {
         (_, was, now) => is_maintainer or (was is none and now == Accepted {}),
       ),
     )
+
+    kept_runs = tx.keeps_rule(
+      "a stored history has a run",
+      results.all_changes(before.results, (_, _, now) => now?.runs.is_empty() != true),
+    )
+    proved require kept_runs
+
+    // The lists and retractions find tests in `tests`, and would miss any other.
+    kept_listed = tx.keeps_rule(
+      "a test that has results is listed",
+      results.all_changes(before.results, ((name, _), was, _) => was is not none or tests.has(name))
+        and tests.all_changes(
+          before.tests,
+          (name, _, now) => now is not none or results.count_under(name) == 0,
+        ),
+    )
+    proved require kept_listed
+
+    if not tx.skips_proof {
+      proved require if before.is_valid() { after.is_valid() }
+    }
   }
 }
