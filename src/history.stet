@@ -52,6 +52,27 @@ pub spec fn History.has_moved_past(self, revision: Revision) -> Bool {
   @runs.size == 10 and every run in @runs { run.revision > revision }
 }
 
+// Returns true if no result of `earlier` has been lost, except to ten newer revisions.
+pub fn History.keeps(self, earlier: History) -> Bool {
+  claim result == @has_kept(earlier)
+
+  earlier.runs.all(was => {
+    @runs.any(
+      run => run.revision == was.revision
+        and (run.passed or not was.passed)
+        and (run.failed or not was.failed)
+    ) or (@runs.size == kept_revisions and @runs.all(run => run.revision > was.revision))
+  })
+}
+
+pub spec fn History.has_kept(self, earlier: History) -> Bool {
+  every run in earlier.runs {
+    @has_moved_past(run.revision)
+      or ((@saw(run.revision, :passed) or not run.passed)
+        and (@saw(run.revision, :failed) or not run.failed))
+  }
+}
+
 // Returns false if the revision is too old to be kept.
 pub fn History.record(edit self, revision: Revision, outcome: Outcome) -> Bool {
   claim result == not (old self).has_moved_past(revision)

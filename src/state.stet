@@ -87,6 +87,11 @@ pub fn State.record(
   revision: Revision,
   outcome: Outcome,
 ) -> Bool {
+  claim result == not (old self).history(name, key).has_moved_past(revision)
+  claim if result { @history(name, key).saw(revision, outcome) } else { identical(self, old self) }
+  claim @history(name, key).has_kept((old self).history(name, key))
+  claim @results.differs_only_at(old @results, (name, key))
+
   var recent = @history(name, key)
   if not recent.record(revision, outcome) { return false }
   @results.put((name, key), recent)
@@ -95,6 +100,16 @@ pub fn State.record(
 }
 
 pub fn State.retract(edit self, name: Str, key: Str, revision: Revision) {
+  claim every other: Revision {
+    every seen: Outcome {
+      @history(name, key).saw(other, seen)
+        == ((old self).history(name, key).saw(other, seen) and other != revision)
+    }
+  }
+
+  claim @results.differs_only_at(old @results, (name, key))
+  claim identical(@tests, old @tests)
+
   var recent = @history(name, key)
   recent.retract(revision)
   if recent.runs.is_empty() {
@@ -106,6 +121,15 @@ pub fn State.retract(edit self, name: Str, key: Str, revision: Revision) {
 
 // Removes a test's results and rules.
 pub fn State.forget(edit self, name: Str) {
+  claim every other: Text {
+    every key: ConfigurationKey {
+      @results.row((other, key))
+        == if other == name { none } else { (old @results).row((other, key)) }
+    }
+  }
+
+  claim @tests.row(name) is none and @tests.differs_only_at(old @tests, name)
+
   _ = @results.remove_range(:under(name))
   @tests.remove(name)
 }
@@ -137,6 +161,15 @@ pub State is saved_state.Stored {
     tx.guard_rule(
       "a developer can't change results",
       results.all_changes(before.results, (_, _, _) => tx.role >= access.builder),
+    )
+
+    tx.guard_rule(
+      "only a maintainer removes or rewrites results",
+      is_maintainer or results.all_changes(before.results, (_, was, now) => match (was, now) {
+        (none, _) => true
+        (some(earlier), some(recent)) => recent.keeps(earlier)
+        (some(_), none) => false
+      }),
     )
 
     // A test's first result adds a row that has no rules.

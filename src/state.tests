@@ -59,3 +59,33 @@ test "a test that has results is listed" {
 
   expect broken_rule(sample(), access.maintainer, state => state.forget("a.js")) is none
 }
+
+fn put_history(edit state: State, results: [(Revision, Outcome)]) {
+  var recent = History()
+  for (revision, outcome) in results { _ = recent.record(revision, outcome) }
+  state.results.put(("a.js", "os=mac"), recent)
+}
+
+test "only a maintainer removes or rewrites results" {
+  role = each(access.builder, access.maintainer)
+  change = each(0..5)
+  broken = broken_rule(sample(), role, state => match change {
+    0 => state.retract("a.js", "os=mac", 1)
+    1 => state.retract("a.js", "os=mac", 2)
+    2 => state.results.remove(("a.js", "os=mac"))
+    3 => put_history(edit state, [(1, :failed), (2, :passed)])
+    // Only nine revisions are newer than the one that's lost.
+    else => put_history(edit state, List.filled_by(9, i => (Revision(i + 2), Outcome.failed)))
+  })
+
+  expect broken
+    == if role == access.builder { "only a maintainer removes or rewrites results" } else { none }
+}
+
+test "a builder may add an outcome, and push a revision out with ten newer ones" {
+  expect broken_rule(sample(), access.builder, state => {
+    _ = state.record("a.js", "os=mac", 2, :passed)
+    for revision in 3..=11 { _ = state.record("a.js", "os=mac", revision, :passed) }
+    expect state.history("a.js", "os=mac").runs.last()?.revision == 2
+  }) is none
+}
