@@ -5,7 +5,7 @@ import server/http { Request, Response }
 import server/verbs { Verbs }
 import ./access { Maintainer }
 import ./rules { Rule, RuleSet }
-import ./state { database, TestName }
+import ./state { Accepted, database, State, TestName }
 
 pub fn add_routes(edit router: http.Router<Text>) {
   // Other fields are ignored, so that a page of proposals can be sent back as it is. Looking
@@ -47,21 +47,52 @@ fn accept(caller: Maintainer, request: Request, acceptance: Acceptance) -> Respo
   }))
 
   database.write(request, caller, (state, _) => {
-    current = state.matrix()
-    version = state.new_version()
-    for i, replacement in tests {
-      if replacement.version != state.accepted(replacement.name).version {
-        stale = error.conflict("isn't the version of the test's accepted rules", code: "stale")
-        fail error.with_field(stale, "tests[{i}].version")
-      }
+    http.json_of(200, Receipt { version: replace_all(edit state, tests, sets) })
+  })
+}
 
-      for j, rule in replacement.rules {
-        current.check_names(rule.when, "tests[{i}].rules[{j}].when")
-      }
+// Gives each test the set at its position, and returns their new version.
+fn replace_all(edit state: State, tests: [Replacement], sets: [RuleSet]) -> Int {
+  claim if succeeds { has_replaced(state, old state, tests, sets, result) }
 
-      state.accept(replacement.name, version, sets[i])
+  current = state.matrix()
+  version = state.new_version()
+  for i, replacement in tests {
+    invariant has_replaced(state, old state, tests[..i], sets, version)
+
+    if not state.accept(replacement.name, replacement.version, Accepted { version, set: sets[i] }) {
+      stale = error.conflict("isn't the version of the test's accepted rules", code: "stale")
+      fail error.with_field(stale, "tests[{i}].version")
     }
 
-    http.json_of(200, Receipt { version })
-  })
+    for j, rule in replacement.rules {
+      current.check_names(rule.when, "tests[{i}].rules[{j}].when")
+    }
+  }
+
+  version
+}
+
+// A test that's listed was listed with the version that it had, and has rules that were sent for
+// it. Any other is as it was.
+spec fn has_replaced(
+  now: State,
+  was: State,
+  tests: [Replacement],
+  sets: [RuleSet],
+  version: Int,
+) -> Bool {
+  tests.size <= sets.size and every name: Text {
+    if any each in tests { each.name == name } {
+      (any each in tests {
+        each.name == name and each.version == was.accepted(name).version
+      })
+        and now.accepted(name).version == version
+        and any i, each in tests {
+          each.name == name and identical(now.accepted(name).set, sets[i])
+        }
+    } else {
+      identical(now.tests.row(name), was.tests.row(name))
+    }
+  }
 }

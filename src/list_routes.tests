@@ -2,7 +2,7 @@ import ./samples { matrix_of }
 
 test "pages that end for lack of time still list each test once" {
   var state = State()
-  state.set_matrix(Frozen.of(matrix_of("os=linux")))
+  expect state.set_matrix(0, Frozen.of(matrix_of("os=linux")))
   names: List<Text> = ["a", "a/b", "b", "c d", "é"]
   for name in names { _ = state.record(name, "os=linux", 1, :failed) }
 

@@ -50,15 +50,22 @@ fn define(caller: Maintainer, request: Request, definition: Definition) -> Respo
   })
 
   database.write(request, caller, (state, _) => {
-    if definition.version != state.matrix_version() {
-      fail error.conflict("the matrix is now at version {state.matrix_version()}", code: "stale")
-    }
-
-    if state.results.size() > 0 and defined.misreads(state.matrix()) is some(reason) {
-      fail error.conflict(reason, code: "has_results")
-    }
-
-    state.set_matrix(defined)
+    redefine(edit state, definition.version, defined)
     http.json_of(200, current_definition(state))
   })
+}
+
+fn redefine(edit state: State, seen: Int, defined: Frozen<Matrix>) {
+  claim if succeeds {
+    seen == (old state).current_version() and identical(state.current_matrix(), defined.value)
+  }
+
+  earlier = state.matrix()
+  if not state.set_matrix(seen, defined) {
+    fail error.conflict("the matrix is now at version {state.matrix_version()}", code: "stale")
+  }
+
+  if state.results.size() > 0 and defined.misreads(earlier) is some(reason) {
+    fail error.conflict(reason, code: "has_results")
+  }
 }

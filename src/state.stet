@@ -1,4 +1,6 @@
 // The stored data, and the rules that every change to it follows.
+part proofs/state
+
 import server/saved_state { Tx }
 import server/store
 import ./access
@@ -22,7 +24,7 @@ pub type State {
 
   // Every test that has had results or rules.
   pub readonly tests: store.Table<Text, Accepted> = store.Table(),
-  last_version: Int = 0,
+  pub readonly last_version: Int = 0,
 }
 
 pub State is store.Tables
@@ -31,30 +33,46 @@ pub const database = saved_state.Database<State>.new()
 
 pub fn State.new() -> State { State {} }
 
-// A new server starts like this, and `rules` has the proof that every change keeps it so.
-pub spec fn State.is_valid(self) -> Bool {
-  every name: Text {
-    every key: ConfigurationKey {
-      if @results.row((name, key)) is some(recent) {
-        not recent.runs.is_empty() and @tests.row(name) is not none
-      }
-    }
-  }
+// This is 0 until a matrix is defined.
+pub fn State.matrix_version(self) -> Int {
+  claim result == @current_version()
+
+  @matrices.all().keys().last() else 0
 }
 
-pub proof fn new_state_is_valid() { claim State {}.is_valid() }
-
-// This is 0 until a matrix is defined.
-pub fn State.matrix_version(self) -> Int { @matrices.all().keys().last() else 0 }
-
 pub fn State.matrix(self) -> Frozen<Matrix> {
+  claim identical(result.value, @current_matrix())
+
   @matrices.get(@matrix_version()) else Frozen.of(Matrix.empty())
 }
 
-pub fn State.set_matrix(edit self, take matrix: Frozen<Matrix>) {
-  version = @matrix_version()
-  @matrices.remove(version)
-  @matrices.insert(version + 1, matrix)
+// The same two for claims, which can't call code that walks a table.
+pub spec fn State.current_version(self) -> Int {
+  claim -1 << 63 <= result < 1 << 63
+  claim @matrices.row(result) is not none
+    or (result == 0 and every version: Int { @matrices.row(version) is none })
+  claim every version: Int { version <= result or @matrices.row(version) is none }
+
+  @matrices.entries().last()?.0 else 0
+}
+
+pub spec fn State.current_matrix(self) -> Matrix {
+  @matrices.row(@current_version())?.value else Matrix.empty()
+}
+
+// `seen` is the version that the maintainer edited. Returns false if that's stale.
+pub fn State.set_matrix(edit self, seen: Int, take matrix: Frozen<Matrix>) -> Bool {
+  claim result == (seen == (old self).current_version())
+  claim if result {
+    @current_version() == seen + 1 and identical(@current_matrix(), (old matrix).value)
+  } else {
+    identical(self, old self)
+  }
+
+  if seen != @matrix_version() { return false }
+  @matrices.remove(seen)
+  @matrices.insert(seen + 1, matrix)
+  true
 }
 
 pub fn State.history(self, name: Str, key: Str) -> History {
@@ -142,15 +160,22 @@ pub fn State.new_version(edit self) -> Int {
   @last_version
 }
 
-pub fn State.accept(edit self, name: TestName, version: Int, take set: RuleSet) {
-  @tests.put(name, Accepted { version, set })
+// `seen` is the version that the maintainer means to replace. Returns false if that's stale.
+pub fn State.accept(edit self, name: TestName, seen: Int, take accepted: Accepted) -> Bool {
+  claim result == (seen == (old self).accepted(name).version)
+  claim if result { identical(@accepted(name), old accepted) } else { identical(self, old self) }
+  claim @tests.differs_only_at(old @tests, name)
+
+  if seen != @accepted(name).version { return false }
+  @tests.put(name, accepted)
+  true
 }
 
 pub State is saved_state.Stored {
   // This runs after every change. If a rule is broken, nothing is saved.
   fn rules(before: State, after: State, edit tx: Tx) {
     // A new table won't compile until it's listed here.
-    State { matrices, results, tests, last_version: _ } = after
+    State { matrices, results, tests, last_version } = after
     is_maintainer = tx.role >= access.maintainer
 
     tx.guard_rule(
@@ -198,8 +223,29 @@ pub State is saved_state.Stored {
     )
     proved require kept_listed
 
+    // A version that stayed the same, or came back, would let a stale change through.
+    kept_matrix_version = tx.keeps_rule(
+      "a changed matrix has a higher version",
+      matrices.all_changes(
+        before.matrices,
+        (_, _, _) => after.matrix_version() > before.matrix_version(),
+      ),
+    )
+    proved require kept_matrix_version
+
+    kept_versions = tx.keeps_rule(
+      "changed rules have a new version",
+      last_version >= before.last_version
+        and tests.all_changes(before.tests, (_, _, now) => match now {
+          none => true
+          some(accepted) =>
+            accepted == Accepted {} or before.last_version < accepted.version <= last_version
+        }),
+    )
+    proved require kept_versions
+
     if not tx.skips_proof {
-      proved require if before.is_valid() { after.is_valid() }
+      proved require if before.is_valid() { after.is_valid() and after.follows(before) }
     }
   }
 }

@@ -16,14 +16,14 @@ fn is_allowed(role: Int, make_edit: fn(edit State)) -> Bool {
 // a.js has failed on a Mac at revisions 1 and 2.
 fn sample() -> State {
   var state = State {}
-  state.set_matrix(Frozen.of(matrix_of("os=linux|mac")))
+  expect state.set_matrix(0, Frozen.of(matrix_of("os=linux|mac")))
   for revision in 1..=2 { _ = state.record("a.js", "os=mac", revision, :failed) }
   state
 }
 
 test "only a maintainer changes the matrix" {
   role = each(access.developer, access.builder, access.maintainer)
-  expect is_allowed(role, state => state.set_matrix(Frozen.of(Matrix.empty())))
+  expect is_allowed(role, state => { expect state.set_matrix(0, Frozen.of(Matrix.empty())) })
     == (role == access.maintainer)
 }
 
@@ -33,9 +33,13 @@ test "a developer can't change results" {
     == (role != access.developer)
 }
 
+fn accept_failing(edit state: State, version: Int, when: Str = "") {
+  state.tests.put("a.js", Accepted { version, set: rule_set([failing(when)]) })
+}
+
 test "only a maintainer changes accepted rules" {
   role = each(access.developer, access.builder, access.maintainer)
-  expect is_allowed(role, state => state.accept("a.js", 1, rule_set([failing("")])))
+  expect is_allowed(role, state => accept_failing(edit state, state.new_version()))
     == (role == access.maintainer)
 }
 
@@ -88,4 +92,31 @@ test "a builder may add an outcome, and push a revision out with ten newer ones"
     for revision in 3..=11 { _ = state.record("a.js", "os=mac", revision, :passed) }
     expect state.history("a.js", "os=mac").runs.last()?.revision == 2
   }) is none
+}
+
+test "a changed matrix has a higher version" {
+  version = each(0, 1, 2)
+  broken = broken_rule(sample(), access.maintainer, state => {
+    state.matrices.remove(1)
+    state.matrices.put(version, Frozen.of(matrix_of("os=linux|mac|win")))
+  })
+
+  expect broken == if version == 2 { none } else { "a changed matrix has a higher version" }
+}
+
+test "changed rules have a new version" {
+  var before = sample()
+  before.last_version = 5
+  accept_failing(edit before, 3)
+
+  // The counter is about to be 6, so 7 would be given out again.
+  version = each(0, 3, 5, 6, 7)
+  broken = broken_rule(before, access.maintainer, state => {
+    _ = state.new_version()
+    accept_failing(edit state, version, "os=mac")
+  })
+
+  expect broken == if version == 6 { none } else { "changed rules have a new version" }
+  expect broken_rule(before, access.maintainer, state => state.last_version = 4)
+    == "changed rules have a new version"
 }
