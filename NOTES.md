@@ -5,6 +5,7 @@
 - **Which revision is newer?** A commit hash doesn't say, and results arrive out of order. So a revision is a number that grows, such as a commit's position on the main branch. There is one line of history, with no branches.
 - **Does a test stay unreliable for ever?** One lucky pass shouldn't clear it, and a real fix should. We call it unreliable on a configuration until ten newer revisions have run there without both a pass and a failure.
 - **What do earlier results say about a new dimension?** The maintainer gives it a default, which is the value that the builds had until then. Its other values were never run, so the rules extend to them as guesses, and a change is proposed as soon as a result disagrees.
+- **Does forgetting a test overwrite another maintainer's change?** It removes the test's accepted rules, so we say that it does. `DELETE /test` needs their `version`, unless that's 0, and otherwise gets 409.
 
 ## Rules that must always hold
 1. Proposed rules reproduce every observed outcome exactly.
@@ -15,7 +16,9 @@
    - A result is `too_old` exactly when ten newer revisions are already kept there. Its posting still gets 200, and that result changes nothing.
    - Any other result is `recorded`. It stays until ten newer revisions are kept there, or a maintainer retracts it or forgets the test. A late one never pushes out a newer one.
    - The order in which results arrive doesn't change which are kept, unless a retraction comes between them. That makes room for an older revision, but doesn't bring back a result that was pushed out or too old.
-6. Only maintainers change the dimensions or the accepted rules, and none overwrites another's change unseen.
+6. Only maintainers change the dimensions or the accepted rules, and none overwrites another's change unseen: to replace either, or to forget a test, they name the version that it has. A test that's been forgotten is at version 0 again, with no rules.
+7. Only maintainers remove or rewrite results. A builder only adds them, and a developer changes nothing.
+8. A stored history has at least one run, and every test that has results is among those that the lists go through.
 
 ## Other rules
 - Results are judged by the accepted rules alone. A proposal changes nothing until a maintainer accepts it, and a maintainer may accept rules that the results contradict.

@@ -44,7 +44,7 @@ It listens on `HOST`:`PORT` (127.0.0.1:8080), and saves in the folder `DATA` (da
 | `GET /expectations` | developer | The accepted rules |
 | `GET /unreliable` | developer | The unreliable tests, and where |
 | `POST /retractions` | maintainer | Takes back the results of a `revision` on a `configuration` |
-| `DELETE /test?name=` | maintainer | Forgets a test's results and rules |
+| `DELETE /test?name=&version=` | maintainer | Forgets a test's results and rules. `version` is that of those rules, and may be left out if it's 0 |
 
 A rule is `{"expect": "failing", "when": {"os": ["linux", "mac"], "mode": ["debug"]}}`, or expects `unreliable`, which allows both outcomes. A test is expected to pass where no rule applies. In a reply, `guesses` counts the configurations of a rule or a test on which the test never ran.
 

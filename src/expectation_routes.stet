@@ -5,7 +5,7 @@ import server/http { Request, Response }
 import server/verbs { Verbs }
 import ./access { Maintainer }
 import ./rules { Rule, RuleSet }
-import ./state { Accepted, database, State, TestName }
+import ./state { Accepted, database, stale_rules, State, TestName }
 
 pub fn add_routes(edit router: http.Router<Text>) {
   // Other fields are ignored, so that a page of proposals can be sent back as it is. Looking
@@ -61,8 +61,7 @@ fn replace_all(edit state: State, tests: [Replacement], sets: [RuleSet]) -> Int 
     invariant has_replaced(state, old state, tests[..i], sets, version)
 
     if not state.accept(replacement.name, replacement.version, Accepted { version, set: sets[i] }) {
-      stale = error.conflict("isn't the version of the test's accepted rules", code: "stale")
-      fail error.with_field(stale, "tests[{i}].version")
+      fail stale_rules("tests[{i}].version")
     }
 
     for j, rule in replacement.rules {

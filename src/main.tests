@@ -440,14 +440,45 @@ test "a forgotten test loses its results and rules, and no other test does" with
   with_matrix(() => {
     for name in ["a.js", "a.json"] { _ = post(1, mac_debug, name, "failed") }
     accept_proposal("a.js")
-    expect builder().delete("/test?name=a.js").status() == 403
-    expect maintainer().delete("/test?name=a.js").status() == 204
-    expect maintainer().delete("/test?name=a.js").status() == 404
+    expect builder().delete("/test?name=a.js&version=1").status() == 403
+    expect maintainer().delete("/test?name=a.js&version=1").status() == 204
+    expect maintainer().delete("/test?name=a.js&version=1").status() == 404
     expect ask(mac_debug, "a.js", "failed").json_at("results.0.is_guess") == "true"
     expect report("a.json").text_at("configurations.2.observed") == "failing"
 
     // Its earlier version isn't given to its new rules.
     expect accept("a.js", 0, []).int_at("version") == 2
+
+    // A test that has never had rules needs no version.
+    expect maintainer().delete("/test?name=a.json").status() == 204
+  })
+}
+
+test "forgetting a test doesn't remove rules that were accepted unseen" with scenarios {
+  with_matrix(() => {
+    _ = post(1, mac_debug, "a.js", "failed")
+    expect report("a.js").int_at("version") == 0
+    expect accept("a.js", 0, [failing("os=mac")]).int_at("version") == 1
+    expect maintainer().delete("/test?name=a.js").status() == 409
+
+    expect accept("a.js", 1, [failing("")]).int_at("version") == 2
+    expect maintainer().delete("/test?name=a.js&version=1").text_at("error") == "stale"
+    expect report("a.js").text_at("configurations.2.observed") == "failing"
+    expect maintainer().delete("/test?name=a.js&version=2").status() == 204
+  })
+}
+
+test "of a maintainer who forgets a test and one who replaces its rules, one is refused"
+    with scenarios {
+  with_matrix(() => {
+    _ = accept("a.js", 0, [failing("os=mac")])
+    statuses = simulate(only: [], () => tasks.map_index(2, i => if i == 0 {
+      maintainer().delete("/test?name=a.js&version=1").status()
+    } else {
+      accept("a.js", 1, [failing("")]).status()
+    }))
+
+    expect statuses == if report("a.js").status() == 404 { [204, 409] } else { [409, 200] }
   })
 }
 
@@ -549,7 +580,7 @@ fn set_up_team(name: Str) -> Customer {
   _ = ask(mac_debug, "{name}.js", "failed")
   _ = post(3, mac_release, "{name}-old.js", "failed")
   _ = maintainer().post("/retractions", retraction(3, mac_release))
-  _ = maintainer().delete("/test?name={name}-old.js")
+  _ = maintainer().delete("/test?name={name}-old.js&version=0")
 
   Customer {
     people: [maintainer(), builder(), developer()],

@@ -1,6 +1,7 @@
 // The stored data, and the rules that every change to it follows.
 part proofs/state
 
+import error
 import server/saved_state { Tx }
 import server/store
 import ./access
@@ -137,19 +138,22 @@ pub fn State.retract(edit self, name: Str, key: Str, revision: Revision) {
   }
 }
 
-// Removes a test's results and rules.
-pub fn State.forget(edit self, name: Str) {
+// Removes a test's results and rules. Returns false if `seen` isn't the version of those rules.
+pub fn State.forget(edit self, name: Str, seen: Int) -> Bool {
+  claim result == (seen == (old self).accepted(name).version)
+  claim if result { @tests.row(name) is none } else { identical(self, old self) }
+  claim @tests.differs_only_at(old @tests, name)
   claim every other: Text {
     every key: ConfigurationKey {
       @results.row((other, key))
-        == if other == name { none } else { (old @results).row((other, key)) }
+        == if result and other == name { none } else { (old @results).row((other, key)) }
     }
   }
 
-  claim @tests.row(name) is none and @tests.differs_only_at(old @tests, name)
-
+  if seen != @accepted(name).version { return false }
   _ = @results.remove_range(:under(name))
   @tests.remove(name)
+  true
 }
 
 pub fn State.accepted(self, name: Str) -> Accepted { @tests.get(name) else Accepted {} }
@@ -169,6 +173,12 @@ pub fn State.accept(edit self, name: TestName, seen: Int, take accepted: Accepte
   if seen != @accepted(name).version { return false }
   @tests.put(name, accepted)
   true
+}
+
+// The refusal for a request whose `field` has a stale version of a test's rules.
+pub fn stale_rules(field: Str) -> error.Error {
+  stale = error.conflict("isn't the version of the test's accepted rules", code: "stale")
+  error.with_field(stale, field)
 }
 
 pub State is saved_state.Stored {

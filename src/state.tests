@@ -61,7 +61,8 @@ test "a test that has results is listed" {
     state.results.put(("b.js", "os=mac"), state.history("a.js", "os=mac"))
   }) == "a test that has results is listed"
 
-  expect broken_rule(sample(), access.maintainer, state => state.forget("a.js")) is none
+  expect broken_rule(sample(), access.maintainer, state => { expect state.forget("a.js", 0) })
+    is none
 }
 
 fn put_history(edit state: State, results: [(Revision, Outcome)]) {

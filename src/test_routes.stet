@@ -9,7 +9,7 @@ import ./history { Behavior, Run }
 import ./outlook { Outlook }
 import ./proposal { propose }
 import ./selector { Configuration }
-import ./state { database, State, TestName }
+import ./state { database, stale_rules, State, TestName }
 import ./views { Proposal, RuleView, rule_views }
 
 pub fn add_routes(edit router: http.Router<Text>) {
@@ -74,12 +74,15 @@ fn report(state: State, name: Str) -> Report {
   }
 }
 
+// `version` is that of the accepted rules which go with the test, and is 0 if it has never had any.
+data Forgotten is http.Query { name: TestName, version: Int = 0 }
+
 // For a test that has been deleted or renamed.
-fn forget(caller: Maintainer, request: Request, named: Named) -> Response {
+fn forget(caller: Maintainer, request: Request, forgotten: Forgotten) -> Response {
   database.write(request, caller, (state, tx) => {
-    if not state.tests.has(named.name) { fail error.not_found() }
+    if not state.tests.has(forgotten.name) { fail error.not_found() }
     tx.allow_when_full()
-    state.forget(named.name)
+    if not state.forget(forgotten.name, forgotten.version) { fail stale_rules("version") }
     http.empty(204)
   })
 }
