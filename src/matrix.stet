@@ -1,4 +1,6 @@
 // The build matrix: the dimensions along which builds differ, and the combinations that exist.
+part proofs/matrix
+
 import error
 import json { Json }
 import server/store
@@ -34,6 +36,39 @@ pub type Matrix {
 
 pub Matrix is store.Row
 
+// Each configuration has a value for each dimension and for no other, and is under its own key.
+pub spec fn Matrix.is_sound(self) -> Bool {
+  every key, configuration in @configurations {
+    is_whole(configuration.value, @dimensions) and is_key(key, @dimensions, configuration.value)
+  }
+}
+
+spec fn is_whole(configuration: Configuration, dimensions: [Dimension]) -> Bool {
+  (every dimension in dimensions { configuration.has(dimension.name) })
+    and every name, _ in configuration {
+      any dimension in dimensions { dimension.name == name }
+    }
+}
+
+// Returns true if `configuration` has the values that are given, and the defaults for the rest.
+pub spec fn Matrix.means(self, given: Configuration, configuration: Configuration) -> Bool {
+  every dimension in @dimensions {
+    configuration.get(dimension.name) == (given.get(dimension.name) else dimension.default)
+  }
+}
+
+// No dimension has gone or changed its default, and each new one has a default.
+pub spec fn Matrix.continues(self, earlier: Matrix) -> Bool {
+  (every before in earlier.dimensions {
+    any after in @dimensions {
+      after.name == before.name and after.default == before.default
+    }
+  })
+    and every after in @dimensions {
+      after.default is not none or any before in earlier.dimensions { before.name == after.name }
+    }
+}
+
 pub fn Matrix.empty() -> Matrix { Matrix {} }
 
 pub fn Matrix.new(
@@ -41,18 +76,27 @@ pub fn Matrix.new(
   combinations: Combinations,
   excluded: Exclusions,
 ) -> Matrix {
+  claim if succeeds {
+    result.is_sound() and identical(result.dimensions, dimensions)
+  }
+
   var matrix = Matrix { dimensions, combinations, excluded }
   for i, selector in combinations { matrix.check_names(selector, "combinations[{i}]") }
   for i, selector in excluded { matrix.check_names(selector, "excluded[{i}]") }
 
   var room = max_before_exclusions
   for selector in combinations {
+    invariant matrix.is_sound()
+
     choices = dimensions.map(each => (each.name, selector.get(each.name) else each.values))
     count = count_within(choices, room)
     room -= count
     for number in 0..count {
+      invariant matrix.is_sound()
+
       configuration = nth_configuration(choices, count, number)
       if excluded.any(exclusion => matches(exclusion, configuration)) { continue }
+      prove is_whole(configuration, dimensions)
       key = matrix.key(configuration)
       matrix.configurations[key] = Frozen.of(configuration)
       if matrix.configurations.size > max_configurations {
@@ -86,8 +130,16 @@ fn count_within(choices: [(Name, Values)], room: Int) -> Int {
 // The last dimension changes fastest, as an odometer's last digit does. They're made one at a time,
 // since most may be excluded.
 fn nth_configuration(choices: [(Name, Values)], count: Int, number: Int) -> Configuration {
+  claim every name: Name {
+    result.has(name) == any choice in choices { choice.0 == name }
+  }
+
   var configuration: Configuration = Map(), stride = count
-  for (name, values) in choices {
+  for at, (name, values) in choices {
+    invariant every each: Name {
+      configuration.has(each) == any choice in choices[..at] { choice.0 == each }
+    }
+
     stride /= values.size
     configuration[name] = values[number / stride % values.size]
   }
@@ -96,35 +148,64 @@ fn nth_configuration(choices: [(Name, Values)], count: Int, number: Int) -> Conf
 }
 
 fn Matrix.key(self, configuration: Configuration) -> ConfigurationKey {
+  claim is_key(result, @dimensions, configuration)
+
   named = @dimensions.filter_map(dimension => {
     value = configuration[dimension.name]
     if value == dimension.default { none } else { "{dimension.name}={value}" }
   })
 
-  named.sorted().join(",")
+  prove identical(named, labels_of(@dimensions, configuration))
+  proof names_differ(@dimensions)
+  proof labels_differ(@dimensions, configuration)
+  prove are_labels(named, @dimensions, configuration)
+  in_order = named.sorted()
+  proof joins_into_key(in_order, @dimensions, configuration)
+  in_order.join(",")
 }
 
 // Finds the configuration that a caller means, who may leave out a dimension that has a default.
 pub fn Matrix.resolve(self, given: Configuration) -> (ConfigurationKey, Frozen<Configuration>) {
+  claim if succeeds { identical(@configurations.get(result.0), some(result.1)) }
+  claim if succeeds and @is_sound() { @means(given, result.1.value) }
+
   for name, value in given { @check_value(name, value, "configuration") }
 
   var whole = copy given
-  for dimension in @dimensions {
+  proof names_differ(@dimensions)
+  for at, dimension in @dimensions {
+    invariant every i, each in @dimensions {
+      whole.get(each.name)
+        == if i < at { given.get(each.name) else each.default } else { given.get(each.name) }
+    }
+
     if whole.has(dimension.name) { continue }
     whole[dimension.name] =
       dimension.default else fail invalid("configuration.{dimension.name}", "is needed")
   }
 
   key = @key(whole)
-  (
-    key,
-    @configurations.get(key) else fail invalid("configuration", "isn't a combination that exists"),
-  )
+  found =
+    @configurations.get(key) else fail invalid("configuration", "isn't a combination that exists")
+  prove if @is_sound() { @means(given, found.value) } by {
+    prove is_key(key, @dimensions, found.value)
+    prove every dimension in @dimensions {
+      whole.get(dimension.name) == found.value.get(dimension.name)
+    } by {
+      key_gives_value(key, @dimensions, whole, dimension)
+      key_gives_value(key, @dimensions, found.value, dimension)
+    }
+  }
+
+  (key, found)
 }
 
 // Returns why results that were posted under `earlier` couldn't be read under this matrix, or none
 // if each would still be about the build that ran it.
 pub fn Matrix.misreads(self, earlier: Matrix) -> error.Sentence? {
+  claim (result is none) == @continues(earlier)
+
+  proof names_differ(@dimensions)
   for before in earlier.dimensions {
     after =
       @dimension(before.name) else return "a dimension can't be removed once there are results"

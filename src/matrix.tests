@@ -62,3 +62,49 @@ test "a matrix may grow, but not so that earlier results mean something else" {
     expect matrix_of(refused).misreads(earlier) is not none
   }
 }
+
+// For each of three dimensions, a bit for each of its three values that's allowed. 0 leaves it out.
+type Mask = Int where 0 <= it < 8
+type Masks = List<[Mask; 3]> where it.size <= 4
+
+fn selector_with(masks: [Mask; 3]) -> Selector {
+  words = [0, 1, 2].filter(i => masks[i] != 0).map(i => {
+    "d{i}={[0, 1, 2].filter(bit => ((masks[i] >> bit) & 1) == 1).map(bit => "{bit}").join("|")}"
+  })
+
+  selector_of(words.join(" "))
+}
+
+fn allows(masks: [Mask; 3], values: [Int; 3]) -> Bool {
+  [0, 1, 2].all(i => masks[i] == 0 or ((masks[i] >> values[i]) & 1) == 1)
+}
+
+test "a configuration exists and is found exactly if it's listed and not excluded" (
+  listed: Masks,
+  excluded: Masks,
+) {
+  matrix = Matrix(
+    matrix_of("d2=0|1*|2 d0=0|1|2 d1=0*|1|2").dimensions,
+    listed.map(masks => selector_with(masks)),
+    excluded.map(masks => selector_with(masks)),
+  )
+
+  var count = 0
+  for number in 0..27 {
+    values = [number / 9, number / 3 % 3, number % 3]
+    configuration = configuration_of("d0={values[0]} d1={values[1]} d2={values[2]}")
+    if listed.any(masks => allows(masks, values))
+        and not excluded.any(masks => allows(masks, values)) {
+      expect matrix.resolve(configuration).1.value == configuration
+      count += 1
+    } else {
+      expect matrix.resolve(configuration) fails error.Error { status: 400, .. }
+    }
+  }
+
+  expect matrix.configurations.size == count
+}
+
+test "names that run together still have different keys" {
+  expect matrix_of("a=b|bc*|c ab=b*|bc|c a.b=a|b").configurations.size == 18
+}
