@@ -19,6 +19,7 @@
 6. Only maintainers change the dimensions or the accepted rules, and none overwrites another's change unseen: to replace either, or to forget a test, they name the version that it has. A test that's been forgotten is at version 0 again, with no rules.
 7. Only maintainers remove or rewrite results. A builder only adds them, and a developer changes nothing.
 8. A stored history has at least one run, and every test that has results is among those that the lists go through.
+9. Two different configurations never share stored results, and a configuration keeps its own as the matrix changes.
 
 ## Other rules
 - Results are judged by the accepted rules alone. A proposal changes nothing until a maintainer accepts it, and a maintainer may accept rules that the results contradict.

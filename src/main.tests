@@ -217,6 +217,24 @@ test "earlier results stand for a new dimension's default, and its other values 
   })
 }
 
+test "a first result that races with a new default is never taken for another build"
+    with scenarios {
+  with_server(() => {
+    _ = define(0, [os, mode, asan])
+    statuses = simulate(only: [], () => tasks.map_index(2, i => if i == 0 {
+      post(1, "{linux_debug} asan=off", "a.js", "failed").status()
+    } else {
+      define(1, [os, mode, asan.replace(`"default":"off"`, `"default":"on"`)]).status()
+    }))
+
+    expect statuses == [200, 200] or statuses == [200, 409]
+    shown = report("a.js")
+    expect shown.text_at("configurations.0.configuration.asan") == "off"
+    expect shown.text_at("configurations.0.observed") == "failing"
+    expect shown.json_at("configurations.1.is_guess") == "true"
+  })
+}
+
 fn replacement(name: Str, version: Int, rules: List<Rule>) -> Text {
   json.object().put("test", name).put("version", version).put("rules", rules).finish()
 }

@@ -111,6 +111,19 @@ pub fn Matrix.new(
   matrix
 }
 
+// A new matrix on its way to the store, which proofs know to be sound even once it has come out of
+// `request.compute`. A claim on Matrix itself would be tested on every stored one at each start.
+pub type SoundMatrix { pub readonly matrix: Frozen<Matrix> }
+  claim @matrix.value.is_sound()
+
+pub fn SoundMatrix.new(
+  dimensions: Dimensions,
+  combinations: Combinations,
+  excluded: Exclusions,
+) -> SoundMatrix {
+  SoundMatrix { matrix: Frozen.of(Matrix(dimensions, combinations, excluded)) }
+}
+
 // Counts the ways to choose a value for each dimension, or fails if there are more than `room`.
 fn count_within(choices: [(Name, Values)], room: Int) -> Int {
   var count = 1

@@ -4,7 +4,7 @@ import json { Json }
 import server/http { Request, Response }
 import server/verbs { Verbs }
 import ./access { Developer, Maintainer }
-import ./matrix { Combinations, Dimensions, Exclusions, Matrix }
+import ./matrix { Combinations, Dimensions, Exclusions, SoundMatrix }
 import ./selector { Configuration }
 import ./state { database, State }
 
@@ -46,7 +46,7 @@ fn list_configurations(_: Developer, request: Request) -> ConfigurationList {
 
 fn define(caller: Maintainer, request: Request, definition: Definition) -> Response {
   defined = request.compute(() => {
-    Frozen.of(Matrix(definition.dimensions, definition.combinations, definition.excluded))
+    SoundMatrix(definition.dimensions, definition.combinations, definition.excluded)
   })
 
   database.write(request, caller, (state, _) => {
@@ -55,17 +55,18 @@ fn define(caller: Maintainer, request: Request, definition: Definition) -> Respo
   })
 }
 
-fn redefine(edit state: State, seen: Int, defined: Frozen<Matrix>) {
+fn redefine(edit state: State, seen: Int, defined: SoundMatrix) {
   claim if succeeds {
-    seen == (old state).current_version() and identical(state.current_matrix(), defined.value)
+    seen == (old state).current_version()
+      and identical(state.current_matrix(), defined.matrix.value)
   }
 
   earlier = state.matrix()
-  if not state.set_matrix(seen, defined) {
+  if not state.set_matrix(seen, defined.matrix) {
     fail error.conflict("the matrix is now at version {state.matrix_version()}", code: "stale")
   }
 
-  if state.results.size() > 0 and defined.misreads(earlier) is some(reason) {
+  if state.results.size() > 0 and defined.matrix.misreads(earlier) is some(reason) {
     fail error.conflict(reason, code: "has_results")
   }
 }

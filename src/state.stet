@@ -233,6 +233,26 @@ pub State is saved_state.Stored {
     )
     proved require kept_listed
 
+    current = after.matrix()
+    kept_keys = tx.keeps_rule(
+      "a new history is for a configuration that exists",
+      results.all_changes(
+        before.results,
+        ((_, key), was, _) => was is not none or current.configurations.has(key),
+      ),
+    )
+    proved require kept_keys
+
+    kept_meaning = tx.keeps_rule(
+      "stored results stay about the builds that ran them",
+      before.results.size() == 0
+        or matrices.all_changes(
+          before.matrices,
+          (_, _, _) => current.misreads(before.matrix()) is none,
+        ),
+    )
+    proved require kept_meaning
+
     // A version that stayed the same, or came back, would let a stale change through.
     kept_matrix_version = tx.keeps_rule(
       "a changed matrix has a higher version",

@@ -29,8 +29,8 @@ test "only a maintainer changes the matrix" {
 
 test "a developer can't change results" {
   role = each(access.developer, access.builder, access.maintainer)
-  expect is_allowed(role, state => { _ = state.record("a.js", "os=mac", 1, :failed) })
-    == (role != access.developer)
+  expect broken_rule(sample(), role, state => { _ = state.record("b.js", "os=mac", 1, :failed) })
+    == if role == access.developer { "a developer can't change results" } else { none }
 }
 
 fn accept_failing(edit state: State, version: Int, when: Str = "") {
@@ -120,4 +120,30 @@ test "changed rules have a new version" {
   expect broken == if version == 6 { none } else { "changed rules have a new version" }
   expect broken_rule(before, access.maintainer, state => state.last_version = 4)
     == "changed rules have a new version"
+}
+
+test "a new history is for a configuration that exists" {
+  key = each("os=linux", "os=win", "")
+  expect broken_rule(sample(), access.builder, state => {
+    _ = state.record("a.js", key, 1, :failed)
+  }) == if key == "os=linux" { none } else { "a new history is for a configuration that exists" }
+}
+
+test "stored results stay about the builds that ran them" {
+  (text, is_fair) = each(
+    ("os=linux", true),
+    ("asan=off*|on os=linux|mac", true),
+    ("asan=off|on os=linux|mac", false),
+    ("os=linux|mac*", false),
+    ("cpu=arm*", false),
+  )
+
+  later = Frozen.of(matrix_of(text))
+  var before = sample()
+  expect broken_rule(before, access.maintainer, state => { expect state.set_matrix(1, later) })
+    == if is_fair { none } else { "stored results stay about the builds that ran them" }
+
+  expect before.forget("a.js", 0)
+  expect broken_rule(before, access.maintainer, state => { expect state.set_matrix(1, later) })
+    is none
 }

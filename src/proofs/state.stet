@@ -2,7 +2,9 @@
 // change keeps the data valid, and that what it leaves follows what it found.
 part of state
 
-pub spec fn State.is_valid(self) -> Bool { @has_valid_results() and @has_valid_versions() }
+pub spec fn State.is_valid(self) -> Bool {
+  @current_matrix().is_sound() and @has_valid_results() and @has_valid_versions()
+}
 
 spec fn State.has_valid_results(self) -> Bool {
   every name: Text {
