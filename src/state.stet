@@ -82,19 +82,59 @@ pub fn State.history(self, name: Str, key: Str) -> History {
 
 // What a test did on each configuration that exists, and on which it ran.
 pub fn State.observations(self, name: Str) -> List<Observation> {
-  current = @matrix()
-  @results.all().under(name).filter_map(row => {
-    configuration = try current.configurations.get(row.key().1)
-    Observation {
-      configuration,
-      behavior: row.value().behavior() else panic("a stored history has a run"),
+  claim every key, configuration in @current_matrix().configurations {
+    if @history(name, key).behavior() is some(behavior) {
+      any seen in result { identical(seen, Observation { configuration, behavior }) }
     }
-  })
+  }
+
+  claim every seen in result {
+    any key, configuration in @current_matrix().configurations {
+      identical(seen.configuration, configuration)
+        and @history(name, key).behavior() == seen.behavior
+    }
+  }
+
+  current = @matrix()
+  var found = List<Observation>()
+  for row in @results.all().under(name) {
+    invariant every key, configuration in current.configurations {
+      if @results.row((name, key)) is some(recent) and _rest.rows_left().get((name, key)) is none {
+        any seen in found {
+          identical(seen.configuration, configuration) and recent.behavior() == seen.behavior
+        }
+      }
+    }
+
+    invariant every seen in found {
+      any key, configuration in current.configurations {
+        identical(seen.configuration, configuration)
+          and @history(name, key).behavior() == seen.behavior
+      }
+    }
+
+    configuration = current.configurations.get(row.key().1) else continue
+    behavior = row.value().behavior() else panic("a stored history has a run")
+    found.push(Observation { configuration, behavior })
+  }
+
+  found
+}
+
+// Each configuration that exists, once, unless the test has a result there.
+pub spec fn State.guesses(self, name: Str) -> List<Frozen<Configuration>> {
+  @current_matrix().configurations
+    .entry_list()
+    .filter(entry => @history(name, entry.key).runs.is_empty())
+    .map(entry => entry.value)
 }
 
 // The other configurations that exist.
 pub fn State.never_run(self, name: Str) -> List<Frozen<Configuration>> {
-  has_run = Set.of(@results.all().under(name).map(row => row.key().1))
+  claim if @is_valid() { identical(result, @guesses(name)) }
+
+  has_run = Set.of(@results.all().under(name).keys().map(key => key.1))
+  prove every key: ConfigurationKey { has_run.has(key) == (@results.row((name, key)) is not none) }
   @matrix().configurations.filter((key, _) => not has_run.has(key)).values()
 }
 
