@@ -6,9 +6,10 @@ import server/http { Request }
 import server/verbs { Verbs }
 import ./access { Developer }
 import ./proposal { propose }
+import ./rules { equal_sets_say_the_same }
 import ./selector { Configuration }
 import ./state { Accepted, database, State }
-import ./views { Proposal, RuleView, rule_views }
+import ./views { is_right_for, Proposal, RuleView, rule_views, shows }
 
 pub fn add_routes(edit router: http.Router<Text>) {
   router.read("GET /proposals", list_proposals)
@@ -54,41 +55,84 @@ fn page_of<Item: Owned>(
 }
 
 fn list_proposals(_: Developer, request: Request, wanted: Wanted) -> Page<Proposal> {
-  database.read(request, state => page_of(state, wanted, (name, accepted) => {
-    proposed = propose(state.matrix().value, state.observations(name), accepted.set)
-    change = if proposed == accepted.set {
-      none
-    } else {
-      some(Proposal(name, accepted, proposed, state.never_run(name)))
-    }
+  database.read(
+    request,
+    state => page_of(state, wanted, (name, accepted) => proposal_for(state, name, accepted)),
+  )
+}
 
-    (change, accepted.set.rules.size + proposed.rules.size)
-  }))
+fn proposal_for(state: State, name: Str, accepted: Accepted) -> (Proposal?, Int) {
+  proved require identical(accepted, state.accepted(name))
+  claim if state.is_valid() { is_right_for(result.0, state, name) }
+
+  proposed = propose(state.matrix().value, state.observations(name), accepted.set)
+  prove state.is_reproduced_by(name, proposed)
+  proof equal_sets_say_the_same(proposed, accepted.set)
+  change = if proposed == accepted.set {
+    none
+  } else {
+    some(Proposal(name, accepted, proposed, state.never_run(name)))
+  }
+
+  (change, accepted.set.rules.size + proposed.rules.size)
 }
 
 data Expectations { name: Text, version: Int, rules: List<RuleView>, guesses: Int }
 Expectations is Json { name as "test" }
 
 fn list_expectations(_: Developer, request: Request, wanted: Wanted) -> Page<Expectations> {
-  database.read(request, state => page_of<Expectations>(state, wanted, (name, accepted) => {
-    if accepted.set.rules.is_empty() { return (none, 0) }
-    never_run = state.never_run(name)
-    rules = rule_views(accepted.set.rules, never_run)
-    (Expectations { name, version: accepted.version, rules, guesses: never_run.size }, rules.size)
-  }))
+  database.read(
+    request,
+    state => page_of(state, wanted, (name, accepted) => expectations_for(state, name, accepted)),
+  )
+}
+
+fn expectations_for(state: State, name: Str, accepted: Accepted) -> (Expectations?, Int) {
+  proved require identical(accepted, state.accepted(name))
+  claim (result.0 is none) == accepted.set.rules.is_empty()
+  claim if state.is_valid() and result.0 is some(shown) {
+    shown.name == name
+      and shown.version == accepted.version
+      and shows(shown.rules, accepted.set.rules, state.guesses(name))
+      and shown.guesses == state.guesses(name).size
+  }
+
+  if accepted.set.rules.is_empty() { return (none, 0) }
+  never_run = state.never_run(name)
+  rules = rule_views(accepted.set.rules, never_run)
+  (Expectations { name, version: accepted.version, rules, guesses: never_run.size }, rules.size)
 }
 
 data Unreliable { name: Text, configurations: List<Frozen<Configuration>> }
 Unreliable is Json { name as "test" }
 
 fn list_unreliable(_: Developer, request: Request, wanted: Wanted) -> Page<Unreliable> {
-  database.read(request, state => page_of<Unreliable>(state, wanted, (name, _) => {
-    configurations = state.observations(name)
-      .filter(seen => seen.behavior is :unreliable)
-      .map(seen => seen.configuration)
-    if configurations.is_empty() { return (none, 0) }
+  database.read(request, state => page_of(state, wanted, (name, _) => unreliable_for(state, name)))
+}
 
-    // A configuration takes as much room in the reply as a rule does.
-    (Unreliable { name, configurations }, configurations.size)
-  }))
+fn unreliable_for(state: State, name: Str) -> (Unreliable?, Int) {
+  claim every key, configuration in state.current_matrix().configurations {
+    if state.history(name, key).behavior() == :unreliable {
+      result.0 is some(shown)
+        and any each in shown.configurations { identical(each, configuration) }
+    }
+  }
+
+  claim if result.0 is some(shown) {
+    shown.name == name
+      and not shown.configurations.is_empty()
+      and every each in shown.configurations {
+        any key, configuration in state.current_matrix().configurations {
+          identical(each, configuration) and state.history(name, key).behavior() == :unreliable
+        }
+      }
+  }
+
+  configurations = state.observations(name)
+    .filter(seen => seen.behavior is :unreliable)
+    .map(seen => seen.configuration)
+  if configurations.is_empty() { return (none, 0) }
+
+  // A configuration takes as much room in the reply as a rule does.
+  (Unreliable { name, configurations }, configurations.size)
 }

@@ -52,6 +52,25 @@ pub spec fn RuleSet.says(self, configuration: Configuration, behavior: Behavior)
   }) and (behavior is :passing or any rule in @rules { selects(rule.when, configuration) })
 }
 
+// `==` ignores the order of a rule's conditions, and so does what the rule says.
+pub proof fn equal_sets_say_the_same(a: RuleSet, b: RuleSet) {
+  claim if a == b {
+    every configuration: Configuration {
+      every behavior: Behavior {
+        a.says(configuration, behavior) == b.says(configuration, behavior)
+      }
+    }
+  }
+
+  if a == b {
+    prove every configuration: Configuration {
+      every i, rule in a.rules {
+        selects(rule.when, configuration) == selects(b.rules[i].when, configuration)
+      }
+    }
+  }
+}
+
 pub fn RuleSet.rule_for(self, configuration: Configuration) -> read Rule? {
   @rules.first_where(rule => matches(rule.when, configuration))
 }

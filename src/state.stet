@@ -121,6 +121,13 @@ pub fn State.observations(self, name: Str) -> List<Observation> {
   found
 }
 
+// On every configuration that exists and on which the test ran, the rules say what it did there.
+pub spec fn State.is_reproduced_by(self, name: Str, set: RuleSet) -> Bool {
+  every key, configuration in @current_matrix().configurations {
+    if @history(name, key).behavior() is some(behavior) { set.says(configuration.value, behavior) }
+  }
+}
+
 // Each configuration that exists, once, unless the test has a result there.
 pub spec fn State.guesses(self, name: Str) -> List<Frozen<Configuration>> {
   @current_matrix().configurations

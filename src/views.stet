@@ -2,13 +2,22 @@
 import format
 import json { Json }
 import ./rules { Rule, RuleSet }
-import ./selector { Configuration, matches }
-import ./state { Accepted }
+import ./selector { Configuration, matches, selects }
+import ./state { Accepted, State }
 
 // `guesses` counts the configurations that the rule applies to, but on which the test never ran.
 pub data RuleView is Json { rule: format.Flat<Rule>, text: Text, guesses: Int }
 
+pub spec fn shows(views: [RuleView], rules: [Rule], guesses: [Frozen<Configuration>]) -> Bool {
+  views.size == rules.size and every i, rule in rules {
+    identical(views[i].rule.value, rule)
+      and views[i].guesses == guesses.count(each => selects(rule.when, each.value))
+  }
+}
+
 pub fn rule_views(rules: [Rule], never_run: [Frozen<Configuration>]) -> List<RuleView> {
+  claim shows(result, rules, never_run)
+
   rules.map(rule => RuleView {
     rule: format.Flat(rule),
     text: rule.describe(),
@@ -35,6 +44,9 @@ pub fn Proposal.new(
   proposed: RuleSet,
   never_run: [Frozen<Configuration>],
 ) -> Proposal {
+  claim result.name == name and result.version == accepted.version
+  claim shows(result.rules, proposed.rules, never_run) and result.guesses == never_run.size
+
   before = Set.of(accepted.set.rules.map(rule => rule.describe()))
   after = Set.of(proposed.rules.map(rule => rule.describe()))
   Proposal {
@@ -45,4 +57,16 @@ pub fn Proposal.new(
     removed: before.difference(after).keys(),
     guesses: never_run.size,
   }
+}
+
+// What a reply says of a test's rules is true of the stored data. With no proposal, the accepted
+// rules already reproduce what it did.
+pub spec fn is_right_for(proposal: Proposal?, state: State, name: Str) -> Bool {
+  made = proposal else return state.is_reproduced_by(name, state.accepted(name).set)
+  made.name == name
+    and made.version == state.accepted(name).version
+    and made.guesses == state.guesses(name).size
+    and any set: RuleSet {
+      shows(made.rules, set.rules, state.guesses(name)) and state.is_reproduced_by(name, set)
+    }
 }
