@@ -153,27 +153,57 @@ data Verdicts is Json { surprises: Int, results: List<Verdict> }
 fn judge(_: Developer, request: Request, question: Question) -> Verdicts {
   database.read(request, state => {
     (key, configuration) = state.matrix().resolve(question.configuration)
-
-    // A test may be listed many times, and its rules may be long, so each is looked up once.
-    var found = Map<Text, (Outlook, Text?)>(), results = List<Verdict>()
-    for TestResult { name, outcome } in question.results {
-      (known, rule) =
-        found.get_or_insert_by(name, () => look_up(state, name, key, configuration.value))
-      results.push(Verdict {
-        name,
-        outcome,
-        is_surprise: known.is_surprised_by(outcome),
-        outlook: format.Flat(known),
-        rule,
-      })
-    }
-
+    results = verdicts_on(state, key, configuration.value, question.results)
     Verdicts { surprises: results.count(verdict => verdict.is_surprise), results }
   })
 }
 
+fn verdicts_on(
+  state: State,
+  key: Str,
+  configuration: Configuration,
+  asked: [TestResult],
+) -> List<Verdict> {
+  claim are_verdicts(result, state, key, configuration, asked)
+
+  // A test may be listed many times, and its rules may be long, so each is looked up once.
+  var found = Map<Text, (Outlook, Text?)>(), verdicts = List<Verdict>()
+  for at, TestResult { name, outcome } in asked {
+    invariant every each, entry in found { state.warrants(entry.0, each, key, configuration) }
+    invariant are_verdicts(verdicts, state, key, configuration, asked[..at])
+
+    (known, rule) = found.get_or_insert_by(name, () => look_up(state, name, key, configuration))
+    verdicts.push(Verdict {
+      name,
+      outcome,
+      is_surprise: known.is_surprised_by(outcome),
+      outlook: format.Flat(known),
+      rule,
+    })
+  }
+
+  verdicts
+}
+
+spec fn are_verdicts(
+  verdicts: [Verdict],
+  state: State,
+  key: Str,
+  configuration: Configuration,
+  asked: [TestResult],
+) -> Bool {
+  verdicts.size == asked.size and every i, verdict in verdicts {
+    verdict.name == asked[i].name
+      and verdict.outcome == asked[i].outcome
+      and state.warrants(verdict.outlook.value, verdict.name, key, configuration)
+      and verdict.is_surprise == verdict.outlook.value.is_surprised_by(verdict.outcome)
+  }
+}
+
 // Returns what to expect, and the words of the rule that says so.
 fn look_up(state: State, name: Str, key: Str, configuration: Configuration) -> (Outlook, Text?) {
+  claim state.warrants(result.0, name, key, configuration)
+
   set = state.accepted(name).set
   (
     Outlook(set, configuration, state.history(name, key)),

@@ -7,6 +7,7 @@ import server/store
 import ./access
 import ./history { History, Outcome, Revision }
 import ./matrix { ConfigurationKey, Matrix }
+import ./outlook { Outlook }
 import ./rules { Observation, RuleSet }
 import ./selector { Configuration }
 
@@ -126,6 +127,19 @@ pub spec fn State.is_reproduced_by(self, name: Str, set: RuleSet) -> Bool {
   every key, configuration in @current_matrix().configurations {
     if @history(name, key).behavior() is some(behavior) { set.says(configuration.value, behavior) }
   }
+}
+
+// What a reply should say of a test on a configuration, which is stored under `key`.
+pub spec fn State.warrants(
+  self,
+  outlook: Outlook,
+  name: Str,
+  key: Str,
+  configuration: Configuration,
+) -> Bool {
+  @accepted(name).set.says(configuration, outlook.expected)
+    and outlook.is_guess == @history(name, key).runs.is_empty()
+    and outlook.observed == @history(name, key).behavior()
 }
 
 // Each configuration that exists, once, unless the test has a result there.

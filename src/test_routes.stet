@@ -8,9 +8,10 @@ import ./access { Developer, Maintainer }
 import ./history { Behavior, Run }
 import ./outlook { Outlook }
 import ./proposal { propose }
+import ./rules { equal_sets_say_the_same }
 import ./selector { Configuration }
 import ./state { database, stale_rules, State, TestName }
-import ./views { Proposal, RuleView, rule_views }
+import ./views { is_right_for, Proposal, RuleView, rule_views, shows }
 
 pub fn add_routes(edit router: http.Router<Text>) {
   router.read("GET /test", show)
@@ -46,10 +47,27 @@ fn show(_: Developer, request: Request, named: Named) -> Report {
 }
 
 fn report(state: State, name: Str) -> Report {
+  claim succeeds == (state.tests.row(name) is not none)
+  claim if succeeds { has_cells(result.configurations, state, name) }
+  claim if succeeds {
+    result.is_unreliable == any key, _ in state.current_matrix().configurations {
+      state.history(name, key).behavior() == :unreliable
+    }
+  }
+
+  claim if succeeds and state.is_valid() {
+    result.version == state.accepted(name).version
+      and shows(result.rules, state.accepted(name).set.rules, state.guesses(name))
+      and is_right_for(result.proposal, state, name)
+  }
+
   accepted = error.found(state.tests.get(name))
   (current, observations, never_run) =
     (state.matrix(), state.observations(name), state.never_run(name))
   proposed = propose(current.value, observations, accepted.set)
+  prove state.is_reproduced_by(name, proposed)
+  proof equal_sets_say_the_same(proposed, accepted.set)
+
   cells = current.configurations.map((key, configuration) => {
     recent = state.history(name, key)
     Cell {
@@ -71,6 +89,18 @@ fn report(state: State, name: Str) -> Report {
       Proposal(name, accepted, proposed, never_run)
     },
     configurations: cells,
+  }
+}
+
+// There's a cell for each configuration that exists, in order.
+spec fn has_cells(cells: [Cell], state: State, name: Str) -> Bool {
+  entries = state.current_matrix().configurations.entry_list()
+  cells.size == entries.size and every i, entry in entries {
+    identical(cells[i].configuration, entry.value)
+      and state.warrants(cells[i].outlook.value, name, entry.key, entry.value.value)
+      and cells[i].runs == state.history(name, entry.key).runs
+      and (cells[i].outlook.value.observed is none
+        or cells[i].outlook.value.observed == cells[i].proposed)
   }
 }
 
