@@ -587,6 +587,122 @@ test "the server agrees with a plain list of results" (actions: Actions) with sc
   })
 }
 
+// One name begins with another, so a careless walk would run on into the wrong test.
+const suite: [Str; 3] = ["a", "a/b", "b"]
+type Member = Int where 0 <= it < 3
+type Machine = Int where 0 <= it < 4
+type WideRevision = Int where 0 <= it < 14
+
+type SuiteAction =
+  | one_run(Member, Machine, WideRevision, Bool)
+  | ten_passes(Member, Machine, SmallRevision)
+  | retract_run(Machine, WideRevision)
+  | forget_test(Member)
+  | toggle_mac
+
+type SuiteActions = List<SuiteAction> where it.size <= 12
+
+// Rule 5 in plain words. Returns false if the result is too old.
+fn model_record(edit kept: List<Posted>, new: Posted) -> Bool {
+  kept.push(new)
+  all = copy kept
+  kept.retain(each => {
+    newer = all.filter(other => other.build == each.build and other.revision > each.revision)
+    Set.of(newer.map(other => other.revision)).size < 10
+  })
+
+  kept.has(new)
+}
+
+fn post_to_both(edit kept: List<Posted>, name: Str, new: Posted, machines: Int) {
+  reply = post(
+    new.revision,
+    build_name(new.build),
+    name,
+    if new.has_passed { "passed" } else { "failed" },
+  )
+  if new.build >= machines {
+    expect reply.status() == 400
+  } else {
+    expect reply.int_at("too_old") == if model_record(edit kept, new) { 0 } else { 1 }
+  }
+}
+
+// Goes through a list one test at a time, and returns each entry's name and one of its numbers.
+fn listed(path: Str, field: Str) -> List<(Text, Int)> {
+  var entries = List<(Text, Int)>(), from = ""
+  loop {
+    page = developer().get("{path}?limit=1&from={from}")
+    for i in 0..page.int_at("tests.size") {
+      entries.push((page.text_at("tests.{i}.test"), page.int_at("tests.{i}.{field}")))
+    }
+
+    if page.json_at("next") == "null" { return entries }
+    from = page.text_at("next")
+  }
+}
+
+test "the lists agree with a plain model, as revisions age and configurations come and go" (
+  actions: SuiteActions,
+) with scenarios {
+  set_time_limit(5m)
+  with_matrix(() => {
+    var kept = List.filled(suite.size, List<Posted>()), machines = 4, version = 1
+    for action in actions {
+      match action {
+        :one_run(member, build, revision, has_passed) => post_to_both(
+          edit kept[member],
+          suite[member],
+          Posted { build, revision, has_passed },
+          machines,
+        )
+        :ten_passes(member, build, first) => for revision in first + 1..=first + 10 {
+          post_to_both(
+            edit kept[member],
+            suite[member],
+            Posted { build, revision, has_passed: true },
+            machines,
+          )
+        }
+        :retract_run(build, revision) => if build < machines {
+          count =
+            kept.count(own => own.any(each => each.build == build and each.revision == revision))
+          expect maintainer()
+              .post("/retractions", retraction(revision, build_name(build)))
+              .int_at("retracted")
+            == count
+          for edit own in kept {
+            own.retain(each => each.build != build or each.revision != revision)
+          }
+        }
+        :forget_test(member) => {
+          _ = maintainer().delete("/test?name={suite[member].percent_encode()}")
+          kept[member].clear()
+        }
+        :toggle_mac => {
+          machines = 6 - machines
+          systems = if machines == 4 { os } else { `{"name":"os","values":["linux"]}` }
+          version = define(version, [mode, systems]).int_at("version")
+        }
+      }
+
+      var proposed = List<(Text, Int)>(), flaky = List<(Text, Int)>()
+      for i, name in suite {
+        behaviors = List.filled_by(machines, build => model_behavior(kept[i], build))
+        if behaviors.any(each => each == "failing" or each == "unreliable") {
+          proposed.push((name, behaviors.count(each => each is none)))
+        }
+
+        count = behaviors.count(each => each == "unreliable")
+        if count > 0 { flaky.push((name, count)) }
+      }
+
+      expect listed("/proposals", "guesses") == proposed
+      expect listed("/unreliable", "configurations.size") == flaky
+    }
+  })
+}
+
 // Gives the next two tests a working request for each route. There's one team, so every name gets
 // the same people.
 fn set_up_team(name: Str) -> Customer {

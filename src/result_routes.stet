@@ -117,12 +117,7 @@ fn retract(caller: Maintainer, request: Request, retraction: Retraction) -> Retr
   revision = retraction.revision
   (key, names) = database.read(request, state => {
     (found, _) = state.matrix().resolve(retraction.configuration)
-    (
-      found,
-      state.tests.all()
-        .keys()
-        .filter(name => state.history(name, found).runs.any(run => run.revision == revision)),
-    )
+    (found, tests_that_ran(state, found, revision))
   })
 
   for batch in names.chunks(batch_size) {
@@ -130,6 +125,18 @@ fn retract(caller: Maintainer, request: Request, retraction: Retraction) -> Retr
   }
 
   Retracted { retracted: names.size }
+}
+
+fn tests_that_ran(state: State, key: Str, revision: Revision) -> List<Text> {
+  claim if state.is_valid() {
+    every name: Text {
+      result.has(name) == any run in state.history(name, key).runs { run.revision == revision }
+    }
+  }
+
+  state.tests.all()
+    .keys()
+    .filter(name => state.history(name, key).runs.any(run => run.revision == revision))
 }
 
 data Question is Json { configuration: Configuration, results: TestResults }
