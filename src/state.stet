@@ -256,7 +256,7 @@ pub State is saved_state.Stored {
 
     tx.guard_rule(
       "a developer can't change results",
-      results.all_changes(before.results, (_, _, _) => tx.role >= access.builder),
+      tx.role >= access.builder or results.all_changes(before.results, (_, _, _) => false),
     )
 
     tx.guard_rule(
@@ -277,32 +277,26 @@ pub State is saved_state.Stored {
       ),
     )
 
-    kept_runs = tx.keeps_rule(
-      "a stored history has a run",
-      results.all_changes(before.results, (_, _, now) => now?.runs.is_empty() != true),
-    )
-    proved require kept_runs
-
-    // The lists and retractions find tests in `tests`, and would miss any other.
-    kept_listed = tx.keeps_rule(
-      "a test that has results is listed",
-      results.all_changes(before.results, ((name, _), was, _) => was is not none or tests.has(name))
-        and tests.all_changes(
-          before.tests,
-          (name, _, now) => now is not none or results.count_under(name) == 0,
-        ),
-    )
-    proved require kept_listed
-
+    // These three share one pass, since a posting changes up to 10,000 rows. The lists and
+    // retractions find tests in `tests`, and would miss any other.
     current = after.matrix()
-    kept_keys = tx.keeps_rule(
-      "a new history is for a configuration that exists",
-      results.all_changes(
-        before.results,
-        ((_, key), was, _) => was is not none or current.configurations.has(key),
+    kept_histories = tx.keeps_rule(
+      "a history has a run, and a new one has a listed test and a configuration that exists",
+      results.all_changes(before.results, ((name, key), was, now) => {
+        now?.runs.is_empty() != true
+          and (was is not none or (tests.has(name) and current.configurations.has(key)))
+      }),
+    )
+    proved require kept_histories
+
+    kept_listed = tx.keeps_rule(
+      "a test that has results stays listed",
+      tests.all_changes(
+        before.tests,
+        (name, _, now) => now is not none or results.count_under(name) == 0,
       ),
     )
-    proved require kept_keys
+    proved require kept_listed
 
     kept_meaning = tx.keeps_rule(
       "stored results stay about the builds that ran them",

@@ -43,12 +43,15 @@ test "only a maintainer changes accepted rules" {
     == (role == access.maintainer)
 }
 
+const history_rule =
+  "a history has a run, and a new one has a listed test and a configuration that exists"
+
 test "a stored history has a run" {
   expect broken_rule(
     sample(),
     access.maintainer,
     state => state.results.put(("a.js", "os=mac"), History()),
-  ) == "a stored history has a run"
+  ) == history_rule
   expect broken_rule(sample(), access.maintainer, state => {
     for revision in 1..=2 { state.retract("a.js", "os=mac", revision) }
   }) is none
@@ -56,10 +59,10 @@ test "a stored history has a run" {
 
 test "a test that has results is listed" {
   expect broken_rule(sample(), access.maintainer, state => state.tests.remove("a.js"))
-    == "a test that has results is listed"
+    == "a test that has results stays listed"
   expect broken_rule(sample(), access.builder, state => {
     state.results.put(("b.js", "os=mac"), state.history("a.js", "os=mac"))
-  }) == "a test that has results is listed"
+  }) == history_rule
 
   expect broken_rule(sample(), access.maintainer, state => { expect state.forget("a.js", 0) })
     is none
@@ -126,7 +129,7 @@ test "a new history is for a configuration that exists" {
   key = each("os=linux", "os=win", "")
   expect broken_rule(sample(), access.builder, state => {
     _ = state.record("a.js", key, 1, :failed)
-  }) == if key == "os=linux" { none } else { "a new history is for a configuration that exists" }
+  }) == if key == "os=linux" { none } else { history_rule }
 }
 
 test "stored results stay about the builds that ran them" {
