@@ -58,8 +58,6 @@ fn replace_all(edit state: State, tests: [Replacement], sets: [RuleSet]) -> Int 
   current = state.matrix()
   version = state.new_version()
   for i, replacement in tests {
-    invariant has_replaced(state, old state, tests[..i], sets, version)
-
     if not state.accept(replacement.name, replacement.version, Accepted { version, set: sets[i] }) {
       fail stale_rules("tests[{i}].version")
     }

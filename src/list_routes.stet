@@ -66,7 +66,6 @@ fn proposal_for(state: State, name: Str, accepted: Accepted) -> (Proposal?, Int)
   claim if state.is_valid() { is_right_for(result.0, state, name) }
 
   proposed = propose(state.matrix().value, state.observations(name), accepted.set)
-  prove state.is_reproduced_by(name, proposed)
   proof equal_sets_say_the_same(proposed, accepted.set)
   change = if proposed == accepted.set {
     none

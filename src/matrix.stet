@@ -92,11 +92,8 @@ pub fn Matrix.new(
     count = count_within(choices, room)
     room -= count
     for number in 0..count {
-      invariant matrix.is_sound()
-
       configuration = nth_configuration(choices, count, number)
       if excluded.any(exclusion => matches(exclusion, configuration)) { continue }
-      prove is_whole(configuration, dimensions)
       key = matrix.key(configuration)
       matrix.configurations[key] = Frozen.of(configuration)
       if matrix.configurations.size > max_configurations {
@@ -169,9 +166,7 @@ fn Matrix.key(self, configuration: Configuration) -> ConfigurationKey {
   })
 
   prove identical(named, labels_of(@dimensions, configuration))
-  proof names_differ(@dimensions)
   proof labels_differ(@dimensions, configuration)
-  prove are_labels(named, @dimensions, configuration)
   in_order = named.sorted()
   proof joins_into_key(in_order, @dimensions, configuration)
   in_order.join(",")
@@ -201,7 +196,6 @@ pub fn Matrix.resolve(self, given: Configuration) -> (ConfigurationKey, Frozen<C
   found =
     @configurations.get(key) else fail invalid("configuration", "isn't a combination that exists")
   prove if @is_sound() { @means(given, found.value) } by {
-    prove is_key(key, @dimensions, found.value)
     prove every dimension in @dimensions {
       whole.get(dimension.name) == found.value.get(dimension.name)
     } by {

@@ -46,8 +46,6 @@ fn record_all(edit state: State, key: Str, revision: Revision, results: [TestRes
       is_too_old(state, name, key, revision) == is_too_old(old state, name, key, revision)
     }
 
-    invariant has_recorded(state, old state, key, revision, results[..at])
-    invariant adds_no_more(state, old state, key, revision, results)
     invariant loses_nothing(state, old state)
     invariant at - recorded
       == results[..at].count(done => is_too_old(old state, done.name, key, revision))
@@ -175,9 +173,8 @@ fn verdicts_on(
 
   // A test may be listed many times, and its rules may be long, so each is looked up once.
   var found = Map<Text, (Outlook, Text?)>(), verdicts = List<Verdict>()
-  for at, TestResult { name, outcome } in asked {
+  for TestResult { name, outcome } in asked {
     invariant every each, entry in found { state.warrants(entry.0, each, key, configuration) }
-    invariant are_verdicts(verdicts, state, key, configuration, asked[..at])
 
     (known, rule) = found.get_or_insert_by(name, () => look_up(state, name, key, configuration))
     verdicts.push(Verdict {

@@ -65,7 +65,6 @@ fn report(state: State, name: Str) -> Report {
   (current, observations, never_run) =
     (state.matrix(), state.observations(name), state.never_run(name))
   proposed = propose(current.value, observations, accepted.set)
-  prove state.is_reproduced_by(name, proposed)
   proof equal_sets_say_the_same(proposed, accepted.set)
 
   cells = current.configurations.map((key, configuration) => {

@@ -17,11 +17,7 @@ fn history_of(results: [Posted]) -> History {
   claim result.sums_up(results)
 
   var history = History()
-  for at, (revision, outcome) in results {
-    invariant history.sums_up(results[..at])
-
-    _ = history.record(revision, outcome)
-  }
+  for (revision, outcome) in results { _ = history.record(revision, outcome) }
 
   history
 }
@@ -40,6 +36,7 @@ pub proof fn order_is_ignored(a: [Posted], b: [Posted], posted: Posted) {
   require every each in a { b.has(each) }, every each in b { a.has(each) }
   claim history_of(a).saw(posted.0, posted.1) == history_of(b).saw(posted.0, posted.1)
 
+  // Each keeps whatever the other does.
   keeps_no_less(history_of(a), history_of(b), a, posted)
   keeps_no_less(history_of(b), history_of(a), a, posted)
 }
@@ -50,10 +47,7 @@ proof fn keeps_no_less(ours: History, theirs: History, results: [Posted], posted
 
   if ours.saw(posted.0, posted.1) and theirs.has_moved_past(posted.0) {
     // Ours would have to hold their ten revisions as well as this one.
-    prove every run in theirs.runs { ours.runs.map(each => each.revision).has(run.revision) } by {
-      prove theirs.saw(run.revision, if run.passed { :passed } else { :failed })
-      prove ours.saw(run.revision, if run.passed { :passed } else { :failed })
-    }
+    prove every run in theirs.runs { ours.runs.map(each => each.revision).has(run.revision) }
 
     pigeonhole(theirs.runs, run => run.revision, ours.runs.map(run => run.revision))
   }

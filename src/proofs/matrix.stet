@@ -28,18 +28,6 @@ spec fn is_key(key: [u8], dimensions: [Dimension], configuration: Configuration)
   ascends(pieces(key)) and are_labels(pieces(key), dimensions, configuration)
 }
 
-proof fn pieces_of_join(labels: [[u8]]) {
-  require every each in labels { each.size > 0 and not each.has(',') }
-  claim pieces(labels.join(",")) == labels
-
-  if labels.size > 1 {
-    pieces_of_join(labels[..labels.size - 1])
-    parts_join(labels[..labels.size - 1].join(","), ',', labels[labels.size - 1])
-  } else if labels.size == 1 {
-    parts_one(labels[0], ',')
-  }
-}
-
 spec fn labels_of(dimensions: [Dimension], configuration: Configuration) -> [[u8]] {
   dimensions.filter_map(dimension => {
     value = try configuration.get(dimension.name)
@@ -53,6 +41,7 @@ proof fn labels_match(name: Name, value: Name, other: Name, other_value: Name) {
     == (name == other and value == other_value)
   claim not label(name, value).has(',')
 
+  // The first `=` is where the name ends.
   joined_parts_match(name, value, '=', other, other_value)
 }
 
@@ -70,17 +59,7 @@ proof fn labels_differ(dimensions: [Dimension], configuration: Configuration) {
         if configuration.get(other.name) is some(theirs) {
           label(other.name, theirs) != label(last.name, value)
         }
-      } by {
-        if configuration.get(other.name) is some(theirs) {
-          labels_match(other.name, theirs, last.name, value)
-        }
       }
-
-      prove labels_of(dimensions, configuration)
-        == labels_of(rest, configuration) + [label(last.name, value)]
-      distinct_push(labels_of(rest, configuration), label(last.name, value), each => each)
-    } else {
-      prove labels_of(dimensions, configuration) == labels_of(rest, configuration)
     }
   }
 }
@@ -93,13 +72,7 @@ proof fn joins_into_key(labels: [[u8]], dimensions: [Dimension], configuration: 
     if configuration.get(dimension.name) is some(value) {
       not label(dimension.name, value).has(',')
     }
-  } by {
-    if configuration.get(dimension.name) is some(value) {
-      labels_match(dimension.name, value, dimension.name, value)
-    }
   }
-
-  pieces_of_join(labels)
 }
 
 // A key says which value a dimension has: the one in its label, or else the default.
@@ -116,7 +89,6 @@ proof fn key_gives_value(
       == (configuration.get(dimension.name) == value and value != dimension.default)
   }
 
-  names_differ(dimensions)
   prove every value: Name {
     if pieces(key).has(label(dimension.name, value)) {
       configuration.get(dimension.name) == value and value != dimension.default
@@ -176,13 +148,11 @@ proof fn same_key_same_build(
   require is_key(key, earlier.dimensions, was), is_key(key, later.dimensions, now)
   claim later.means(was, now)
 
-  names_differ(later.dimensions)
   prove every after in later.dimensions {
     now.get(after.name) == (was.get(after.name) else after.default)
   } by {
     key_gives_value(key, later.dimensions, now, after)
     if earlier.dimensions.first_where(each => each.name == after.name) is some(before) {
-      prove before.default == after.default
       key_gives_value(key, earlier.dimensions, was, before)
     } else if now.get(after.name) is some(value) {
       prove every other in earlier.dimensions {
@@ -213,7 +183,6 @@ proof fn same_build_same_key(
   claim key == later_key
 
   names_differ(later.dimensions)
-  prove every each in pieces(key) { pieces(later_key).has(each) }
   prove every each in pieces(later_key) { pieces(key).has(each) }
   same_members_sorted(pieces(key), pieces(later_key), (a, b) => a.less(b))
   parts_rejoin(key, key.parts(','), ",")
@@ -224,6 +193,4 @@ proof fn same_build_same_key(
 pub proof fn matrix_changes_add_up(first: Matrix, second: Matrix, third: Matrix) {
   require second.continues(first), third.continues(second)
   claim third.continues(first)
-
-  names_differ(third.dimensions)
 }
