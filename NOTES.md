@@ -11,8 +11,8 @@
 1. Proposed rules reproduce every observed outcome exactly.
 2. No configuration gets two conflicting expectations, even one that is added later.
 3. A test is called unreliable on a configuration exactly when a pass and a failure for one revision are both kept there, as rule 5 says. So a pair for a revision that's older than the ten kept counts for nothing.
-4. A configuration on which a test never ran is always reported as a guess.
-5. For each test and configuration, the results of the ten newest revisions are kept, and only those count.
+4. A configuration on which a test never ran is always reported as a guess, and so is one whose kept results have all been retracted.
+5. For each test and configuration, the results of up to ten revisions are kept, and only those count.
    - A result is `too_old` exactly when ten newer revisions are already kept there. Its posting still gets 200, and that result changes nothing.
    - Any other result is `recorded`. It stays until ten newer revisions are kept there, or a maintainer retracts it or forgets the test. A late one never pushes out a newer one.
    - The order in which results arrive doesn't change which are kept, unless a retraction comes between them. That makes room for an older revision, but doesn't bring back a result that was pushed out or too old.

@@ -54,11 +54,28 @@ The limits are 32 dimensions of 64 values, 4,096 configurations, 10,000 results 
 
 ## What's proved, checked and tested
 
+The numbers are those of the rules in NOTES.md.
+
 **Proved, for every input:**
-- Among a test's rules, accepted or proposed, no two say different things about one configuration, even one that doesn't exist yet.
-- Given a test's rules and its history on a configuration, the expectation is what the rules that apply say, or passing if none does. It's marked as a guess exactly when that history is empty. A surprise is exactly a failure where passing is expected, or a pass where failing is.
-- A history calls a test unreliable exactly when it holds a pass and a failure for one revision, and never rules out what its newest revision did. It loses a result only to ten newer revisions or a retraction of that revision, and never invents one.
+- **No conflicts (2).** Among a test's rules, accepted or proposed, no two say different things about one configuration, even one that doesn't exist yet.
+- **Which results count (5).** A posting stores each result that isn't behind ten newer revisions, and its receipt counts the others as too old. It stores nothing else, and loses an earlier result only to ten newer revisions. With no retraction among them, results leave the same ones kept in any order. A retraction finds every test that ran that revision there, and takes only that revision from it. Forgetting a test touches no other.
+- **Unreliable tests (3).** A test is called unreliable on a configuration exactly when a pass and a failure for one revision are kept there, in a check, in its report and in its entry in the list. What the newest revision did is never ruled out.
+- **What a proposal is made from (1).** It's handed what the test did on every configuration that exists and has a kept result, and nothing else. If a test has no proposal, its accepted rules already reproduce all of those.
+- **Guesses and surprises (4).** In a check or a report, the expectation is what the accepted rules that apply say, or passing if none does, and it's marked as a guess exactly when no result is kept there. Each count of guesses takes in exactly those configurations, or for a rule, those of them that it selects. A surprise is exactly a failure where passing is expected, or a pass where failing is.
+- **Whose results they are (9).** Two configurations share stored results exactly when they're the same build, in one matrix or across any changes that are allowed once there are results. The configuration that's found for a caller has the values that they gave, and the defaults for the rest.
+- **Stale versions (6).** Replacing the matrix, replacing a test's rules and forgetting a test each succeed only with the current version. As long as that version is current, the matrix or the rules are the ones that the maintainer read.
 
-**Checked on every call:** a proposal's rules reproduce what was observed on each configuration, and don't conflict. The check is proved, but the search that finds the rules isn't, so a bug there would give a 500 and never a wrong proposal. Every change to the matrix, the results or the accepted rules is also checked against the caller's role.
+**Proved of every route, and also checked on every change (6, 8, 9):** a stored history has a run, a test with results is among those that the lists go through, and a new history is for a configuration that exists. Once there are results, no dimension goes or changes its default, and a new one has a default. A changed matrix gets a higher version, and changed rules get one that's never been used, unless they go back to none at version 0.
 
-**Only tested:** that the search succeeds and its rules are short (it's greedy, so they aren't always the shortest), which combinations exist, storing and finding the right history for a test and configuration as the matrix changes, the counts of guesses, the rules' wording, paging, sign-in, stale versions, and surviving crashes and simultaneous requests.
+**Where the proofs stop.** They're about the functions that handlers call, from the request's values and the stored data to the reply's records, and they take the store's word for how tables work. Those on guesses, proposals, retractions, versions and finding a configuration start from an empty server. Data that an earlier release saved is assumed to follow the same rules, and isn't checked at startup.
+
+**Checked on every call:**
+- A proposal's rules reproduce what they're handed, and don't conflict (1). The check is proved, but the search that finds the rules isn't, so a bug there would give a 500 and never a wrong proposal.
+- Each change is checked against the caller's role, as well as each route (6, 7). Only a maintainer's can alter the matrix or the accepted rules, or remove or rewrite a result. A builder's can lose one only to ten newer revisions.
+
+**Only tested:**
+- That the search succeeds and its rules are short. It's greedy, so they aren't always the shortest.
+- Which combinations exist, that each of them is found, and that a valid matrix or acceptance is taken.
+- That handlers pass the request's values on to the proved functions, and send their answers. That includes storing the rules that were sent, and a retraction's going through all the tests that it found.
+- That the pages of a list reach every test, the rules' wording, a proposal's `added` and `removed`, and the total of `surprises`.
+- Sign-in, and surviving crashes and simultaneous requests.
