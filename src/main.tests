@@ -353,6 +353,15 @@ test "failures become a proposed rule, which says where it's a guess" with scena
   })
 }
 
+test "a team with one build and no dimensions gets a proposal" with scenarios {
+  with_server(() => {
+    expect define(0, []).status() == 200
+    expect post(1, "", "a.js", "failed").status() == 200
+    expect developer().get("/proposals").json_at("tests.0.added") == `["fails everywhere"]`
+    accept_proposal("a.js")
+  })
+}
+
 test "a fix narrows the rule and then removes it, and a late failure doesn't bring it back"
     with scenarios {
   with_matrix(() => {
