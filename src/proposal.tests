@@ -85,6 +85,28 @@ test "rules are exact, and none can be left out" (behaviors: [Behavior?; 24]) {
   }
 }
 
+// How many values each dimension has.
+type Width = Int where 1 <= it <= 3
+type Shape = List<Width> where it.size <= 3
+
+fn matrix_shaped(shape: Shape) -> Matrix {
+  words = List.filled_by(shape.size, i => "d{i}={["x", "y", "z"][..shape[i]].join("|")}")
+  matrix_of(words.join(" "))
+}
+
+test "a matrix of any shape gets exact rules, even after it has had another" (
+  stages: [(Shape, [Behavior?; 27]); 2],
+) {
+  var accepted = RuleSet.empty()
+  for (shape, behaviors) in stages {
+    matrix = matrix_shaped(shape)
+    seen = observations_from(matrix, behaviors)
+    accepted = propose(matrix, seen, accepted)
+    expect is_exact(accepted.rules, seen)
+    expect propose(matrix, seen, accepted) == accepted
+  }
+}
+
 test "one rule is found where one is enough, and it needs each of its conditions" (
   has_run: [Bool; 24],
 ) {
