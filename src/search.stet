@@ -169,14 +169,15 @@ fn regroup(axes: [Axis], seen: [Point], behavior: Behavior, edit drafts: List<Dr
 
   var narrowed = List<Draft>()
   while loose.pop() is some(draft) {
-    var bits = BitSet()
-    for point in seen {
-      if not draft.bits.has_all(point.bits) { continue }
-      if covers(loose, point) or covers(narrowed, point) or covers(drafts, point) { continue }
-      bits.add_all(point.bits)
-    }
+    own = seen.filter(point => {
+      draft.bits.has_all(point.bits)
+        and not (covers(loose, point) or covers(narrowed, point) or covers(drafts, point))
+    })
 
-    if not bits.is_empty() { narrowed.push(Draft { ..draft, bits }) }
+    if own.is_empty() { continue }
+    var bits = BitSet()
+    for point in own { bits.add_all(point.bits) }
+    narrowed.push(Draft { ..draft, bits })
   }
 
   while narrowed.pop() is some(draft) {
