@@ -3,7 +3,9 @@ import json
 import tasks
 import server/access_test { Customer }
 import server/request_search
-import server/scenarios { Reply, TestClient, anonymous, as_user, kill, start }
+import server/scenarios {
+  Call, Reply, TestClient, anonymous, as_user, kill, set_disk_fault, start, wait,
+}
 import ./rules { Rule }
 import ./samples { configuration_of, failing, unreliable }
 
@@ -460,6 +462,64 @@ test "a maintainer takes back a revision that was posted by mistake" with scenar
     expect report("a.js").text_at("configurations.1.observed") == "failing"
     expect report("b.js").json_at("configurations.0.is_guess") == "true"
     expect report("b.js").json_at("proposal") == "null"
+  })
+}
+
+// Sends each write a moment after the one before, while the disk is too slow to have saved any.
+fn send_overlapping(calls: [Call]) -> List<Reply> {
+  set_disk_fault(:slow(2s), optional: true)
+  replies = tasks.map_index(calls.size, i => {
+    wait(100ms * i)
+    calls[i].send()
+  })
+
+  set_disk_fault(:ok)
+  replies
+}
+
+fn posting_call(revision: Int, on: Str, names: [Text], outcome: Str) -> Call {
+  results = names.map(name => json.object().put("test", name).put("outcome", outcome).finish())
+  configuration = json.encode(configuration_of(on))
+  builder().new_request(
+    "POST",
+    "/results",
+    "\{\"revision\":{revision},\"configuration\":{configuration},\"results\":[{results.join(",")}]}",
+  )
+}
+
+fn retraction_call(revision: Int, on: Str) -> Call {
+  maintainer().new_request("POST", "/retractions", retraction(revision, on))
+}
+
+fn first_runs(name: Str) -> Text { report(name).json_at("configurations.0.runs") }
+
+test "a retraction takes all of a posting that it overlaps, or none" with scenarios {
+  with_matrix(() => {
+    _ = post(1, linux_debug, "a.js", "failed")
+    replies = send_overlapping([
+      posting_call(1, linux_debug, ["a.js", "b.js"], "passed"),
+      retraction_call(1, linux_debug),
+    ])
+
+    expect replies.all(reply => reply.status() == 200)
+    expect first_runs("a.js") == first_runs("b.js")
+  })
+}
+
+test "a retraction that overlaps a new default never takes another build's results" with scenarios {
+  with_server(() => {
+    _ = define(0, [asan])
+    _ = post(1, "asan=off", "a.js", "failed")
+    new_default = matrix_json(1, [asan.replace(`"default":"off"`, `"default":"on"`)])
+    replies = send_overlapping([
+      maintainer().new_request("DELETE", "/test?name=a.js", ""),
+      maintainer().new_request("PUT", "/matrix", new_default),
+      posting_call(1, "asan=on", ["a.js"], "failed"),
+      retraction_call(1, "asan=off"),
+    ])
+
+    expect replies.map(reply => reply.status()) == [204, 200, 200, 200]
+    expect report("a.js").json_at("configurations.1.observed") == `"failing"`
   })
 }
 
