@@ -772,6 +772,43 @@ test "the lists agree with a plain model, as revisions age and configurations co
   })
 }
 
+// Each route that writes, with requests that bear on one another.
+type Write = post_both | retract_first | forget_first | accept_first | retire_linux | grow_matrix
+
+fn Write.call(self) -> Call {
+  match self {
+    :post_both => posting_call(1, linux_debug, ["a.js", "b.js"], "passed")
+    :retract_first => retraction_call(1, linux_debug)
+    :forget_first => maintainer().new_request("DELETE", "/test?name=a.js", "")
+    :accept_first => maintainer().new_request("POST", "/expectations", acceptance([
+      replacement("a.js", 0, [failing("os=linux")]),
+    ]))
+    :retire_linux => maintainer()
+      .new_request("PUT", "/matrix", matrix_json(1, [`{"name":"os","values":["mac"]}`, mode]))
+    :grow_matrix => maintainer().new_request("PUT", "/matrix", matrix_json(1, [os, mode, asan]))
+  }
+}
+
+// The replies that `send` gets from a new server where a.js has failed, and then all that it
+// stores.
+fn effects_of(send: fn() -> List<Reply>) -> List<Text> {
+  var effects = List<Text>()
+  with_matrix(() => {
+    _ = post(1, linux_debug, "a.js", "failed")
+    replies = send() + [developer().get("/matrix"), report("a.js"), report("b.js")]
+    effects = replies.map(reply => "{reply.status()} {reply.body}")
+  })
+
+  effects
+}
+
+test "two writes that overlap act as if one came after the other" with scenarios {
+  (a, b) = (each(Write.all), each(Write.all))
+  overlapping = effects_of(() => send_overlapping([a.call(), b.call()]))
+  expect overlapping == effects_of(() => [a.call().send(), b.call().send()])
+    or overlapping == effects_of(() => [b.call().send(), a.call().send()].reversed())
+}
+
 // Gives the next two tests a working request for each route. There's one team, so every name gets
 // the same people.
 fn set_up_team(name: Str) -> Customer {
