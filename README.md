@@ -58,7 +58,7 @@ The numbers are those of the rules in NOTES.md.
 
 **Proved, for every input:**
 - **No conflicts (2).** Among a test's rules, accepted or proposed, no two say different things about one configuration, even one that doesn't exist yet.
-- **Which results count (5).** A posting stores each result that isn't behind ten newer revisions, and its receipt counts the others as too old. It stores nothing else, and loses an earlier result only to ten newer revisions. With no retraction among them, results leave the same ones kept in any order. A retraction finds every test that ran that revision there, and takes only that revision from it. Forgetting a test touches no other.
+- **Which results count (5).** A posting stores each result that isn't behind ten newer revisions, and its receipt counts the others as too old. It stores nothing else, and loses an earlier result only to ten newer revisions. With no retraction among them, results leave the same ones kept in any order. A retraction leaves no test with that revision there, and takes nothing else. Forgetting a test touches no other.
 - **Unreliable tests (3).** A test is called unreliable on a configuration exactly when a pass and a failure for one revision are kept there, in a check, in its report and in its entry in the list. What the newest revision did is never ruled out.
 - **What a proposal is made from (1).** It's handed what the test did on every configuration that exists and has a kept result, and nothing else. If a test has no proposal, its accepted rules already reproduce all of those.
 - **Guesses and surprises (4).** In a check or a report, the expectation is what the accepted rules that apply say, or passing if none does, and it's marked as a guess exactly when no result is kept there. Each count of guesses takes in exactly those configurations, or for a rule, those of them that it selects. A surprise is exactly a failure where passing is expected, or a pass where failing is.
@@ -76,6 +76,6 @@ The numbers are those of the rules in NOTES.md.
 **Only tested:**
 - That the search succeeds and its rules are short. It's greedy, so they aren't always the shortest.
 - Which combinations exist, that each of them is found, and that a valid matrix or acceptance is taken.
-- That handlers pass the request's values on to the proved functions, and send their answers. That includes storing the rules that were sent, and a retraction's going through all the tests that it found.
+- That handlers pass the request's values on to the proved functions, and send their answers. That includes storing the rules that were sent.
 - That the pages of a list reach every test, the rules' wording, a proposal's `added` and `removed`, and the total of `surprises`.
 - Sign-in, and surviving crashes and simultaneous requests.

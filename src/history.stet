@@ -44,6 +44,10 @@ pub History is store.Row
 
 pub fn History.new() -> History { History {} }
 
+pub fn History.has_run(self, revision: Revision) -> Bool {
+  @runs.any(run => run.revision == revision)
+}
+
 pub spec fn History.saw(self, revision: Revision, outcome: Outcome) -> Bool {
   any run in @runs { run.revision == revision and run.had(outcome) }
 }

@@ -506,6 +506,27 @@ test "a retraction takes all of a posting that it overlaps, or none" with scenar
   })
 }
 
+// Fails 10,001 tests at revision 1, which is more than one change may take back.
+fn fail_large_suite() {
+  names = List.filled_by(10_000, i => "suite/{i}.js")
+  expect posting_call(1, linux_debug, names, "failed").send().status() == 200
+  expect post(1, linux_debug, "a.js", "failed").status() == 200
+}
+
+test "a retraction in batches takes all of a posting that it overlaps, or none" with scenarios {
+  with_matrix(() => {
+    fail_large_suite()
+    replies = send_overlapping([
+      retraction_call(1, linux_debug),
+      posting_call(1, linux_debug, ["a.js", "b.js"], "passed"),
+    ])
+
+    expect replies.all(reply => reply.status() == 200)
+    expect first_runs("a.js") == first_runs("b.js")
+    expect developer().get("/proposals").json_at("tests") == "[]"
+  })
+}
+
 test "a retraction that overlaps a new default never takes another build's results" with scenarios {
   with_server(() => {
     _ = define(0, [asan])

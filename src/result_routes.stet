@@ -5,6 +5,7 @@ import server/http { Request, Response }
 import server/verbs { Verbs }
 import ./access { Builder, Developer, Maintainer }
 import ./history { Outcome, Revision }
+import ./matrix { ConfigurationKey }
 import ./outlook { Outlook }
 import ./selector { Configuration }
 import ./state { database, State, TestName }
@@ -109,20 +110,77 @@ data Retraction is Json { revision: Revision, configuration: Configuration }
 data Retracted is Json { retracted: Int }
 
 // Takes back what was posted for a revision, as by a broken machine. A revision number that's far
-// too high would otherwise hide every real result after it. This makes a change for each batch of
-// tests, so if it fails partway, sending it again does the rest.
+// too high would otherwise hide every real result after it.
+//
+// The last change looks through all the tests itself, so it takes the whole of any posting that
+// came before it. If they're too many for one change, batches of them go first. If that fails
+// partway, sending it again does the rest.
 fn retract(caller: Maintainer, request: Request, retraction: Retraction) -> Retracted {
   revision = retraction.revision
-  (key, names) = database.read(request, state => {
-    (found, _) = state.matrix().resolve(retraction.configuration)
-    (found, tests_that_ran(state, found, revision))
-  })
+  var retracted = 0
+  loop {
+    rest = database.change(caller, (state, _) => {
+      key = retraction.key_in(state)
+      retract_all(edit state, key, revision)
+    })
 
-  for batch in names.chunks(batch_size) {
-    database.change(caller, (state, _) => for name in batch { state.retract(name, key, revision) })
+    if rest is some(count) { return Retracted { retracted: retracted + count } }
+
+    names =
+      database.read(request, state => tests_that_ran(state, retraction.key_in(state), revision))
+    for batch in names.chunks(batch_size) {
+      retracted += database.change(caller, (state, _) => {
+        key = retraction.key_in(state)
+        retract_from(edit state, batch, key, revision)
+      })
+    }
+  }
+}
+
+// Each change asks again, since a key may mean another build once the matrix has changed.
+fn Retraction.key_in(self, state: State) -> ConfigurationKey {
+  state.matrix().resolve(@configuration).0
+}
+
+// Returns how many tests lost the revision, or none if that would be more than a batch.
+fn retract_all(edit state: State, key: Str, revision: Revision) -> Int? {
+  claim if result is none { identical(state, old state) }
+  claim if result is not none and (old state).is_valid() {
+    every name: Text { has_retracted(state, old state, name, key, revision) }
   }
 
-  Retracted { retracted: names.size }
+  names = tests_that_ran(state, key, revision)
+  if names.size > batch_size { return none }
+  retract_from(edit state, names, key, revision)
+}
+
+// Returns how many of these tests had the revision.
+fn retract_from(edit state: State, names: [Text], key: Str, revision: Revision) -> Int {
+  claim every name: Text {
+    if names.has(name) {
+      has_retracted(state, old state, name, key, revision)
+    } else {
+      every on: Text {
+        identical(state.history(name, on), (old state).history(name, on))
+      }
+    }
+  }
+
+  count = names.count(name => state.history(name, key).has_run(revision))
+  for name in names { state.retract(name, key, revision) }
+  count
+}
+
+// The test has lost that revision on that configuration, and nothing else.
+spec fn has_retracted(now: State, was: State, name: Str, key: Str, revision: Revision) -> Bool {
+  every on: Text {
+    every other: Revision {
+      every outcome: Outcome {
+        now.history(name, on).saw(other, outcome)
+          == (was.history(name, on).saw(other, outcome) and not (on == key and other == revision))
+      }
+    }
+  }
 }
 
 fn tests_that_ran(state: State, key: Str, revision: Revision) -> List<Text> {
@@ -132,9 +190,7 @@ fn tests_that_ran(state: State, key: Str, revision: Revision) -> List<Text> {
     }
   }
 
-  state.tests.all()
-    .keys()
-    .filter(name => state.history(name, key).runs.any(run => run.revision == revision))
+  state.tests.all().keys().filter(name => state.history(name, key).has_run(revision))
 }
 
 data Question is Json { configuration: Configuration, results: TestResults }
