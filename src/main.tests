@@ -544,6 +544,26 @@ test "a retraction that overlaps a new default never takes another build's resul
   })
 }
 
+fn with_key(call: Call) -> Call {
+  Call { ..call, headers: call.headers + [("idempotency-key", "0123456789abcdef")] }
+}
+
+test "a retraction that's repeated under its key leaves the results that were posted since"
+    with scenarios {
+  count = each(1, 10_001)
+  with_matrix(() => {
+    if count == 1 { _ = post(1, linux_debug, "a.js", "failed") } else { fail_large_suite() }
+    call = with_key(retraction_call(1, linux_debug))
+    expect call.send().int_at("retracted") == count
+
+    _ = post(1, linux_debug, "a.js", "passed")
+    repeat = call.send()
+    expect first_runs("a.js") == `[{"revision":1,"passed":true,"failed":false}]`
+    expect repeat.int_at("retracted") == count
+    expect with_key(retraction_call(2, linux_debug)).send().text_at("error") == "key_reused"
+  })
+}
+
 test "a forgotten test loses its results and rules, and no other test does" with scenarios {
   with_matrix(() => {
     for name in ["a.js", "a.json"] { _ = post(1, mac_debug, name, "failed") }
