@@ -850,6 +850,17 @@ test "two writes that overlap act as if one came after the other" with scenarios
     or overlapping == effects_of(() => [b.call().send(), a.call().send()].reversed())
 }
 
+test "a write that's repeated under its key isn't done again, whatever came between"
+    with scenarios {
+  (call, between) = (with_key(each(Write.all).call()), each(Write.all).call())
+  once = effects_of(() => {
+    first = call.send()
+    [first, between.send(), first]
+  })
+
+  expect effects_of(() => [call.send(), between.send(), call.send()]) == once
+}
+
 // Gives the next two tests a working request for each route. There's one team, so every name gets
 // the same people.
 fn set_up_team(name: Str) -> Customer {
