@@ -27,6 +27,7 @@
 - A new rule leaves out the conditions that no result or other rule calls for, so a test that has only ever failed is guessed to fail everywhere.
 - A failing rule and an unreliable one conflict unless they name different values of some dimension, even if no configuration meets both today.
 - Posting a result twice is the same as posting it once. A crash or a timeout is posted as `failed`, and a skipped test isn't posted.
+- A write that succeeded isn't done again if it's repeated within a day under the same `idempotency-key` header.
 - A retraction takes the whole of a posting that overlaps it, or none of it. One of over 10,000 tests is saved in batches, so if it fails partway, send it again.
 - A caller may leave out a dimension that has a default, and then means the default.
 - Once there are results, a dimension can't be removed, and its default can't change. Values and combinations can go: their results stop counting, and count again if they come back.

@@ -564,6 +564,17 @@ test "a retraction that's repeated under its key leaves the results that were po
   })
 }
 
+test "a retraction in batches that's cut short is finished by its repeat" with scenarios {
+  set_time_limit(5m)
+  with_matrix(() => {
+    fail_large_suite()
+    call = with_key(retraction_call(1, linux_debug))
+    _ = simulate(only: [:crash], () => call.send())
+    expect call.send().status() == 200
+    expect retraction_call(1, linux_debug).send().int_at("retracted") == 0
+  })
+}
+
 test "a forgotten test loses its results and rules, and no other test does" with scenarios {
   with_matrix(() => {
     for name in ["a.js", "a.json"] { _ = post(1, mac_debug, name, "failed") }

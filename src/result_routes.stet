@@ -109,22 +109,32 @@ spec fn loses_nothing(now: State, was: State) -> Bool {
 data Retraction is Json { revision: Revision, configuration: Configuration }
 data Retracted is Json { retracted: Int }
 
+// The status of a write that found too much to retract at once. It's never sent.
+const needs_batches = 413
+
 // Takes back what was posted for a revision, as by a broken machine. A revision number that's far
 // too high would otherwise hide every real result after it.
 //
 // The last change looks through all the tests itself, so it takes the whole of any posting that
 // came before it. If they're too many for one change, batches of them go first. If that fails
 // partway, sending it again does the rest.
-fn retract(caller: Maintainer, request: Request, retraction: Retraction) -> Retracted {
+fn retract(caller: Maintainer, request: Request, retraction: Retraction) -> Response {
   revision = retraction.revision
   var retracted = 0
   loop {
-    rest = database.change(caller, (state, _) => {
+    // This is tried first, so that a repeated request stops here. A rollback leaves the request's
+    // idempotency key unused, and allows another try.
+    response = database.write(request, caller, (state, tx) => {
       key = retraction.key_in(state)
-      retract_all(edit state, key, revision)
+      rest = retract_all(edit state, key, revision) else {
+        tx.rollback()
+        return http.empty(needs_batches)
+      }
+
+      http.json_of(200, Retracted { retracted: retracted + rest })
     })
 
-    if rest is some(count) { return Retracted { retracted: retracted + count } }
+    if response.status != needs_batches { return response }
 
     names =
       database.read(request, state => tests_that_ran(state, retraction.key_in(state), revision))
