@@ -430,6 +430,44 @@ test "a page of proposals is accepted by sending it back" with scenarios {
   })
 }
 
+// Defines 32 dimensions with these values, and one configuration.
+fn define_wide(version: Int, values: List<Text>) -> Reply {
+  dimensions =
+    List.filled_by(32, i => json.object().put("name", "d{i}").put("values", values).finish())
+  only = json.encode(wide_rule(values[..1]).when)
+  maintainer().put(
+    "/matrix",
+    "\{\"version\":{version},\"dimensions\":[{dimensions.join(",")}],\"combinations\":[{only}]}",
+  )
+}
+
+fn wide_rule(values: [Text]) -> Rule {
+  failing(List.filled_by(32, i => "d{i}={values.join("|")}").join(" "))
+}
+
+test "pages of long proposals are accepted by sending them back" with scenarios {
+  set_time_limit(5m)
+  with_server(() => {
+    values = List.filled_by(64, i => i.zero_pad(64))
+    expect define_wide(0, values).status() == 200
+    replacements = List.filled_by(40, i => replacement("{i}.js", 0, [wide_rule(values)]))
+    expect maintainer().post("/expectations", acceptance(replacements)).status() == 200
+
+    // Retiring a value changes every rule, and each proposal takes half a megabyte.
+    expect define_wide(1, copy values[..63]).status() == 200
+    var from = "", count = 0
+    loop {
+      page = developer().get("/proposals?from={from}")
+      expect maintainer().post("/expectations", page.body).status() == 200
+      count += page.int_at("tests.size")
+      if page.json_at("next") == "null" { break }
+      from = page.text_at("next")
+    }
+
+    expect count == 40
+  })
+}
+
 test "unreliable tests are listed with where, and get a rule that allows both outcomes"
     with scenarios {
   with_matrix(() => {
