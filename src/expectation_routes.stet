@@ -7,12 +7,14 @@ import ./access { Maintainer }
 import ./rules { Rule, RuleSet }
 import ./state { Accepted, database, stale_rules, State, TestName }
 
+pub const max_acceptance_bytes = 16_000_000
+
 pub fn add_routes(edit router: http.Router<Text>) {
   // Other fields are ignored, so that a page of proposals can be sent back as it is. Looking
   // for conflicts takes seconds if a test has thousands of rules.
   options = http.Options {
     ignores_unknown_names: true,
-    max_body: 16_000_000,
+    max_body: max_acceptance_bytes,
     cpu: 10s,
     memory: 512 << 20,
   }

@@ -5,6 +5,7 @@ import json { Json }
 import server/http { Request }
 import server/verbs { Verbs }
 import ./access { Developer }
+import ./expectation_routes { max_acceptance_bytes }
 import ./proposal { propose }
 import ./rules { equal_sets_say_the_same }
 import ./selector { Configuration }
@@ -27,18 +28,26 @@ Page<Item: Json> is Json { writes_null = true }
 // second's. One unit is matching a rule against a configuration.
 const work_per_page = 10_000_000
 
+// A page of proposals has to fit in an acceptance, with room to spare for a client that reformats
+// it.
+const bytes_per_page = max_acceptance_bytes / 2
+
 fn work_for(state: State, name: Str, rule_count: Int) -> Int {
   20 * (1 + state.results.count_under(name))
     + rule_count * (1_000 + state.matrix().configurations.size)
 }
 
 // `examine` returns a test's item if it has one, and how many rules it handled.
-fn page_of<Item: Owned>(
+fn page_of<Item: Owned + Json>(
   state: State,
   wanted: Wanted,
   examine: fn(Str, Accepted) -> (Item?, Int),
   budget: Int = work_per_page,
 ) -> Page<Item> {
+  claim if succeeds and result.tests.size > 1 {
+    result.tests.sum(item => json.encode(item).size) <= bytes_per_page
+  }
+
   first = codec.from_hex(wanted.from)?.into_text()
     else fail error.with_field(error.bad_request("isn't the `next` of a page"), "from")
 
