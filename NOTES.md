@@ -32,4 +32,4 @@
 - A caller may leave out a dimension that has a default, and then means the default.
 - Once there are results, a dimension can't be removed, and its default can't change. Values and combinations can go: their results stop counting, and count again if they come back.
 - A name of a dimension or a value has 1 to 64 letters, digits, or any of `_ - . +`, and case matters.
-- A matrix has at most 256 exclusions, and 65,536 combinations before them. An acceptance has at most 1,000 tests, 5,000 rules for each, and 15,000 in all.
+- A matrix has at most 256 exclusions, and 65,536 combinations before them. An acceptance has at most 1,000 tests, 5,000 rules for each, and 15,000 in all, in 16 MB.

@@ -63,6 +63,7 @@ The numbers are those of the rules in NOTES.md.
 - **What a proposal is made from (1).** It's handed what the test did on every configuration that exists and has a kept result, and nothing else. If a test has no proposal, its accepted rules already reproduce all of those.
 - **Guesses and surprises (4).** In a check or a report, the expectation is what the accepted rules that apply say, or passing if none does, and it's marked as a guess exactly when no result is kept there. Each count of guesses takes in exactly those configurations, or for a rule, those of them that it selects. A surprise is exactly a failure where passing is expected, or a pass where failing is.
 - **Whose results they are (9).** Two configurations share stored results exactly when they're the same build, in one matrix or across any changes that are allowed once there are results. The configuration that's found for a caller has the values that they gave, and the defaults for the rest.
+- **A page's size.** A page with more than one test has at most 8 MB of entries, which is half of what an acceptance may have.
 - **Stale versions (6).** Replacing the matrix, replacing a test's rules and forgetting a test each succeed only with the current version. As long as that version is current, the matrix or the rules are the ones that the maintainer read.
 
 **Proved of every route, and also checked on every change (6, 8, 9):** a stored history has a run, a test with results is among those that the lists go through, and a new history is for a configuration that exists. Once there are results, no dimension goes or changes its default, and a new one has a default. A changed matrix gets a higher version, and changed rules get one that's never been used, unless they go back to none at version 0.

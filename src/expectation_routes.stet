@@ -28,7 +28,7 @@ type Rules = List<Rule> where it.size <= 5_000, "must have at most 5,000 rules"
 data Replacement { name: TestName, version: Int, rules: Rules }
 Replacement is Json { name as "test" }
 
-// A page of proposals is within both limits.
+// A page of proposals ends before it reaches either limit.
 type Replacements = List<Replacement>
   where it.size <= 1_000 and it.sum(each => each.rules.size) <= 15_000,
     "must have at most 1,000 tests and 15,000 rules"

@@ -9,7 +9,7 @@ import ./expectation_routes { max_acceptance_bytes }
 import ./proposal { propose }
 import ./rules { equal_sets_say_the_same }
 import ./selector { Configuration }
-import ./state { Accepted, database, State }
+import ./state { database, State }
 import ./views { is_right_for, Proposal, RuleView, rule_views, shows }
 
 pub fn add_routes(edit router: http.Router<Text>) {
@@ -41,7 +41,7 @@ fn work_for(state: State, name: Str, rule_count: Int) -> Int {
 fn page_of<Item: Owned + Json>(
   state: State,
   wanted: Wanted,
-  examine: fn(Str, Accepted) -> (Item?, Int),
+  examine: fn(Str) -> (Item?, Int),
   budget: Int = work_per_page,
 ) -> Page<Item> {
   claim if succeeds and result.tests.size > 1 {
@@ -51,12 +51,23 @@ fn page_of<Item: Owned + Json>(
   first = codec.from_hex(wanted.from)?.into_text()
     else fail error.with_field(error.bad_request("isn't the `next` of a page"), "from")
 
-  var tests = List<Item>(), work = 0
+  var tests = List<Item>(), work = 0, bytes = 0
   for row in state.tests.all().from(first) {
+    invariant bytes == tests.sum(item => json.encode(item).size)
+    invariant tests.size <= 1 or bytes <= bytes_per_page
+
     name = row.key()
     if tests.size == wanted.limit or work >= budget { return Page { tests, next: codec.hex(name) } }
-    (item, rule_count) = examine(name, row.value())
-    if take item is some(found) { tests.push(found) }
+    (item, rule_count) = examine(name)
+    if take item is some(found) {
+      bytes += json.encode(found).size
+      if bytes > bytes_per_page and not tests.is_empty() {
+        return Page { tests, next: codec.hex(name) }
+      }
+
+      tests.push(found)
+    }
+
     work += work_for(state, name, rule_count)
   }
 
@@ -64,16 +75,13 @@ fn page_of<Item: Owned + Json>(
 }
 
 fn list_proposals(_: Developer, request: Request, wanted: Wanted) -> Page<Proposal> {
-  database.read(
-    request,
-    state => page_of(state, wanted, (name, accepted) => proposal_for(state, name, accepted)),
-  )
+  database.read(request, state => page_of(state, wanted, name => proposal_for(state, name)))
 }
 
-fn proposal_for(state: State, name: Str, accepted: Accepted) -> (Proposal?, Int) {
-  proved require identical(accepted, state.accepted(name))
+fn proposal_for(state: State, name: Str) -> (Proposal?, Int) {
   claim if state.is_valid() { is_right_for(result.0, state, name) }
 
+  accepted = state.accepted(name)
   proposed = propose(state.matrix().value, state.observations(name), accepted.set)
   proof equal_sets_say_the_same(proposed, accepted.set)
   change = if proposed == accepted.set {
@@ -89,22 +97,19 @@ data Expectations { name: Text, version: Int, rules: List<RuleView>, guesses: In
 Expectations is Json { name as "test" }
 
 fn list_expectations(_: Developer, request: Request, wanted: Wanted) -> Page<Expectations> {
-  database.read(
-    request,
-    state => page_of(state, wanted, (name, accepted) => expectations_for(state, name, accepted)),
-  )
+  database.read(request, state => page_of(state, wanted, name => expectations_for(state, name)))
 }
 
-fn expectations_for(state: State, name: Str, accepted: Accepted) -> (Expectations?, Int) {
-  proved require identical(accepted, state.accepted(name))
-  claim (result.0 is none) == accepted.set.rules.is_empty()
+fn expectations_for(state: State, name: Str) -> (Expectations?, Int) {
+  claim (result.0 is none) == state.accepted(name).set.rules.is_empty()
   claim if state.is_valid() and result.0 is some(shown) {
     shown.name == name
-      and shown.version == accepted.version
-      and shows(shown.rules, accepted.set.rules, state.guesses(name))
+      and shown.version == state.accepted(name).version
+      and shows(shown.rules, state.accepted(name).set.rules, state.guesses(name))
       and shown.guesses == state.guesses(name).size
   }
 
+  accepted = state.accepted(name)
   if accepted.set.rules.is_empty() { return (none, 0) }
   never_run = state.never_run(name)
   rules = rule_views(accepted.set.rules, never_run)
@@ -115,7 +120,7 @@ data Unreliable { name: Text, configurations: List<Frozen<Configuration>> }
 Unreliable is Json { name as "test" }
 
 fn list_unreliable(_: Developer, request: Request, wanted: Wanted) -> Page<Unreliable> {
-  database.read(request, state => page_of(state, wanted, (name, _) => unreliable_for(state, name)))
+  database.read(request, state => page_of(state, wanted, name => unreliable_for(state, name)))
 }
 
 fn unreliable_for(state: State, name: Str) -> (Unreliable?, Int) {
