@@ -177,7 +177,15 @@ pub fn Matrix.resolve(self, given: Configuration) -> (ConfigurationKey, Frozen<C
   claim if succeeds { identical(@configurations.get(result.0), some(result.1)) }
   claim if succeeds and @is_sound() { @means(given, result.1.value) }
 
+  // A dimension that the matrix doesn't have yet is never ignored, which would mix two builds.
+  claim if succeeds and @is_sound() {
+    every name, value in given { result.1.value.get(name) == value }
+  }
+
   for name, value in given { @check_value(name, value, "configuration") }
+  prove every name, _ in given {
+    any dimension in @dimensions { dimension.name == name }
+  }
 
   var whole = copy given
   proof names_differ(@dimensions)
@@ -238,6 +246,10 @@ pub fn Matrix.check_names(self, selector: Selector, field: Str) {
 }
 
 fn Matrix.check_value(self, name: Str, value: Name, field: Str) {
+  claim if succeeds {
+    any dimension in @dimensions { dimension.name == name }
+  }
+
   dimension = @dimension(name) else fail invalid("{field}.{name}", "isn't a dimension")
   if not dimension.values.has(value) {
     fail invalid("{field}.{name}", "has a value that isn't in the matrix")
