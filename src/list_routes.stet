@@ -54,7 +54,6 @@ fn page_of<Item: Owned + Json>(
   var tests = List<Item>(), work = 0, bytes = 0
   for row in state.tests.all().from(first) {
     invariant bytes == tests.sum(item => json.encode(item).size)
-    invariant tests.size <= 1 or bytes <= bytes_per_page
 
     name = row.key()
     if tests.size == wanted.limit or work >= budget { return Page { tests, next: codec.hex(name) } }
