@@ -6,6 +6,9 @@
 - **Does a test stay unreliable for ever?** One lucky pass shouldn't clear it, and a real fix should. We call it unreliable on a configuration until ten newer revisions have run there without both a pass and a failure.
 - **What do earlier results say about a new dimension?** The maintainer gives it a default, which is the value that the builds had until then. Its other values were never run, so the rules extend to them as guesses, and a change is proposed as soon as a result disagrees.
 - **Does forgetting a test overwrite another maintainer's change?** It removes the test's accepted rules, so we say that it does. `DELETE /test` needs their `version`, unless that's 0, and otherwise gets 409.
+- **Should a revision that's far ahead be refused?** We take any. So a machine that posts ten wrong numbers, such as timestamps, pushes out a configuration's real results for good, and later ones are `too_old` until a maintainer retracts the wrong ones. A limit on the jump would stop that, but we don't know how fast revisions grow.
+- **Can a default value be retired?** Not once there are results, since those of earlier builds are stored under it. It can only be excluded, and callers then have to name the dimension. Letting it change would take rewriting the stored results.
+- **What if one test's proposal is over an acceptance's limits?** It's shown whole, and refused if it's sent back, so the maintainer has to shorten it. That takes about 5,000 hand-written rules, or thousands with very long names. We could instead propose to replace hand-written rules.
 
 ## Rules that must always hold
 1. Proposed rules reproduce every observed outcome exactly.
@@ -30,6 +33,7 @@
 - A write that succeeded isn't done again if it's repeated within a day under the same `idempotency-key` header.
 - A retraction takes the whole of a posting that overlaps it, or none of it. One of over 10,000 tests is saved in batches, so if it fails partway, send it again.
 - A caller may leave out a dimension that has a default, and then means the default.
-- Once there are results, a dimension can't be removed, and its default can't change. Values and combinations can go: their results stop counting, and count again if they come back.
+- Once there are results, a dimension can't be removed, and its default can't change. Other values, and combinations, can go: their results stop counting, and count again if they come back.
+- A matrix may have no dimensions, and then has one configuration. An empty `combinations` means that none exists, and a new server shows that, so leave it out of a first definition.
 - A name of a dimension or a value has 1 to 64 letters, digits, or any of `_ - . +`, and case matters.
 - A matrix has at most 256 exclusions, and 65,536 combinations before them. An acceptance has at most 1,000 tests, 5,000 rules for each, and 15,000 in all, in 16 MB.

@@ -50,7 +50,7 @@ A rule is `{"expect": "failing", "when": {"os": ["linux", "mac"], "mode": ["debu
 
 The three lists of tests take `limit`, and `from` with the last page's `next`. A page may be short or even empty before the end, so go on until `next` is null. An error is `{"error", "message", "field"}`, and a stale `version` gets 409.
 
-The limits are 32 dimensions of 64 values, 4,096 configurations, 10,000 results in a request, and 500 bytes in a test's name. The data is held in memory: 10,000 tests on 100 configurations, with two revisions each, took about 200 MB, and 6 seconds to start.
+The limits are 32 dimensions of 64 values, 4,096 configurations, 10,000 results in a request, and 500 bytes in a test's name. The data is held in memory: 10,000 tests on 100 configurations, with two revisions each, took about 200 MB, and 6 seconds to start. Other writes wait while a retraction looks through the tests, which takes about 50 ms for 100,000. Looking for conflicts among a test's rules is slow if thousands of them each list dozens of values: 1,000 such rules took 4 seconds to accept and again at each start, and 5,000 got 503.
 
 ## What's proved, checked and tested
 
@@ -59,7 +59,7 @@ The numbers are those of the rules in NOTES.md.
 **Proved, for every input:**
 - **No conflicts (2).** Among a test's rules, accepted or proposed, no two say different things about one configuration, even one that doesn't exist yet.
 - **Which results count (5).** A posting stores each result that isn't behind ten newer revisions, and its receipt counts the others as too old. It stores nothing else, and loses an earlier result only to ten newer revisions. With no retraction among them, results leave the same ones kept in any order. A retraction leaves no test with that revision there, and takes nothing else. Forgetting a test touches no other.
-- **Unreliable tests (3).** A test is called unreliable on a configuration exactly when a pass and a failure for one revision are kept there, in a check, in its report and in its entry in the list. What the newest revision did is never ruled out.
+- **Unreliable tests (3).** A test is called unreliable on a configuration exactly when a pass and a failure for one revision are kept there, in a check, in its report and in its entry in the list. Otherwise it's said to pass or fail there as its newest revision did.
 - **What a proposal is made from (1).** It's handed what the test did on every configuration that exists and has a kept result, and nothing else. If a test has no proposal, its accepted rules already reproduce all of those.
 - **Guesses and surprises (4).** In a check or a report, the expectation is what the accepted rules that apply say, or passing if none does, and it's marked as a guess exactly when no result is kept there. Each count of guesses takes in exactly those configurations, or for a rule, those of them that it selects. A surprise is exactly a failure where passing is expected, or a pass where failing is.
 - **Whose results they are (9).** Two configurations share stored results exactly when they're the same build, in one matrix or across any changes that are allowed once there are results. The configuration that's found for a caller has the values that they gave, and the defaults for the rest.
@@ -79,4 +79,4 @@ The numbers are those of the rules in NOTES.md.
 - Which combinations exist, that each of them is found, and that a valid matrix or acceptance is taken.
 - That handlers pass the request's values on to the proved functions, and send their answers. That includes storing the rules that were sent.
 - That the pages of a list reach every test, the rules' wording, a proposal's `added` and `removed`, and the total of `surprises`.
-- Sign-in, and surviving crashes and simultaneous requests.
+- Sign-in, and surviving crashes and simultaneous or repeated requests. That includes a retraction of over 10,000 tests, whose batches are each proved, but not their sum.
