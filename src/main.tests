@@ -11,14 +11,16 @@ import ./samples { configuration_of, failing, unreliable }
 
 fn token(name: Str) -> Text { "{name}-0123456789abcdef" }
 
-fn with_server(scene: fn()) {
+fn with_server(scene: fn()) { with_files([], scene) }
+
+fn with_files(files: [(Str, [u8])], scene: fn()) {
   tokens = [
     "MAINTAINER_TOKENS=mia:{token("mia")}",
     "BUILDER_TOKENS=bot:{token("bot")}",
     "DEVELOPER_TOKENS=dev:{token("dev")}",
   ]
 
-  scenarios.run(main, settings: tokens, scene)
+  scenarios.run(main, settings: tokens, files: files, scene)
 }
 
 fn client(name: Str) -> TestClient {
@@ -656,6 +658,45 @@ test "of a maintainer who forgets a test and one who replaces its rules, one is 
     }))
 
     expect statuses == if report("a.js").status() == 404 { [204, 409] } else { [409, 200] }
+  })
+}
+
+// The data folder of the release that knew only passes and failures. At revision 100 on linux
+// debug, e.js passed and failed, and f.js failed. Then rules were accepted for each.
+const old_start: [u8] = embed "old_data/state.0"
+const old_journal: [u8] = embed "old_data/state.1"
+const old_end: [u8] = embed "old_data/state.end"
+
+fn with_old_data(scene: fn()) {
+  with_files(
+    [("data/state.0", old_start), ("data/state.1", old_journal), ("data/state.end", old_end)],
+    scene,
+  )
+}
+
+test "data from before crashes and timeouts opens with its results, rules and versions"
+    with scenarios {
+  with_old_data(() => {
+    for _ in 0..2 {
+      shown = report("e.js")
+      expect shown.int_at("version") == 1 and shown.json_at("proposal") == "null"
+      expect shown.json_at("rules")
+        == `[{"expect":"unreliable","when":{},"text":"is unreliable everywhere","guesses":3}]`
+      expect first_runs("e.js") == `[{"revision":100,"passed":true,"failed":true}]`
+
+      other = report("f.js")
+      expect other.int_at("version") == 2 and other.json_at("proposal") == "null"
+      expect [0, 1].map(i => other.text_at("rules.{i}.text"))
+        == ["fails where os is linux", "is unreliable where os is mac and mode is debug"]
+      expect first_runs("f.js") == `[{"revision":100,"passed":false,"failed":true}]`
+
+      // The second time around, new rows have been saved beside the old.
+      expect post(101, mac_debug, "g.js", "failed").status() == 200
+      kill()
+      start([])
+    }
+
+    expect accept("e.js", 1, []).int_at("version") == 3
   })
 }
 

@@ -1,0 +1,2 @@
+
+2748198227 2488 9 2 1837
