@@ -4,7 +4,7 @@ import json { Json }
 import server/http { Request, Response }
 import server/verbs { Verbs }
 import ./access { Maintainer }
-import ./rules { Rule, RuleSet }
+import ./rules { RuleSet, WrittenRule }
 import ./state { Accepted, database, stale_rules, State, TestName }
 
 pub const max_acceptance_bytes = 16_000_000
@@ -22,7 +22,7 @@ pub fn add_routes(edit router: http.Router<Text>) {
   router.with(options, group => { group.write("POST /expectations", accept) })
 }
 
-type Rules = List<Rule> where it.size <= 5_000, "must have at most 5,000 rules"
+type Rules = List<WrittenRule> where it.size <= 5_000, "must have at most 5,000 rules"
 
 // `version` is that of the accepted rules which these replace.
 data Replacement { name: TestName, version: Int, rules: Rules }
@@ -39,7 +39,7 @@ data Receipt is Json { version: Int }
 fn accept(caller: Maintainer, request: Request, acceptance: Acceptance) -> Response {
   tests = acceptance.tests
   sets = request.compute(() => List.filled_by(tests.size, i => {
-    RuleSet.of(tests[i].rules) else {
+    RuleSet.of(tests[i].rules.map(written => written.rule())) else {
       conflict = error.bad_request(
         "could expect one configuration to be both failing and unreliable",
         code: "conflicting_rules",

@@ -3,34 +3,23 @@ part proofs/history
 
 import json { Json }
 import server/store
+import ./outcomes { Behavior, Outcome, Outcomes }
 
 pub const kept_revisions = 10
 
 // A later revision has a higher number. JavaScript reads any of these exactly.
 pub type Revision = Int where 0 <= it < 1 << 53
 
-pub type Outcome = passed | failed
-pub Outcome is Json
-
-// What a test does, or is expected to do.
-pub type Behavior = passing | failing | unreliable
-pub Behavior is Json
-
-pub table allows(behavior: Behavior, outcome: Outcome) -> Bool {
-  :passing | :failed => false
-  :failing | :passed => false
-  _        | _       => true
-}
-
 // Everything that was posted for one revision.
 pub data Run is Json { revision: Revision, passed: Bool, failed: Bool } where passed or failed
 
-pub fn Run.had(self, outcome: Outcome) -> Bool {
-  match outcome {
-    :passed => @passed
-    :failed => @failed
-  }
+fn Run.new(revision: Revision, outcomes: Outcomes) -> Run {
+  Run { revision, passed: outcomes.passed, failed: outcomes.failed }
 }
+
+fn Run.outcomes(self) -> Outcomes { Outcomes { passed: @passed, failed: @failed } }
+
+pub fn Run.had(self, outcome: Outcome) -> Bool { @outcomes().has(outcome) }
 
 // The runs of the newest revisions, newest first.
 pub type History { pub readonly runs: List<Run> = [] }
@@ -62,9 +51,7 @@ pub fn History.keeps(self, earlier: History) -> Bool {
 
   earlier.runs.all(was => {
     @runs.any(
-      run => run.revision == was.revision
-        and (run.passed or not was.passed)
-        and (run.failed or not was.failed)
+      run => run.revision == was.revision and run.outcomes().union(was.outcomes()) == run.outcomes()
     ) or (@runs.size == kept_revisions and @runs.all(run => run.revision > was.revision))
   })
 }
@@ -72,8 +59,7 @@ pub fn History.keeps(self, earlier: History) -> Bool {
 pub spec fn History.has_kept(self, earlier: History) -> Bool {
   every run in earlier.runs {
     @has_moved_past(run.revision)
-      or ((@saw(run.revision, :passed) or not run.passed)
-        and (@saw(run.revision, :failed) or not run.failed))
+      or every outcome: Outcome { @saw(run.revision, outcome) or not run.had(outcome) }
   }
 }
 
@@ -108,14 +94,13 @@ pub fn History.record(edit self, revision: Revision, outcome: Outcome) -> Bool {
     if (old self).has_moved_past(other) { @has_moved_past(other) }
   }
 
-  (passed, failed) = (outcome is :passed, outcome is :failed)
   at = @runs.find_where(run => run.revision <= revision) else @runs.size
   if at == kept_revisions { return false }
 
   if @runs.get(at) is some(run) and run.revision == revision {
-    @runs[at] = Run { revision, passed: run.passed or passed, failed: run.failed or failed }
+    @runs[at] = Run(revision, run.outcomes().union(Outcomes.only(outcome)))
   } else {
-    @runs.insert(at, Run { revision, passed, failed })
+    @runs.insert(at, Run(revision, Outcomes.only(outcome)))
     @runs.truncate(kept_revisions)
   }
 
@@ -132,23 +117,38 @@ pub fn History.retract(edit self, revision: Revision) {
   if @runs.find_where(run => run.revision == revision) is some(at) { _ = @runs.remove(at) }
 }
 
-// Returns none if the test never ran. One lucky pass doesn't clear an unreliable test: it stays so
-// for as long as the run that showed it is kept.
-pub fn History.behavior(self) -> Behavior? {
-  claim (result is none) == @runs.is_empty()
-  claim (result == :unreliable)
-    == any revision: Revision { @saw(revision, :passed) and @saw(revision, :failed) }
+// Two different outcomes are kept for the revision.
+pub spec fn History.disagrees_at(self, revision: Revision) -> Bool {
+  any a: Outcome {
+    any b: Outcome { a != b and @saw(revision, a) and @saw(revision, b) }
+  }
+}
 
-  // What the newest revision did is never ruled out.
-  claim every run in @runs {
-    if every other in @runs { other.revision <= run.revision } {
-      every outcome: Outcome {
-        if run.had(outcome) { result is some(behavior) and allows(behavior, outcome) }
+// Returns none if the test never ran. One lucky pass doesn't clear an unreliable test: an outcome
+// stays for as long as the run that disagreed about it is kept.
+pub fn History.outcomes(self) -> Outcomes? {
+  claim (result is none) == @runs.is_empty()
+  claim if result is some(found) {
+    every outcome: Outcome {
+      found.has(outcome) == any run in @runs {
+        run.had(outcome)
+          and (@disagrees_at(run.revision)
+            or every other in @runs { other.revision <= run.revision })
       }
     }
   }
 
-  newest = try @runs.first()
-  if @runs.any(run => run.passed and run.failed) { return :unreliable }
-  if newest.passed { :passing } else { :failing }
+  var found = (try @runs.first()).outcomes()
+  for run in @runs {
+    if run.outcomes().behavior() is :unreliable { found = found.union(run.outcomes()) }
+  }
+
+  found
+}
+
+pub fn History.behavior(self) -> Behavior? {
+  claim (result is none) == @runs.is_empty()
+  claim (result == :unreliable) == any revision: Revision { @disagrees_at(revision) }
+
+  @outcomes()?.behavior()
 }

@@ -141,7 +141,7 @@ fn unreliable_for(state: State, name: Str) -> (Unreliable?, Int) {
   }
 
   configurations = state.observations(name)
-    .filter(seen => seen.behavior is :unreliable)
+    .filter(seen => seen.outcomes.behavior() is :unreliable)
     .map(seen => seen.configuration)
   if configurations.is_empty() { return (none, 0) }
 

@@ -7,7 +7,7 @@ import server/scenarios {
   Call, Reply, TestClient, anonymous, as_user, kill, set_disk_fault, start, wait,
 }
 import ./rules { Rule }
-import ./samples { configuration_of, failing, unreliable }
+import ./samples { configuration_of, failing, selector_of, unreliable }
 
 fn token(name: Str) -> Text { "{name}-0123456789abcdef" }
 
@@ -240,7 +240,8 @@ test "a first result that races with a new default is never taken for another bu
 }
 
 fn replacement(name: Str, version: Int, rules: List<Rule>) -> Text {
-  json.object().put("test", name).put("version", version).put("rules", rules).finish()
+  written = rules.map(rule => rule.written())
+  json.object().put("test", name).put("version", version).put("rules", written).finish()
 }
 
 fn acceptance(replacements: [Text]) -> Text { "\{\"tests\":[{replacements.join(",")}]}" }
@@ -315,13 +316,13 @@ test "an answer is a guess until the test has run on that configuration, and ask
     with scenarios {
   with_matrix(() => {
     expect ask(mac_debug, "new.js", "failed").json_at("results.0")
-      == `{"test":"new.js","outcome":"failed","is_surprise":true,"expected":"passing","is_guess":true,"observed":null,"rule":null}`
+      == `{"test":"new.js","outcome":"failed","is_surprise":true,"expected":"passing","expected_outcomes":["passed"],"is_guess":true,"observed":null,"observed_outcomes":null,"rule":null}`
     expect report("new.js").status() == 404
 
     _ = post(1, mac_debug, "new.js", "failed")
     _ = accept("new.js", 0, [failing("os=mac")])
     expect ask(mac_debug, "new.js", "failed").json_at("results.0")
-      == `{"test":"new.js","outcome":"failed","is_surprise":false,"expected":"failing","is_guess":false,"observed":"failing","rule":"fails where os is mac"}`
+      == `{"test":"new.js","outcome":"failed","is_surprise":false,"expected":"failing","expected_outcomes":["failed"],"is_guess":false,"observed":"failing","observed_outcomes":["failed"],"rule":"fails where os is mac"}`
     expect ask(mac_release, "new.js", "failed").json_at("results.0.is_guess") == "true"
   })
 }
@@ -348,6 +349,7 @@ test "failures become a proposed rule, which says where it's a guess" with scena
       == `[{"expect":"failing","when":{"mode":["debug"]},"text":"fails where mode is debug","guesses":1}]`
     expect shown.int_at("proposal.guesses") == 1
     expect shown.text_at("configurations.2.proposed") == "failing"
+    expect shown.json_at("configurations.2.proposed_outcomes") == `["failed"]`
     expect shown.text_at("configurations.2.expected") == "passing"
     expect shown.json_at("configurations.2.is_guess") == "true"
 
@@ -661,6 +663,51 @@ test "of a maintainer who forgets a test and one who replaces its rules, one is 
   })
 }
 
+// Accepts rules for d.js. `outcomes` is JSON, and is left out if it's empty.
+fn accept_by_hand(rules: [(Str, Str, Str)]) -> Reply {
+  written = rules.map(((behavior, outcomes, when)) => {
+    listed = if outcomes.is_empty() { "" } else { "\"outcomes\":{outcomes}," }
+    "\{\"expect\":\"{behavior}\",{listed}\"when\":{json.encode(selector_of(when))}}"
+  })
+
+  entry = "\{\"test\":\"d.js\",\"version\":0,\"rules\":[{written.join(",")}]}"
+  maintainer().post("/expectations", acceptance([entry]))
+}
+
+test "an unreliable rule's outcomes may be in any order, or left out" with scenarios {
+  left_out = each("", "null")
+  with_matrix(() => {
+    expect accept_by_hand([
+      ("unreliable", `["failed","passed"]`, "os=mac"),
+      ("unreliable", left_out, "mode=debug"),
+    ]).status() == 200
+
+    shown = report("d.js")
+    for i, text in ["is unreliable where os is mac", "is unreliable where mode is debug"] {
+      expect shown.json_at("rules.{i}.outcomes") == `["passed","failed"]`
+      expect shown.text_at("rules.{i}.text") == text
+    }
+  })
+}
+
+test "a bad list of outcomes is refused, and so is one on another kind of rule" with scenarios {
+  with_matrix(() => {
+    for (behavior, outcomes) in [
+      ("unreliable", `["failed"]`),
+      ("unreliable", `[]`),
+      ("unreliable", `["passed","failed","passed"]`),
+      ("unreliable", `["passed","slow"]`),
+      ("failing", `["passed","failed"]`),
+      ("failing", `["failed"]`),
+      ("failing", `[]`),
+      ("passing", ""),
+    ] {
+      expect accept_by_hand([(behavior, outcomes, "")]).status() == 400
+      expect report("d.js").status() == 404
+    }
+  })
+}
+
 // The data folder of the release that knew only passes and failures. At revision 100 on linux
 // debug, e.js passed and failed, and f.js failed. Then rules were accepted for each.
 const old_start: [u8] = embed "old_data/state.0"
@@ -681,7 +728,7 @@ test "data from before crashes and timeouts opens with its results, rules and ve
       shown = report("e.js")
       expect shown.int_at("version") == 1 and shown.json_at("proposal") == "null"
       expect shown.json_at("rules")
-        == `[{"expect":"unreliable","when":{},"text":"is unreliable everywhere","guesses":3}]`
+        == `[{"expect":"unreliable","outcomes":["passed","failed"],"when":{},"text":"is unreliable everywhere","guesses":3}]`
       expect first_runs("e.js") == `[{"revision":100,"passed":true,"failed":true}]`
 
       other = report("f.js")

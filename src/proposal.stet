@@ -5,9 +5,9 @@ import ./search
 import ./selector { Selector, Values, matches }
 
 fn reproduces(set: RuleSet, observations: [Observation]) -> Bool {
-  claim result == every seen in observations { set.says(seen.configuration.value, seen.behavior) }
+  claim result == every seen in observations { set.says(seen.configuration.value, seen.outcomes) }
 
-  observations.all(seen => set.expected(seen.configuration.value) == seen.behavior)
+  observations.all(seen => set.expected(seen.configuration.value) == seen.outcomes)
 }
 
 // Returns the rule without the values that have left the matrix, or none if it no longer applies to
@@ -26,14 +26,14 @@ fn trimmed(matrix: Matrix, rule: Rule) -> Rule? {
 
 fn is_contradicted(rule: Rule, observations: [Observation]) -> Bool {
   observations.any(
-    seen => seen.behavior != rule.behavior and matches(rule.when, seen.configuration.value)
+    seen => seen.outcomes != rule.outcomes and matches(rule.when, seen.configuration.value)
   )
 }
 
 // Accepted rules stay unless something speaks against them, even where shorter ones would do. A
 // maintainer may know more than the results show.
 pub fn propose(matrix: Matrix, observations: [Observation], accepted: RuleSet) -> RuleSet {
-  claim every seen in observations { result.says(seen.configuration.value, seen.behavior) }
+  claim every seen in observations { result.says(seen.configuration.value, seen.outcomes) }
 
   kept = accepted.rules.filter_map(rule => if is_contradicted(rule, observations) {
     none

@@ -1,5 +1,5 @@
-import ./history { Behavior }
-import ./samples { configuration_of, failing, matrix_of, rule_set, unreliable }
+import ./outcomes { only_pass, Outcomes }
+import ./samples { configuration_of, failing, matrix_of, outcomes_of, rule_set, unreliable }
 import ./selector { Configuration }
 
 fn engine() -> Matrix {
@@ -10,7 +10,7 @@ fn engine() -> Matrix {
 fn observe(matrix: Matrix, truth: [Rule]) -> List<Observation> {
   set = rule_set(truth)
   matrix.configurations.map((_, configuration) => {
-    Observation { configuration, behavior: set.expected(configuration.value) }
+    Observation { configuration, outcomes: set.expected(configuration.value) }
   })
 }
 
@@ -43,25 +43,25 @@ test "the check refuses rules that expect too much, too little or the wrong thin
 }
 
 // This is written apart from the code's own matching, and lists every rule that applies.
-fn said_by(rules: [Rule], configuration: Configuration) -> List<Behavior> {
+fn said_by(rules: [Rule], configuration: Configuration) -> List<Outcomes> {
   rules
     .filter(rule => rule.when.all((name, values) => values.has(configuration[name])))
-    .map(rule => rule.behavior)
+    .map(rule => rule.outcomes)
 }
 
 fn is_exact(rules: [Rule], seen: [Observation]) -> Bool {
   seen.all(each => {
     said = said_by(rules, each.configuration.value)
-    said.all(behavior => behavior == each.behavior)
-      and said.is_empty() == (each.behavior is :passing)
+    said.all(outcomes => outcomes == each.outcomes)
+      and said.is_empty() == (each.outcomes == only_pass)
   })
 }
 
 // None stands for a configuration that never ran.
-fn observations_from(matrix: Matrix, behaviors: [Behavior?]) -> List<Observation> {
+fn observations_from(matrix: Matrix, behaviors: [Outcomes?]) -> List<Observation> {
   var seen = List<Observation>()
   for i, configuration in matrix.configurations.values() {
-    if behaviors[i] is some(behavior) { seen.push(Observation { configuration, behavior }) }
+    if behaviors[i] is some(outcomes) { seen.push(Observation { configuration, outcomes }) }
   }
 
   seen
@@ -69,14 +69,14 @@ fn observations_from(matrix: Matrix, behaviors: [Behavior?]) -> List<Observation
 
 test "every way that six configurations can behave gets exact rules" {
   matrix = matrix_of("os=linux|mac|win mode=debug|release")
-  choices: List<Behavior?> = [none, :passing, :failing, :unreliable]
+  choices: List<Outcomes?> = [none, only_pass, outcomes_of("failed"), outcomes_of("passed failed")]
   for code in 0..4_096 {
     seen = observations_from(matrix, List.filled_by(6, i => choices[(code >> (2 * i)) & 3]))
     expect is_exact(propose(matrix, seen, RuleSet.empty()).rules, seen)
   }
 }
 
-test "rules are exact, and none can be left out" (behaviors: [Behavior?; 24]) {
+test "rules are exact, and none can be left out" (behaviors: [Outcomes?; 24]) {
   seen = observations_from(engine(), behaviors)
   rules = propose(engine(), seen, RuleSet.empty()).rules
   expect is_exact(rules, seen)
@@ -95,7 +95,7 @@ fn matrix_shaped(shape: Shape) -> Matrix {
 }
 
 test "a matrix of any shape gets exact rules, even after it has had another" (
-  stages: [(Shape, [Behavior?; 27]); 2],
+  stages: [(Shape, [Outcomes?; 27]); 2],
 ) {
   var accepted = RuleSet.empty()
   for (shape, behaviors) in stages {
@@ -150,13 +150,13 @@ test "what has left the matrix leaves the rules" {
 }
 
 test "a revision is exact, keeps the guesses that still stand, and settles" (
-  earlier: [Behavior?; 24],
-  changes: List<(u8, Behavior?)>,
+  earlier: [Outcomes?; 24],
+  changes: List<(u8, Outcomes?)>,
 ) {
   matrix = engine()
   accepted = propose(matrix, observations_from(matrix, earlier), RuleSet.empty())
   var later = earlier
-  for (at, behavior) in changes { later[at % 24] = behavior }
+  for (at, outcomes) in changes { later[at % 24] = outcomes }
 
   seen = observations_from(matrix, later)
   revised = propose(matrix, seen, accepted)
@@ -165,14 +165,14 @@ test "a revision is exact, keeps the guesses that still stand, and settles" (
 
   for rule in accepted.rules {
     if seen.any(
-      each => said_by([rule], each.configuration.value).any(said => said != each.behavior)
+      each => said_by([rule], each.configuration.value).any(said => said != each.outcomes)
     ) {
       continue
     }
 
     for _, configuration in matrix.configurations {
       if said_by([rule], configuration.value).is_empty() { continue }
-      expect revised.expected(configuration.value) == rule.behavior
+      expect revised.expected(configuration.value) == rule.outcomes
     }
   }
 }
@@ -180,15 +180,15 @@ test "a revision is exact, keeps the guesses that still stand, and settles" (
 test "a rule doesn't sprawl over failures that a shorter one explains" {
   matrix = matrix_of("os=linux|mac|win cpu=x64|arm|riscv mode=debug|release")
   seen = [
-    ("os=linux cpu=x64 mode=debug", Behavior.failing),
-    ("os=win cpu=arm mode=debug", :failing),
-    ("os=win cpu=riscv mode=release", :failing),
-    ("os=linux cpu=riscv mode=debug", :passing),
-    ("os=mac cpu=arm mode=debug", :passing),
-    ("os=linux cpu=arm mode=release", :passing),
-  ].map(((on, behavior)) => Observation {
+    ("os=linux cpu=x64 mode=debug", "failed"),
+    ("os=win cpu=arm mode=debug", "failed"),
+    ("os=win cpu=riscv mode=release", "failed"),
+    ("os=linux cpu=riscv mode=debug", "passed"),
+    ("os=mac cpu=arm mode=debug", "passed"),
+    ("os=linux cpu=arm mode=release", "passed"),
+  ].map(((on, outcomes)) => Observation {
     configuration: Frozen.of(configuration_of(on)),
-    behavior,
+    outcomes: outcomes_of(outcomes),
   })
 
   expect words(propose(matrix, seen, RuleSet.empty()))

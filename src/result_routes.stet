@@ -4,8 +4,9 @@ import json { Json }
 import server/http { Request, Response }
 import server/verbs { Verbs }
 import ./access { Builder, Developer, Maintainer }
-import ./history { Outcome, Revision }
+import ./history { Revision }
 import ./matrix { ConfigurationKey }
+import ./outcomes { Outcome }
 import ./outlook { Outlook }
 import ./selector { Configuration }
 import ./state { database, State, TestName }

@@ -1,23 +1,64 @@
 // Rules say where a test is expected to fail, or to be unreliable. It's expected to pass elsewhere.
 import json { Json }
 import server/store
-import ./history { Behavior }
+import ./outcomes { Behavior, only_pass, Outcomes, pass_or_fail }
 import ./selector { Configuration, Selector, are_apart, matches, selects }
 
-pub data Rule { behavior: Behavior, when: Selector }
-  where behavior is not :passing,
-    "a rule expects failing or unreliable, since passing is the default"
+// The test may have any of these outcomes on the configurations that `when` selects.
+pub data Rule { outcomes: Outcomes, when: Selector } where outcomes != only_pass
 
-pub Rule is Json { behavior as "expect" }
+pub Rule is store.Row {
+  version = 2
+
+  fn upgrade(take old: RuleV1) -> Rule {
+    outcomes = if old.behavior is :failing { Outcomes.only(:failed) } else { pass_or_fail }
+    Rule { outcomes, when: old.when }
+  }
+}
+
+// A rule as it was saved when a test could only pass or fail.
+data RuleV1 { behavior: BehaviorV1, when: Selector } where behavior is not :passing
+type BehaviorV1 = passing | failing | unreliable
+pub RuleV1 is store.Row
+
+// A rule as requests and replies have it.
+pub data WrittenRule { behavior: Behavior, outcomes: Several? = none, when: Selector }
+  where behavior is not :passing,
+    "a rule expects failing or unreliable, since passing is the default",
+    outcomes is none or behavior is :unreliable, "only an unreliable rule has outcomes"
+
+pub WrittenRule is Json { behavior as "expect" }
+
+pub type Several = Outcomes where it.behavior() is :unreliable, "must list two or more outcomes"
+
+pub fn WrittenRule.allowed(self) -> Outcomes {
+  claim result.behavior() == @behavior
+  claim if @behavior is :unreliable { result == (@outcomes else pass_or_fail) }
+
+  match @behavior {
+    :passing => only_pass
+    :failing => Outcomes.only(:failed)
+    :unreliable => @outcomes else pass_or_fail
+  }
+}
+
+pub fn WrittenRule.rule(self) -> Rule { Rule { outcomes: @allowed(), when: @when } }
+
+pub fn Rule.written(self) -> WrittenRule {
+  claim result.allowed() == @outcomes and identical(result.when, @when)
+  claim (result.outcomes is not none) == (result.behavior is :unreliable)
+
+  WrittenRule { behavior: @outcomes.behavior(), outcomes: Several.of(@outcomes), when: @when }
+}
 
 // Rules are compared without the matrix, so they can't come to conflict when it grows.
 pub fn Rule.agrees_with(self, other: Rule) -> Bool {
-  @behavior == other.behavior or are_apart(@when, other.when)
+  @outcomes == other.outcomes or are_apart(@when, other.when)
 }
 
 // The rule in words, such as "fails where mode is debug and os is linux or mac".
 pub fn Rule.describe(self) -> Text {
-  verb = if @behavior is :unreliable { "is unreliable" } else { "fails" }
+  verb = if @outcomes.behavior() is :unreliable { "is unreliable" } else { "fails" }
   if @when.is_empty() { return "{verb} everywhere" }
   conditions = @when.map((dimension, values) => "{dimension} is {values.join(" or ")}")
   "{verb} where {conditions.join(" and ")}"
@@ -35,29 +76,30 @@ pub RuleSet is store.Row
 pub fn RuleSet.empty() -> RuleSet { RuleSet {} }
 
 // Returns none if two of the rules conflict.
-pub fn RuleSet.of(rules: [Rule]) -> RuleSet? {
-  claim (result is not none) == every a in rules {
-    every b in rules { a.agrees_with(b) }
+pub fn RuleSet.of(take rules: List<Rule>) -> RuleSet? {
+  claim (result is not none) == every a in old rules {
+    every b in old rules { a.agrees_with(b) }
   }
 
-  claim if result is some(set) { identical(set.rules[..], rules) }
+  claim if result is some(set) { identical(set.rules, old rules) }
 
   if rules.all(a => rules.all(b => a.agrees_with(b))) { RuleSet { rules } } else { none }
 }
 
-// Every rule that selects the configuration says `behavior`, and if none does, it's passing.
-pub spec fn RuleSet.says(self, configuration: Configuration, behavior: Behavior) -> Bool {
+// Every rule that selects the configuration allows just these outcomes. If none does, only a pass
+// is allowed.
+pub spec fn RuleSet.says(self, configuration: Configuration, outcomes: Outcomes) -> Bool {
   (every rule in @rules {
-    if selects(rule.when, configuration) { rule.behavior == behavior }
-  }) and (behavior is :passing or any rule in @rules { selects(rule.when, configuration) })
+    if selects(rule.when, configuration) { rule.outcomes == outcomes }
+  }) and (outcomes == only_pass or any rule in @rules { selects(rule.when, configuration) })
 }
 
 // `==` ignores the order of a rule's conditions, and so does what the rule says.
 pub proof fn equal_sets_say_the_same(a: RuleSet, b: RuleSet) {
   claim if a == b {
     every configuration: Configuration {
-      every behavior: Behavior {
-        a.says(configuration, behavior) == b.says(configuration, behavior)
+      every outcomes: Outcomes {
+        a.says(configuration, outcomes) == b.says(configuration, outcomes)
       }
     }
   }
@@ -75,11 +117,11 @@ pub fn RuleSet.rule_for(self, configuration: Configuration) -> read Rule? {
   @rules.first_where(rule => matches(rule.when, configuration))
 }
 
-pub fn RuleSet.expected(self, configuration: Configuration) -> Behavior {
+pub fn RuleSet.expected(self, configuration: Configuration) -> Outcomes {
   claim @says(configuration, result)
 
-  @rule_for(configuration)?.behavior else :passing
+  @rule_for(configuration)?.outcomes else only_pass
 }
 
 // What a test was seen to do on a configuration.
-pub data Observation { configuration: Frozen<Configuration>, behavior: Behavior }
+pub data Observation { configuration: Frozen<Configuration>, outcomes: Outcomes }

@@ -1,10 +1,10 @@
-import ./samples { configuration_of, failing, rule_set, unreliable }
+import ./samples { configuration_of, failing, outcomes_of, rule_set, unreliable }
 
 test "a test is expected to pass wherever no rule applies" {
   set = rule_set([failing("mode=debug os=linux|mac"), unreliable("os=win")])
-  expect set.expected(configuration_of("os=mac mode=debug")) == :failing
-  expect set.expected(configuration_of("os=win mode=debug")) == :unreliable
-  expect set.expected(configuration_of("os=mac mode=release")) == :passing
+  expect set.expected(configuration_of("os=mac mode=debug")) == outcomes_of("failed")
+  expect set.expected(configuration_of("os=win mode=debug")) == outcomes_of("passed failed")
+  expect set.expected(configuration_of("os=mac mode=release")) == outcomes_of("passed")
 }
 
 test "rules conflict if they differ, and some configuration could ever meet both" {

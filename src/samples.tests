@@ -1,5 +1,6 @@
 // A short notation for the values that tests need.
 import ./matrix { Dimension, Matrix }
+import ./outcomes { Outcome, Outcomes }
 import ./rules { Rule, RuleSet }
 import ./selector { Configuration, Name, Selector }
 
@@ -34,7 +35,17 @@ pub fn matrix_of(text: Str) -> Matrix {
   Matrix(dimensions, [Map()], [])
 }
 
-pub fn failing(when: Str) -> Rule { Rule { behavior: :failing, when: selector_of(when) } }
-pub fn unreliable(when: Str) -> Rule { Rule { behavior: :unreliable, when: selector_of(when) } }
+// Reads "passed failed".
+pub fn outcomes_of(text: Str) -> Outcomes {
+  listed = text.words().map(word => Outcome.from_name(word) else panic("it's an outcome"))
+  Outcomes.from_stand_in(listed) else panic("it's a set")
+}
+
+pub fn allowing(outcomes: Str, when: Str) -> Rule {
+  Rule { outcomes: outcomes_of(outcomes), when: selector_of(when) }
+}
+
+pub fn failing(when: Str) -> Rule { allowing("failed", when) }
+pub fn unreliable(when: Str) -> Rule { allowing("passed failed", when) }
 
 pub fn rule_set(rules: [Rule]) -> RuleSet { RuleSet.of(rules) else panic("the rules conflict") }

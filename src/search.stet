@@ -1,12 +1,10 @@
 // A greedy search for few and short rules, after the Espresso logic minimizer. Nothing here is
 // trusted, since proposal.stet checks each answer.
 import bitset { BitSet }
-import ./history { Behavior }
 import ./matrix { Dimension }
+import ./outcomes { only_pass, Outcomes }
 import ./rules { Observation, Rule }
 import ./selector { Configuration, Selector }
-
-const ruled_behaviors: [Behavior; 2] = [:failing, :unreliable]
 
 // A test with more rules than this has no short description, so it isn't worth searching further.
 const max_regrouped = 64
@@ -59,23 +57,23 @@ fn overlap(axes: [Axis], a: BitSet, b: BitSet) -> Bool {
   axes.all(axis => common.has_any(axis.bits))
 }
 
-type Point { behavior: Behavior, bits: BitSet }
+type Point { outcomes: Outcomes, bits: BitSet }
 
 // A rule in the making. One that's merged has taken the place of rules that were to be kept.
-type Draft { behavior: Behavior, bits: BitSet, origin: Origin }
+type Draft { outcomes: Outcomes, bits: BitSet, origin: Origin }
 type Origin = kept(Rule) | merged | fresh
 
 fn covers(drafts: [Draft], point: Point) -> Bool {
   drafts.any(draft => draft.bits.has_all(point.bits))
 }
 
-// What the rules for one behavior have to stay clear of.
+// What the rules for one set of outcomes have to stay clear of.
 type Obstacles { configurations: List<BitSet>, rules: List<BitSet> }
 
-fn Obstacles.new(behavior: Behavior, seen: [Point], drafts: [Draft]) -> Obstacles {
+fn Obstacles.new(outcomes: Outcomes, seen: [Point], drafts: [Draft]) -> Obstacles {
   Obstacles {
-    configurations: seen.filter(each => each.behavior != behavior).map(each => each.bits),
-    rules: drafts.filter(each => each.behavior != behavior).map(each => each.bits),
+    configurations: seen.filter(each => each.outcomes != outcomes).map(each => each.bits),
+    rules: drafts.filter(each => each.outcomes != outcomes).map(each => each.bits),
   }
 }
 
@@ -96,23 +94,23 @@ fn Obstacles.widen(edit self, axes: [Axis], edit bits: BitSet, more: BitSet) -> 
   true
 }
 
-// Adds rules until every configuration that showed `behavior` has one. Each starts from one such
+// Adds rules until every configuration that showed `outcomes` has one. Each starts from one such
 // configuration, and takes in as many others as it can, and then as many rules.
-fn cover(axes: [Axis], seen: [Point], behavior: Behavior, edit drafts: List<Draft>) {
-  var obstacles = Obstacles(behavior, seen, drafts)
-  var uncovered = seen.filter(each => each.behavior == behavior and not covers(drafts, each))
+fn cover(axes: [Axis], seen: [Point], outcomes: Outcomes, edit drafts: List<Draft>) {
+  var obstacles = Obstacles(outcomes, seen, drafts)
+  var uncovered = seen.filter(each => each.outcomes == outcomes and not covers(drafts, each))
   while uncovered.first() is some(seed) {
     var bits = copy seed.bits
     uncovered.retain(each => not obstacles.widen(axes, edit bits, each.bits))
 
     count = drafts.size
     drafts.retain(draft => {
-      can_merge = draft.behavior == behavior and draft.origin is :kept(_)
+      can_merge = draft.outcomes == outcomes and draft.origin is :kept(_)
       not (can_merge and obstacles.widen(axes, edit bits, draft.bits))
     })
 
     drafts.push(Draft {
-      behavior,
+      outcomes,
       bits,
       origin: if drafts.size < count { :merged } else { :fresh },
     })
@@ -121,10 +119,10 @@ fn cover(axes: [Axis], seen: [Point], behavior: Behavior, edit drafts: List<Draf
 
 // Drops the conditions that no observation needs, longest first. This waits until all the rules
 // exist, or one rule's guesses could force another to be split.
-fn shorten(axes: [Axis], seen: [Point], behavior: Behavior, edit drafts: List<Draft>) {
-  var obstacles = Obstacles(behavior, seen, drafts)
+fn shorten(axes: [Axis], seen: [Point], outcomes: Outcomes, edit drafts: List<Draft>) {
+  var obstacles = Obstacles(outcomes, seen, drafts)
   for edit draft in drafts {
-    if draft.behavior != behavior or draft.origin is :kept(_) { continue }
+    if draft.outcomes != outcomes or draft.origin is :kept(_) { continue }
     order = List.filled_by(axes.size, i => i).sorted_by(i => draft.bits.count_shared(axes[i].bits))
     for i in reverse order { obstacles.widen(axes, edit draft.bits, axes[i].bits) }
   }
@@ -161,10 +159,10 @@ fn length(axes: [Axis], draft: Draft) -> Int {
 // Narrows each fresh rule to the observations that only it covers, longest rule first, and then
 // joins those that can be joined. Where few configurations have run, a rule from `cover` may sprawl
 // over failures that a later, shorter rule explains.
-fn regroup(axes: [Axis], seen: [Point], behavior: Behavior, edit drafts: List<Draft>) {
-  var obstacles = Obstacles(behavior, seen, drafts)
-  var loose = drafts.filter(draft => draft.behavior == behavior and draft.origin is :fresh)
-  drafts.retain(draft => draft.behavior != behavior or draft.origin is not :fresh)
+fn regroup(axes: [Axis], seen: [Point], outcomes: Outcomes, edit drafts: List<Draft>) {
+  var obstacles = Obstacles(outcomes, seen, drafts)
+  var loose = drafts.filter(draft => draft.outcomes == outcomes and draft.origin is :fresh)
+  drafts.retain(draft => draft.outcomes != outcomes or draft.origin is not :fresh)
   loose.sort_by(draft => length(axes, draft))
 
   var narrowed = List<Draft>()
@@ -187,8 +185,18 @@ fn regroup(axes: [Axis], seen: [Point], behavior: Behavior, edit drafts: List<Dr
   }
 }
 
-fn tidy(axes: [Axis], seen: [Point], edit drafts: List<Draft>) {
-  for behavior in ruled_behaviors { shorten(axes, seen, behavior, edit drafts) }
+// The sets of outcomes that need rules, in the order that they get them. Single outcomes go first.
+fn ruled_sets(seen: [Point]) -> List<Outcomes> {
+  var sets = List<Outcomes>()
+  for point in seen {
+    if point.outcomes != only_pass { sets.push_unique(point.outcomes) }
+  }
+
+  sets.sorted_by(set => (set.list().size, set.list().map(outcome => Int(outcome))))
+}
+
+fn tidy(axes: [Axis], seen: [Point], ruled: [Outcomes], edit drafts: List<Draft>) {
+  for outcomes in ruled { shorten(axes, seen, outcomes, edit drafts) }
   prune(seen, edit drafts)
 }
 
@@ -201,28 +209,29 @@ pub fn find_rules(
 ) -> List<Rule> {
   axes = axes_of(dimensions)
   seen = observations.map(each => Point {
-    behavior: each.behavior,
+    outcomes: each.outcomes,
     bits: configuration_bits(axes, each.configuration.value),
   })
 
   var drafts = kept.map(rule => Draft {
-    behavior: rule.behavior,
+    outcomes: rule.outcomes,
     bits: selector_bits(axes, rule.when),
     origin: :kept(rule),
   })
 
-  for behavior in ruled_behaviors { cover(axes, seen, behavior, edit drafts) }
-  tidy(axes, seen, edit drafts)
+  ruled = ruled_sets(seen)
+  for outcomes in ruled { cover(axes, seen, outcomes, edit drafts) }
+  tidy(axes, seen, ruled, edit drafts)
   while drafts.size <= max_regrouped {
     var other = copy drafts
-    for behavior in ruled_behaviors { regroup(axes, seen, behavior, edit other) }
-    tidy(axes, seen, edit other)
+    for outcomes in ruled { regroup(axes, seen, outcomes, edit other) }
+    tidy(axes, seen, ruled, edit other)
     if other.sum(draft => length(axes, draft)) >= drafts.sum(draft => length(axes, draft)) { break }
     drafts = other
   }
 
   drafts.map(draft => match draft.origin {
     :kept(rule) => rule
-    :merged | :fresh => Rule { behavior: draft.behavior, when: selector_from(axes, draft.bits) }
+    :merged | :fresh => Rule { outcomes: draft.outcomes, when: selector_from(axes, draft.bits) }
   })
 }

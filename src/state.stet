@@ -5,8 +5,9 @@ import error
 import server/saved_state { Tx }
 import server/store
 import ./access
-import ./history { History, Outcome, Revision }
+import ./history { History, Revision }
 import ./matrix { ConfigurationKey, Matrix }
+import ./outcomes { Outcome }
 import ./outlook { Outlook }
 import ./rules { Observation, RuleSet }
 import ./selector { Configuration }
@@ -84,15 +85,15 @@ pub fn State.history(self, name: Str, key: Str) -> History {
 // What a test did on each configuration that exists, and on which it ran.
 pub fn State.observations(self, name: Str) -> List<Observation> {
   claim every key, configuration in @current_matrix().configurations {
-    if @history(name, key).behavior() is some(behavior) {
-      any seen in result { identical(seen, Observation { configuration, behavior }) }
+    if @history(name, key).outcomes() is some(outcomes) {
+      any seen in result { identical(seen, Observation { configuration, outcomes }) }
     }
   }
 
   claim every seen in result {
     any key, configuration in @current_matrix().configurations {
       identical(seen.configuration, configuration)
-        and @history(name, key).behavior() == seen.behavior
+        and @history(name, key).outcomes() == seen.outcomes
     }
   }
 
@@ -102,7 +103,7 @@ pub fn State.observations(self, name: Str) -> List<Observation> {
     invariant every key, configuration in current.configurations {
       if @results.row((name, key)) is some(recent) and _rest.rows_left().get((name, key)) is none {
         any seen in found {
-          identical(seen.configuration, configuration) and recent.behavior() == seen.behavior
+          identical(seen.configuration, configuration) and recent.outcomes() == seen.outcomes
         }
       }
     }
@@ -110,13 +111,13 @@ pub fn State.observations(self, name: Str) -> List<Observation> {
     invariant every seen in found {
       any key, configuration in current.configurations {
         identical(seen.configuration, configuration)
-          and @history(name, key).behavior() == seen.behavior
+          and @history(name, key).outcomes() == seen.outcomes
       }
     }
 
     configuration = current.configurations.get(row.key().1) else continue
-    behavior = row.value().behavior() else panic("a stored history has a run")
-    found.push(Observation { configuration, behavior })
+    outcomes = row.value().outcomes() else panic("a stored history has a run")
+    found.push(Observation { configuration, outcomes })
   }
 
   found
@@ -125,7 +126,7 @@ pub fn State.observations(self, name: Str) -> List<Observation> {
 // On every configuration that exists and on which the test ran, the rules say what it did there.
 pub spec fn State.is_reproduced_by(self, name: Str, set: RuleSet) -> Bool {
   every key, configuration in @current_matrix().configurations {
-    if @history(name, key).behavior() is some(behavior) { set.says(configuration.value, behavior) }
+    if @history(name, key).outcomes() is some(outcomes) { set.says(configuration.value, outcomes) }
   }
 }
 
@@ -137,9 +138,11 @@ pub spec fn State.warrants(
   key: Str,
   configuration: Configuration,
 ) -> Bool {
-  @accepted(name).set.says(configuration, outlook.expected)
+  @accepted(name).set.says(configuration, outlook.expected_outcomes)
+    and outlook.expected == outlook.expected_outcomes.behavior()
     and outlook.is_guess == @history(name, key).runs.is_empty()
     and outlook.observed == @history(name, key).behavior()
+    and outlook.observed_outcomes == @history(name, key).outcomes()
 }
 
 // Each configuration that exists, once, unless the test has a result there.

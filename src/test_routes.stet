@@ -5,7 +5,8 @@ import json { Json }
 import server/http { Request, Response }
 import server/verbs { Verbs }
 import ./access { Developer, Maintainer }
-import ./history { Behavior, Run }
+import ./history { Run }
+import ./outcomes { Behavior, Outcomes }
 import ./outlook { Outlook }
 import ./proposal { propose }
 import ./rules { equal_sets_say_the_same }
@@ -25,6 +26,7 @@ data Cell is Json {
   configuration: Frozen<Configuration>,
   outlook: format.Flat<Outlook>,
   proposed: Behavior,
+  proposed_outcomes: Outcomes,
   runs: List<Run>,
 }
 
@@ -69,10 +71,12 @@ fn report(state: State, name: Str) -> Report {
 
   cells = current.configurations.map((key, configuration) => {
     recent = state.history(name, key)
+    allowed = proposed.expected(configuration.value)
     Cell {
       configuration,
       outlook: format.Flat(Outlook(accepted.set, configuration.value, recent)),
-      proposed: proposed.expected(configuration.value),
+      proposed: allowed.behavior(),
+      proposed_outcomes: allowed,
       runs: recent.runs,
     }
   })
@@ -80,7 +84,7 @@ fn report(state: State, name: Str) -> Report {
   Report {
     name,
     version: accepted.version,
-    is_unreliable: observations.any(seen => seen.behavior is :unreliable),
+    is_unreliable: observations.any(seen => seen.outcomes.behavior() is :unreliable),
     rules: rule_views(accepted.set.rules, never_run),
     proposal: if proposed == accepted.set {
       none
@@ -98,8 +102,9 @@ spec fn has_cells(cells: [Cell], state: State, name: Str) -> Bool {
     identical(cells[i].configuration, entry.value)
       and state.warrants(cells[i].outlook.value, name, entry.key, entry.value.value)
       and cells[i].runs == state.history(name, entry.key).runs
-      and (cells[i].outlook.value.observed is none
-        or cells[i].outlook.value.observed == cells[i].proposed)
+      and cells[i].proposed == cells[i].proposed_outcomes.behavior()
+      and (cells[i].outlook.value.observed_outcomes is none
+        or cells[i].outlook.value.observed_outcomes == cells[i].proposed_outcomes)
   }
 }
 

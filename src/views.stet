@@ -1,16 +1,17 @@
 // Rules and proposals, as replies show them.
 import format
 import json { Json }
-import ./rules { Rule, RuleSet }
+import ./rules { Rule, RuleSet, WrittenRule }
 import ./selector { Configuration, matches, selects }
 import ./state { Accepted, State }
 
 // `guesses` counts the configurations that the rule applies to, but on which the test never ran.
-pub data RuleView is Json { rule: format.Flat<Rule>, text: Text, guesses: Int }
+pub data RuleView is Json { rule: format.Flat<WrittenRule>, text: Text, guesses: Int }
 
 pub spec fn shows(views: [RuleView], rules: [Rule], guesses: [Frozen<Configuration>]) -> Bool {
   views.size == rules.size and every i, rule in rules {
-    identical(views[i].rule.value, rule)
+    views[i].rule.value.allowed() == rule.outcomes
+      and identical(views[i].rule.value.when, rule.when)
       and views[i].guesses == guesses.count(each => selects(rule.when, each.value))
   }
 }
@@ -19,7 +20,7 @@ pub fn rule_views(rules: [Rule], never_run: [Frozen<Configuration>]) -> List<Rul
   claim shows(result, rules, never_run)
 
   rules.map(rule => RuleView {
-    rule: format.Flat(rule),
+    rule: format.Flat(rule.written()),
     text: rule.describe(),
     guesses: never_run.count(configuration => matches(rule.when, configuration.value)),
   })

@@ -25,9 +25,11 @@ fn history_of(results: [Posted]) -> History {
 // Rule 3, with its limit.
 pub proof fn disagreement_is_unreliable(results: [Posted]) {
   claim (history_of(results).behavior() == :unreliable) == any revision: Revision {
-    results.has((revision, :passed))
-      and results.has((revision, :failed))
-      and not history_of(results).has_moved_past(revision)
+    not history_of(results).has_moved_past(revision) and any a: Outcome {
+      any b: Outcome {
+        a != b and results.has((revision, a)) and results.has((revision, b))
+      }
+    }
   }
 }
 
