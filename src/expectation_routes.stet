@@ -41,7 +41,7 @@ fn accept(caller: Maintainer, request: Request, acceptance: Acceptance) -> Respo
   sets = request.compute(() => List.filled_by(tests.size, i => {
     RuleSet.of(tests[i].rules.map(written => written.rule())) else {
       conflict = error.bad_request(
-        "could expect one configuration to be both failing and unreliable",
+        "could give one configuration two rules that allow different outcomes",
         code: "conflicting_rules",
       )
       fail error.with_field(conflict, "tests[{i}].rules")

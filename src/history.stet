@@ -11,13 +11,22 @@ pub const kept_revisions = 10
 pub type Revision = Int where 0 <= it < 1 << 53
 
 // Everything that was posted for one revision.
-pub data Run is Json { revision: Revision, passed: Bool, failed: Bool } where passed or failed
+pub data Run is Json {
+  revision: Revision,
+  passed: Bool,
+  failed: Bool,
+  crashed: Bool = false,
+  timed_out: Bool = false,
+} where passed or failed or crashed or timed_out
 
 fn Run.new(revision: Revision, outcomes: Outcomes) -> Run {
-  Run { revision, passed: outcomes.passed, failed: outcomes.failed }
+  Outcomes { passed, failed, crashed, timed_out } = outcomes
+  Run { revision, passed, failed, crashed, timed_out }
 }
 
-fn Run.outcomes(self) -> Outcomes { Outcomes { passed: @passed, failed: @failed } }
+fn Run.outcomes(self) -> Outcomes {
+  Outcomes { passed: @passed, failed: @failed, crashed: @crashed, timed_out: @timed_out }
+}
 
 pub fn Run.had(self, outcome: Outcome) -> Bool { @outcomes().has(outcome) }
 

@@ -3,6 +3,13 @@ expect history_of([(1, :failed), (2, :passed)]).behavior() == :passing
 expect history_of([(2, :passed), (1, :failed)]).behavior() == :passing
 expect history_of([(1, :failed), (1, :failed)]).behavior() == :failing
 expect history_of([(2, :passed), (1, :failed), (1, :passed)]).behavior() == :unreliable
+expect history_of([(1, :failed), (2, :crashed)]).behavior() == :crashing
+expect history_of([(2, :timed_out), (1, :crashed)]).behavior() == :timing_out
+expect history_of([(1, :crashed), (1, :timed_out)]).behavior() == :unreliable
+
+// Revision 2 agreed with itself, and isn't the newest.
+expect history_of([(1, :passed), (1, :timed_out), (2, :failed), (3, :crashed)]).outcomes()?.list()
+  == [:passed, :crashed, :timed_out]
 
 test "a test stays unreliable until ten newer revisions have run" {
   var history = history_of([(1, :failed), (1, :passed)])
@@ -36,17 +43,19 @@ test "a history agrees with a list of every result, in any order" (
   }
 
   newest = Set.of(all.map(result => result.0)).keys().sorted().reversed()
+  mixed = newest.first_items(10)
+    .filter(each => Outcome.all.count(outcome => all.has((each, outcome))) >= 2)
+  counted = mixed + newest.first_items(1)
+  outcomes = Outcome.all.filter(outcome => counted.any(each => all.has((each, outcome))))
   expected: Behavior? = if newest.is_empty() {
     none
-  } else if newest.first_items(10)
-      .any(each => all.has((each, :passed)) and all.has((each, :failed))) {
+  } else if not mixed.is_empty() {
     :unreliable
-  } else if all.has((newest[0], :passed)) {
-    :passing
   } else {
-    :failing
+    [Behavior.passing, :failing, :crashing, :timing_out][Int(outcomes[0])]
   }
 
+  expect (history_of(all).outcomes()?.list() else []) == outcomes
   expect history_of(all).behavior() == expected
   expect history_of(all) == history_of(all.reversed())
 }

@@ -149,6 +149,7 @@ test "a result is refused from a developer, or for a configuration that doesn't 
     expect post(1, "os=win mode=debug", "a.js", "failed").text_at("field") == "configuration.os"
     expect post(-1, mac_debug, "a.js", "failed").status() == 400
     expect post(1, mac_debug, "a.js", "skipped").status() == 400
+    expect post(1, mac_debug, "a.js", "timeout").status() == 400
 
     body = "\{\"version\":1,\"dimensions\":[{os},{mode}],\"combinations\":[\{\"os\":[\"linux\"]}]}"
     expect maintainer().put("/matrix", body).status() == 200
@@ -198,7 +199,7 @@ test "whatever fails, an acknowledged result is kept, and posting it again chang
       if reply.end is :status(200) { expect report("{i}.js").status() == 200 }
       expect post(1, linux_debug, "{i}.js", "failed").status() == 200
       expect report("{i}.js").json_at("configurations.0.runs")
-        == `[{"revision":1,"passed":false,"failed":true}]`
+        == `[{"revision":1,"passed":false,"failed":true,"crashed":false,"timed_out":false}]`
     }
   })
 }
@@ -327,11 +328,11 @@ test "an answer is a guess until the test has run on that configuration, and ask
   })
 }
 
-// Posts a.js's outcomes on the four configurations, where "-" leaves one out.
-fn run_all(revision: Int, outcomes: Str) {
+// Posts a test's outcomes on the four configurations, where "-" leaves one out.
+fn run_all(revision: Int, outcomes: Str, name: Str = "a.js") {
   for i, on in [linux_debug, linux_release, mac_debug, mac_release] {
     outcome = outcomes.words().list()[i]
-    if outcome != "-" { expect post(revision, on, "a.js", outcome).status() == 200 }
+    if outcome != "-" { expect post(revision, on, name, outcome).status() == 200 }
   }
 }
 
@@ -600,7 +601,8 @@ test "a retraction that's repeated under its key leaves the results that were po
 
     _ = post(1, linux_debug, "a.js", "passed")
     repeat = call.send()
-    expect first_runs("a.js") == `[{"revision":1,"passed":true,"failed":false}]`
+    expect first_runs("a.js")
+      == `[{"revision":1,"passed":true,"failed":false,"crashed":false,"timed_out":false}]`
     expect repeat.int_at("retracted") == count
     expect with_key(retraction_call(2, linux_debug)).send().text_at("error") == "key_reused"
   })
@@ -694,10 +696,13 @@ test "a bad list of outcomes is refused, and so is one on another kind of rule" 
   with_matrix(() => {
     for (behavior, outcomes) in [
       ("unreliable", `["failed"]`),
+      ("unreliable", `["crashed"]`),
       ("unreliable", `[]`),
       ("unreliable", `["passed","failed","passed"]`),
       ("unreliable", `["passed","slow"]`),
       ("failing", `["passed","failed"]`),
+      ("failing", `["failed", "crashed"]`),
+      ("crashing", `["passed", "crashed"]`),
       ("failing", `["failed"]`),
       ("failing", `[]`),
       ("passing", ""),
@@ -705,6 +710,113 @@ test "a bad list of outcomes is refused, and so is one on another kind of rule" 
       expect accept_by_hand([(behavior, outcomes, "")]).status() == 400
       expect report("d.js").status() == 404
     }
+  })
+}
+
+test "rules conflict unless they allow the same outcomes" with scenarios {
+  with_matrix(() => {
+    for (first, second) in [
+      (("crashing", "", "os=mac"), ("failing", "", "mode=debug")),
+      (("unreliable", `["passed","timed_out"]`, "os=mac"), ("unreliable", "", "mode=debug")),
+    ] {
+      reply = accept_by_hand([first, second])
+      expect reply.status() == 400 and reply.text_at("error") == "conflicting_rules"
+    }
+
+    expect accept_by_hand([("crashing", "", "os=mac"), ("timing_out", "", "os=linux")]).status()
+      == 200
+    expect surprises(mac_debug, "d.js") == "passed failed timed_out"
+    expect surprises(linux_debug, "d.js") == "passed failed crashed"
+  })
+}
+
+const all_outcomes: [Str; 4] = ["passed", "failed", "crashed", "timed_out"]
+
+// The outcomes that would be a surprise, with spaces between.
+fn surprises(on: Str, name: Str) -> Text {
+  all_outcomes.filter(outcome => ask(on, name, outcome).int_at("surprises") == 1).join(" ")
+}
+
+test "a crash is a surprise where a failure is expected, until it has a rule of its own"
+    with scenarios {
+  with_matrix(() => {
+    run_all(100, "failed passed failed passed")
+    expect report("a.js").json_at("proposal.added") == `["fails where mode is debug"]`
+    accept_proposal("a.js")
+
+    results = all_outcomes[1..].map(
+      outcome => json.object().put("test", "a.js").put("outcome", outcome).finish()
+    )
+    configuration = json.encode(configuration_of(linux_debug))
+    checked = developer()
+      .post("/checks", "\{\"configuration\":{configuration},\"results\":[{results.join(",")}]}")
+    expect checked.int_at("surprises") == 2
+    for i in 0..3 {
+      expect checked.json_at("results.{i}.is_surprise") == "{i > 0}"
+      expect checked.text_at("results.{i}.expected") == "failing"
+      expect checked.json_at("results.{i}.expected_outcomes") == `["failed"]`
+    }
+
+    run_all(101, "- - crashed -")
+    page = developer().get("/proposals")
+    expect page.json_at("tests.0.removed") == `["fails where mode is debug"]`
+    expect page.json_at("tests.0.added")
+      == `["fails where os is linux and mode is debug","crashes where os is mac and mode is debug"]`
+    expect page.json_at("tests.0.rules.1")
+      == `{"expect":"crashing","when":{"os":["mac"],"mode":["debug"]},"text":"crashes where os is mac and mode is debug","guesses":0}`
+
+    expect maintainer().post("/expectations", page.body).status() == 200
+    expect surprises(mac_debug, "a.js") == "passed failed timed_out"
+  })
+}
+
+// What b.js is said to do on mac debug.
+fn observed_on_mac() -> Text {
+  shown = report("b.js")
+  "{shown.text_at("configurations.2.observed")} {shown.json_at("configurations.2.observed_outcomes")}"
+}
+
+test "an unreliable test has the outcomes of the revisions that disagreed, and of the newest"
+    with scenarios {
+  with_matrix(() => {
+    run_all(100, "passed passed passed passed", "b.js")
+    run_all(100, "- - timed_out timed_out", "b.js")
+    expect report("b.js").json_at("proposal.rules")
+      == `[{"expect":"unreliable","outcomes":["passed","timed_out"],"when":{"os":["mac"]},"text":"is unreliable (passes or times out) where os is mac","guesses":0}]`
+    accept_proposal("b.js")
+    kill()
+    start([])
+    expect surprises(mac_debug, "b.js") == "failed crashed"
+
+    run_all(101, "- - crashed -", "b.js")
+    expect observed_on_mac() == `unreliable ["passed","crashed","timed_out"]`
+    expect report("b.js").json_at("proposal") != "null"
+
+    run_all(102, "- - passed -", "b.js")
+    expect observed_on_mac() == `unreliable ["passed","timed_out"]`
+    expect report("b.js").json_at("proposal") == "null"
+
+    expect retraction_call(100, mac_debug).send().int_at("retracted") == 1
+    expect observed_on_mac() == `passing ["passed"]`
+    expect report("b.js").int_at("proposal.rules.size") == 1
+    expect report("b.js").text_at("proposal.rules.0.text")
+      == "is unreliable (passes or times out) where os is mac and mode is release"
+  })
+}
+
+test "a test that never passes can be unreliable, and then a pass is a surprise" with scenarios {
+  with_matrix(() => {
+    for outcome in ["crashed", "failed"] { _ = post(100, linux_debug, "c.js", outcome) }
+    expect first_runs("c.js")
+      == `[{"revision":100,"passed":false,"failed":true,"crashed":true,"timed_out":false}]`
+    shown = report("c.js")
+    expect shown.json_at("is_unreliable") == "true"
+    expect shown.json_at("proposal.added") == `["is unreliable (fails or crashes) everywhere"]`
+    expect shown.int_at("proposal.guesses") == 3
+
+    accept_proposal("c.js")
+    expect ask(mac_release, "c.js", "passed").json_at("results.0")
+      == `{"test":"c.js","outcome":"passed","is_surprise":true,"expected":"unreliable","expected_outcomes":["failed","crashed"],"is_guess":true,"observed":null,"observed_outcomes":null,"rule":"is unreliable (fails or crashes) everywhere"}`
   })
 }
 
@@ -729,16 +841,20 @@ test "data from before crashes and timeouts opens with its results, rules and ve
       expect shown.int_at("version") == 1 and shown.json_at("proposal") == "null"
       expect shown.json_at("rules")
         == `[{"expect":"unreliable","outcomes":["passed","failed"],"when":{},"text":"is unreliable everywhere","guesses":3}]`
-      expect first_runs("e.js") == `[{"revision":100,"passed":true,"failed":true}]`
+      expect first_runs("e.js")
+        == `[{"revision":100,"passed":true,"failed":true,"crashed":false,"timed_out":false}]`
 
       other = report("f.js")
       expect other.int_at("version") == 2 and other.json_at("proposal") == "null"
       expect [0, 1].map(i => other.text_at("rules.{i}.text"))
         == ["fails where os is linux", "is unreliable where os is mac and mode is debug"]
-      expect first_runs("f.js") == `[{"revision":100,"passed":false,"failed":true}]`
+      expect first_runs("f.js")
+        == `[{"revision":100,"passed":false,"failed":true,"crashed":false,"timed_out":false}]`
+
+      expect ask(linux_debug, "e.js", "crashed").int_at("surprises") == 1
 
       // The second time around, new rows have been saved beside the old.
-      expect post(101, mac_debug, "g.js", "failed").status() == 200
+      expect post(101, mac_debug, "g.js", "crashed").status() == 200
       kill()
       start([])
     }
@@ -1002,7 +1118,7 @@ test "a write that's repeated under its key isn't done again, whatever came betw
 // the same people.
 fn set_up_team(name: Str) -> Customer {
   _ = define(developer().get("/matrix").int_at("version"), [os, mode, asan])
-  for outcome in ["passed", "failed"] { _ = post(1, mac_debug, "{name}.js", outcome) }
+  for outcome in all_outcomes { _ = post(1, mac_debug, "{name}.js", outcome) }
   _ = post(1, linux_debug, "{name}.js", "failed")
   accept_proposal("{name}.js")
   _ = post(2, linux_debug, "{name}.js", "passed")

@@ -1,5 +1,7 @@
 import ./outcomes { only_pass, Outcomes }
-import ./samples { configuration_of, failing, matrix_of, outcomes_of, rule_set, unreliable }
+import ./samples {
+  allowing, configuration_of, failing, matrix_of, outcomes_of, rule_set, unreliable,
+}
 import ./selector { Configuration }
 
 fn engine() -> Matrix {
@@ -34,6 +36,23 @@ expect condense([failing("os=win"), failing("mode=debug optimizer=off")])
 expect condense([failing("os=linux|mac cpu=arm"), unreliable("os=win")])
   == ["fails where os is linux or mac and cpu is arm", "is unreliable where os is win"]
 
+expect condense([
+  allowing("crashed", "os=mac"),
+  allowing("passed timed_out", "os=win cpu=arm"),
+  allowing("failed timed_out", "os=win cpu=x64"),
+])
+  == [
+    "crashes where os is mac",
+    "is unreliable (fails or times out) where os is win and cpu is x64",
+    "is unreliable (passes or times out) where os is win and cpu is arm",
+  ]
+
+test "a rule that allows more or fewer outcomes than the test has is replaced" {
+  accepted = allowing(each("timed_out", "failed crashed timed_out"), "os=mac")
+  expect revise([accepted], [allowing("crashed timed_out", "os=mac")])
+    == ["is unreliable (crashes or times out) where os is mac"]
+}
+
 test "the check refuses rules that expect too much, too little or the wrong thing" {
   seen = observe(engine(), [failing("os=mac")])
   expect reproduces(rule_set([failing("os=mac")]), seen)
@@ -67,6 +86,18 @@ fn observations_from(matrix: Matrix, behaviors: [Outcomes?]) -> List<Observation
   seen
 }
 
+// Few drawn sets of outcomes are alike, and then few configurations can share a rule. So the tests
+// below also try them folded into three.
+fn folded(behaviors: [Outcomes?], is_folded: Bool) -> List<Outcomes?> {
+  behaviors.map(drawn => drawn.map(set => if not is_folded {
+    set
+  } else if set.passed == set.failed {
+    outcomes_of("passed failed")
+  } else {
+    outcomes_of(if set.passed { "passed" } else { "failed" })
+  }))
+}
+
 test "every way that six configurations can behave gets exact rules" {
   matrix = matrix_of("os=linux|mac|win mode=debug|release")
   choices: List<Outcomes?> = [none, only_pass, outcomes_of("failed"), outcomes_of("passed failed")]
@@ -77,7 +108,7 @@ test "every way that six configurations can behave gets exact rules" {
 }
 
 test "rules are exact, and none can be left out" (behaviors: [Outcomes?; 24]) {
-  seen = observations_from(engine(), behaviors)
+  seen = observations_from(engine(), folded(behaviors, each(false, true)))
   rules = propose(engine(), seen, RuleSet.empty()).rules
   expect is_exact(rules, seen)
   for rule in rules {
@@ -97,10 +128,11 @@ fn matrix_shaped(shape: Shape) -> Matrix {
 test "a matrix of any shape gets exact rules, even after it has had another" (
   stages: [(Shape, [Outcomes?; 27]); 2],
 ) {
+  is_folded = each(false, true)
   var accepted = RuleSet.empty()
   for (shape, behaviors) in stages {
     matrix = matrix_shaped(shape)
-    seen = observations_from(matrix, behaviors)
+    seen = observations_from(matrix, folded(behaviors, is_folded))
     accepted = propose(matrix, seen, accepted)
     expect is_exact(accepted.rules, seen)
     expect propose(matrix, seen, accepted) == accepted
@@ -153,12 +185,12 @@ test "a revision is exact, keeps the guesses that still stand, and settles" (
   earlier: [Outcomes?; 24],
   changes: List<(u8, Outcomes?)>,
 ) {
-  matrix = engine()
-  accepted = propose(matrix, observations_from(matrix, earlier), RuleSet.empty())
+  (matrix, is_folded) = (engine(), each(false, true))
+  accepted = propose(matrix, observations_from(matrix, folded(earlier, is_folded)), RuleSet.empty())
   var later = earlier
   for (at, outcomes) in changes { later[at % 24] = outcomes }
 
-  seen = observations_from(matrix, later)
+  seen = observations_from(matrix, folded(later, is_folded))
   revised = propose(matrix, seen, accepted)
   expect is_exact(revised.rules, seen)
   expect propose(matrix, seen, revised) == revised

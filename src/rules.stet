@@ -1,7 +1,8 @@
-// Rules say where a test is expected to fail, or to be unreliable. It's expected to pass elsewhere.
+// Rules say where a test is expected to fail, crash, time out or be unreliable. It's expected to
+// pass elsewhere.
 import json { Json }
 import server/store
-import ./outcomes { Behavior, only_pass, Outcomes, pass_or_fail }
+import ./outcomes { Behavior, only_pass, Outcome, Outcomes, pass_or_fail }
 import ./selector { Configuration, Selector, are_apart, matches, selects }
 
 // The test may have any of these outcomes on the configurations that `when` selects.
@@ -24,7 +25,7 @@ pub RuleV1 is store.Row
 // A rule as requests and replies have it.
 pub data WrittenRule { behavior: Behavior, outcomes: Several? = none, when: Selector }
   where behavior is not :passing,
-    "a rule expects failing or unreliable, since passing is the default",
+    "a rule expects failing, crashing, timing_out or unreliable, since passing is the default",
     outcomes is none or behavior is :unreliable, "only an unreliable rule has outcomes"
 
 pub WrittenRule is Json { behavior as "expect" }
@@ -38,6 +39,8 @@ pub fn WrittenRule.allowed(self) -> Outcomes {
   match @behavior {
     :passing => only_pass
     :failing => Outcomes.only(:failed)
+    :crashing => Outcomes.only(:crashed)
+    :timing_out => Outcomes.only(:timed_out)
     :unreliable => @outcomes else pass_or_fail
   }
 }
@@ -56,9 +59,22 @@ pub fn Rule.agrees_with(self, other: Rule) -> Bool {
   @outcomes == other.outcomes or are_apart(@when, other.when)
 }
 
+table verb_for(outcome: Outcome) -> Str {
+  :passed    => "passes"
+  :failed    => "fails"
+  :crashed   => "crashes"
+  :timed_out => "times out"
+}
+
+fn verb_of(outcomes: Outcomes) -> Text {
+  if outcomes == pass_or_fail { return "is unreliable" }
+  verbs = outcomes.list().map(outcome => verb_for(outcome)).join(" or ")
+  if outcomes.behavior() is :unreliable { "is unreliable ({verbs})" } else { verbs }
+}
+
 // The rule in words, such as "fails where mode is debug and os is linux or mac".
 pub fn Rule.describe(self) -> Text {
-  verb = if @outcomes.behavior() is :unreliable { "is unreliable" } else { "fails" }
+  verb = verb_of(@outcomes)
   if @when.is_empty() { return "{verb} everywhere" }
   conditions = @when.map((dimension, values) => "{dimension} is {values.join(" or ")}")
   "{verb} where {conditions.join(" and ")}"

@@ -1,4 +1,4 @@
-import ./samples { configuration_of, failing, outcomes_of, rule_set, unreliable }
+import ./samples { allowing, configuration_of, failing, outcomes_of, rule_set, unreliable }
 
 test "a test is expected to pass wherever no rule applies" {
   set = rule_set([failing("mode=debug os=linux|mac"), unreliable("os=win")])
@@ -17,3 +17,17 @@ expect failing("").describe() == "fails everywhere"
 
 expect unreliable("mode=debug os=linux|mac").describe()
   == "is unreliable where mode is debug and os is linux or mac"
+
+expect allowing("crashed", "os=mac").describe() == "crashes where os is mac"
+expect allowing("timed_out", "").describe() == "times out everywhere"
+
+expect allowing("timed_out crashed failed passed", "").describe()
+  == "is unreliable (passes or fails or crashes or times out) everywhere"
+
+// A proposal finds what's added and removed by the rules' words.
+test "rules that allow different outcomes conflict, and have different words" (a: Rule, b: Rule) {
+  (on_mac, on_debug) =
+    (Rule { ..a, when: failing("os=mac").when }, Rule { ..b, when: failing("mode=debug").when })
+  expect (RuleSet.of([on_mac, on_debug]) is not none) == (a.outcomes == b.outcomes)
+  expect (a.describe() == Rule { ..b, when: a.when }.describe()) == (a.outcomes == b.outcomes)
+}

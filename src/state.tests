@@ -90,6 +90,15 @@ test "only a maintainer removes or rewrites results" {
     == if role == access.builder { "only a maintainer removes or rewrites results" } else { none }
 }
 
+test "a builder can't take one outcome out of a run" {
+  lost = each(Outcome.all)
+  var before = sample()
+  put_history(edit before, Outcome.all.map(outcome => (Revision(1), outcome)))
+  rest = Outcome.all.filter(outcome => outcome != lost).map(outcome => (Revision(1), outcome))
+  expect broken_rule(before, access.builder, state => put_history(edit state, rest))
+    == "only a maintainer removes or rewrites results"
+}
+
 test "a builder may add an outcome, and push a revision out with ten newer ones" {
   expect broken_rule(sample(), access.builder, state => {
     _ = state.record("a.js", "os=mac", 2, :passed)
