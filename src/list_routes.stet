@@ -6,6 +6,7 @@ import server/http { Request }
 import server/verbs { Verbs }
 import ./access { Developer }
 import ./expectation_routes { max_acceptance_bytes }
+import ./outcomes { Outcome }
 import ./proposal { propose }
 import ./rules { equal_sets_say_the_same }
 import ./selector { Configuration }
@@ -19,7 +20,11 @@ pub fn add_routes(edit router: http.Router<Text>) {
 }
 
 type PageSize = Int where 1 <= it <= 1_000
-data Wanted is http.Query { from: Text = "", limit: PageSize = 100 }
+type Sought = Outcome where it is not :passed, "must be failed, crashed or timed_out"
+
+// `outcome` chooses which tests are listed, and leaves their entries whole.
+data Wanted { from: Text = "", limit: PageSize = 100, outcome: Sought? = none }
+Wanted is http.Query { null_is_none = false }
 
 data Page<Item> { tests: List<Item>, next: Text? }
 Page<Item: Json> is Json { writes_null = true }
@@ -74,16 +79,37 @@ fn page_of<Item: Owned + Json>(
 }
 
 fn list_proposals(_: Developer, request: Request, wanted: Wanted) -> Page<Proposal> {
-  database.read(request, state => page_of(state, wanted, name => proposal_for(state, name)))
+  database.read(
+    request,
+    state => page_of(state, wanted, name => proposal_for(state, name, wanted.outcome)),
+  )
 }
 
-fn proposal_for(state: State, name: Str) -> (Proposal?, Int) {
-  claim if state.is_valid() { is_right_for(result.0, state, name) }
+fn proposal_for(state: State, name: Str, sought: Outcome?) -> (Proposal?, Int) {
+  claim if state.is_valid() and (sought is none or result.0 is not none) {
+    is_right_for(result.0, state, name)
+  }
+
+  claim if sought is some(outcome) and result.0 is some(shown) {
+    any view in shown.rules { view.rule.value.allowed().has(outcome) }
+  }
+
+  // Asking for crashes never hides a test with a crash that its accepted rules don't allow.
+  claim if sought is some(outcome) and result.0 is none {
+    every key, configuration in state.current_matrix().configurations {
+      if outcome is not :passed
+          and state.history(name, key).outcomes() is some(had)
+          and had.has(outcome) {
+        state.accepted(name).set.says(configuration.value, had)
+      }
+    }
+  }
 
   accepted = state.accepted(name)
   proposed = propose(state.matrix().value, state.observations(name), accepted.set)
   proof equal_sets_say_the_same(proposed, accepted.set)
-  change = if proposed == accepted.set {
+  is_left_out = sought is some(outcome) and not proposed.has_rule_allowing(outcome)
+  change = if is_left_out or proposed == accepted.set {
     none
   } else {
     some(Proposal(name, accepted, proposed, state.never_run(name)))
@@ -96,11 +122,17 @@ data Expectations { name: Text, version: Int, rules: List<RuleView>, guesses: In
 Expectations is Json { name as "test" }
 
 fn list_expectations(_: Developer, request: Request, wanted: Wanted) -> Page<Expectations> {
-  database.read(request, state => page_of(state, wanted, name => expectations_for(state, name)))
+  database.read(
+    request,
+    state => page_of(state, wanted, name => expectations_for(state, name, wanted.outcome)),
+  )
 }
 
-fn expectations_for(state: State, name: Str) -> (Expectations?, Int) {
-  claim (result.0 is none) == state.accepted(name).set.rules.is_empty()
+fn expectations_for(state: State, name: Str, sought: Outcome?) -> (Expectations?, Int) {
+  claim (result.0 is not none) == any rule in state.accepted(name).set.rules {
+    if sought is some(outcome) { rule.outcomes.has(outcome) }
+  }
+
   claim if state.is_valid() and result.0 is some(shown) {
     shown.name == name
       and shown.version == state.accepted(name).version
@@ -110,6 +142,10 @@ fn expectations_for(state: State, name: Str) -> (Expectations?, Int) {
 
   accepted = state.accepted(name)
   if accepted.set.rules.is_empty() { return (none, 0) }
+  if sought is some(outcome) and not accepted.set.has_rule_allowing(outcome) {
+    return (none, accepted.set.rules.size)
+  }
+
   never_run = state.never_run(name)
   rules = rule_views(accepted.set.rules, never_run)
   (Expectations { name, version: accepted.version, rules, guesses: never_run.size }, rules.size)
@@ -119,14 +155,22 @@ data Unreliable { name: Text, configurations: List<Frozen<Configuration>> }
 Unreliable is Json { name as "test" }
 
 fn list_unreliable(_: Developer, request: Request, wanted: Wanted) -> Page<Unreliable> {
-  database.read(request, state => page_of(state, wanted, name => unreliable_for(state, name)))
+  database.read(
+    request,
+    state => page_of(state, wanted, name => unreliable_for(state, name, wanted.outcome)),
+  )
 }
 
-fn unreliable_for(state: State, name: Str) -> (Unreliable?, Int) {
+fn unreliable_for(state: State, name: Str, sought: Outcome?) -> (Unreliable?, Int) {
+  claim (result.0 is not none) == any key, _ in state.current_matrix().configurations {
+    state.history(name, key).outcomes() is some(had)
+      and had.behavior() is :unreliable
+      and if sought is some(outcome) { had.has(outcome) }
+  }
+
   claim every key, configuration in state.current_matrix().configurations {
-    if state.history(name, key).behavior() == :unreliable {
-      result.0 is some(shown)
-        and any each in shown.configurations { identical(each, configuration) }
+    if state.history(name, key).behavior() == :unreliable and result.0 is some(shown) {
+      any each in shown.configurations { identical(each, configuration) }
     }
   }
 
@@ -140,10 +184,13 @@ fn unreliable_for(state: State, name: Str) -> (Unreliable?, Int) {
       }
   }
 
-  configurations = state.observations(name)
-    .filter(seen => seen.outcomes.behavior() is :unreliable)
-    .map(seen => seen.configuration)
-  if configurations.is_empty() { return (none, 0) }
+  found = state.observations(name).filter(seen => seen.outcomes.behavior() is :unreliable)
+  if found.is_empty() { return (none, 0) }
+  if sought is some(outcome) and not found.any(seen => seen.outcomes.has(outcome)) {
+    return (none, 0)
+  }
+
+  configurations = found.map(seen => seen.configuration)
 
   // A configuration takes as much room in the reply as a rule does.
   (Unreliable { name, configurations }, configurations.size)

@@ -7,7 +7,7 @@ import server/scenarios {
   Call, Reply, TestClient, anonymous, as_user, kill, set_disk_fault, start, wait,
 }
 import ./rules { Rule }
-import ./samples { configuration_of, failing, selector_of, unreliable }
+import ./samples { allowing, configuration_of, failing, selector_of, unreliable }
 
 fn token(name: Str) -> Text { "{name}-0123456789abcdef" }
 
@@ -737,6 +737,11 @@ fn surprises(on: Str, name: Str) -> Text {
   all_outcomes.filter(outcome => ask(on, name, outcome).int_at("surprises") == 1).join(" ")
 }
 
+fn names_in(path: Str) -> Text {
+  page = developer().get(path)
+  List.filled_by(page.int_at("tests.size"), i => page.text_at("tests.{i}.test")).join(" ")
+}
+
 test "a crash is a surprise where a failure is expected, until it has a rule of its own"
     with scenarios {
   with_matrix(() => {
@@ -765,7 +770,12 @@ test "a crash is a surprise where a failure is expected, until it has a rule of 
     expect page.json_at("tests.0.rules.1")
       == `{"expect":"crashing","when":{"os":["mac"],"mode":["debug"]},"text":"crashes where os is mac and mode is debug","guesses":0}`
 
+    expect developer().get("/proposals?outcome=crashed").body == page.body
+    expect names_in("/proposals?outcome=timed_out") == ""
+    expect names_in("/expectations?outcome=crashed") == ""
+
     expect maintainer().post("/expectations", page.body).status() == 200
+    expect names_in("/expectations?outcome=crashed") == "a.js"
     expect surprises(mac_debug, "a.js") == "passed failed timed_out"
   })
 }
@@ -787,6 +797,9 @@ test "an unreliable test has the outcomes of the revisions that disagreed, and o
     kill()
     start([])
     expect surprises(mac_debug, "b.js") == "failed crashed"
+    expect developer().get("/unreliable?outcome=timed_out").json_at("tests")
+      == `[{"test":"b.js","configurations":[{"os":"mac","mode":"debug"},{"os":"mac","mode":"release"}]}]`
+    expect names_in("/unreliable?outcome=failed") == ""
 
     run_all(101, "- - crashed -", "b.js")
     expect observed_on_mac() == `unreliable ["passed","crashed","timed_out"]`
@@ -817,6 +830,48 @@ test "a test that never passes can be unreliable, and then a pass is a surprise"
     accept_proposal("c.js")
     expect ask(mac_release, "c.js", "passed").json_at("results.0")
       == `{"test":"c.js","outcome":"passed","is_surprise":true,"expected":"unreliable","expected_outcomes":["failed","crashed"],"is_guess":true,"observed":null,"observed_outcomes":null,"rule":"is unreliable (fails or crashes) everywhere"}`
+  })
+}
+
+test "a list takes no outcome but failed, crashed and timed_out" with scenarios {
+  with_matrix(() => {
+    for path in ["/proposals", "/expectations", "/unreliable"] {
+      for bad in ["passed", "timeout", "crashing", "", "failed,crashed", "failed&outcome=crashed"] {
+        reply = developer().get("{path}?outcome={bad}")
+        expect reply.status() == 400 and reply.text_at("field") == "outcome"
+      }
+
+      expect developer().get("{path}?outcome=failed&from=").status() == 200
+    }
+  })
+}
+
+test "a list for one outcome has whole entries, and its pages skip the other tests" with scenarios {
+  path = each("/proposals", "/expectations", "/unreliable")
+  with_matrix(() => {
+    for name in ["a.js", "b.js", "c.js", "d.js"] {
+      run_all(1, "passed passed passed passed", name)
+      run_all(1, if name == "b.js" { "failed - - -" } else { "failed - - crashed" }, name)
+      if path == "/expectations" { accept_proposal(name) }
+    }
+
+    all = developer().get(path)
+    first = developer().get("{path}?outcome=crashed&limit=2")
+    expect first.json_at("tests") == "[{all.json_at("tests.0")},{all.json_at("tests.2")}]"
+    second = developer().get("{path}?outcome=crashed&limit=2&from={first.text_at("next")}")
+    expect second.body == "\{\"tests\":[{all.json_at("tests.3")}],\"next\":null}"
+  })
+}
+
+test "a proposal is found by the rules that it keeps, and not by those that it removes"
+    with scenarios {
+  with_matrix(() => {
+    _ = accept("a.js", 0, [allowing("crashed", "os=mac"), allowing("timed_out", "os=linux")])
+    expect names_in("/proposals?outcome=crashed") == ""
+
+    run_all(1, "passed passed - -")
+    expect names_in("/proposals?outcome=crashed") == "a.js"
+    expect names_in("/proposals?outcome=timed_out") == ""
   })
 }
 

@@ -129,6 +129,12 @@ pub proof fn equal_sets_say_the_same(a: RuleSet, b: RuleSet) {
   }
 }
 
+pub fn RuleSet.has_rule_allowing(self, outcome: Outcome) -> Bool {
+  claim result == any rule in @rules { rule.outcomes.has(outcome) }
+
+  @rules.any(rule => rule.outcomes.has(outcome))
+}
+
 pub fn RuleSet.rule_for(self, configuration: Configuration) -> read Rule? {
   @rules.first_where(rule => matches(rule.when, configuration))
 }
