@@ -6,6 +6,7 @@ import server/request_search
 import server/scenarios {
   Call, Reply, TestClient, anonymous, as_user, kill, set_disk_fault, start, wait,
 }
+import ./outcomes { Outcome }
 import ./rules { Rule }
 import ./samples { allowing, configuration_of, failing, selector_of, unreliable }
 
@@ -920,10 +921,10 @@ test "data from before crashes and timeouts opens with its results, rules and ve
 
 type Build = Int where 0 <= it < 8
 type SmallRevision = Int where 0 <= it < 3
-data Posted { build: Int, revision: Int, has_passed: Bool }
+data Posted { build: Int, revision: Int, outcome: Outcome }
 
 type Action =
-  | run(Build, SmallRevision, Bool)
+  | run(Build, SmallRevision, Outcome)
   | take_back(Build, SmallRevision)
   | add_asan
   | approve
@@ -931,15 +932,33 @@ type Action =
 
 type Actions = List<Action> where it.size <= 24
 
-// What the spec's words say about a build, from a list of everything that was posted.
+// What the spec's words say about a build, from a list of everything that was posted. It has no
+// outcomes if it never ran.
+fn model_outcomes(posted: [Posted], build: Int) -> List<Text> {
+  own = posted.filter(each => each.build == build)
+  counted = own.filter(a => {
+    own.all(b => b.revision <= a.revision)
+      or own.any(b => a.revision == b.revision and a.outcome != b.outcome)
+  })
+
+  all_outcomes
+    .filter(name => counted.any(each => each.outcome.name == name))
+    .map(name => Text(name))
+}
+
 fn model_behavior(posted: [Posted], build: Int) -> Text? {
   own = posted.filter(each => each.build == build)
   newest = try own.max_by(each => each.revision)
-  if own.any(a => own.any(b => a.revision == b.revision and a.has_passed != b.has_passed)) {
+  if own.any(a => own.any(b => a.revision == b.revision and a.outcome != b.outcome)) {
     return "unreliable"
   }
 
-  if newest.has_passed { "passing" } else { "failing" }
+  match newest.outcome {
+    :passed => "passing"
+    :failed => "failing"
+    :crashed => "crashing"
+    :timed_out => "timing_out"
+  }
 }
 
 // Builds from 4 on have asan. The others don't name it, like machines that haven't heard of it.
@@ -955,11 +974,10 @@ test "the server agrees with a plain list of results" (actions: Actions) with sc
     var posted = List<Posted>(), builds = 4
     for action in actions {
       match action {
-        :run(build, revision, has_passed) => {
-          reply =
-            post(revision, build_name(build), "a.js", if has_passed { "passed" } else { "failed" })
+        :run(build, revision, outcome) => {
+          reply = post(revision, build_name(build), "a.js", outcome.name)
           expect reply.status() == if build < builds { 200 } else { 400 }
-          if build < builds { posted.push(Posted { build, revision, has_passed }) }
+          if build < builds { posted.push(Posted { build, revision, outcome }) }
         }
         :take_back(build, revision) => {
           _ = maintainer().post("/retractions", retraction(revision, build_name(build)))
@@ -971,13 +989,11 @@ test "the server agrees with a plain list of results" (actions: Actions) with sc
         }
         :approve => if report("a.js").json_at("proposal") != "null" {
           accept_proposal("a.js")
-          for each in posted {
-            if posted.any(other => other.build == each.build and other.revision > each.revision) {
-              continue
-            }
-
-            outcome = if each.has_passed { "passed" } else { "failed" }
-            expect ask(build_name(each.build), "a.js", outcome).int_at("surprises") == 0
+          for build in 0..builds {
+            had = model_outcomes(posted, build)
+            if had.is_empty() { continue }
+            expect surprises(build_name(build), "a.js")
+              == all_outcomes.filter(name => not had.has(name)).join(" ")
           }
         }
         :crash => {
@@ -995,6 +1011,9 @@ test "the server agrees with a plain list of results" (actions: Actions) with sc
         if behavior is some(name) {
           expect shown.text_at("configurations.{build}.observed") == name
           expect shown.text_at("configurations.{build}.proposed") == name
+          had = json.encode(model_outcomes(posted, build))
+          expect shown.json_at("configurations.{build}.observed_outcomes") == had
+          expect shown.json_at("configurations.{build}.proposed_outcomes") == had
         } else {
           guesses += 1
         }
@@ -1012,7 +1031,7 @@ type Machine = Int where 0 <= it < 4
 type WideRevision = Int where 0 <= it < 14
 
 type SuiteAction =
-  | one_run(Member, Machine, WideRevision, Bool)
+  | one_run(Member, Machine, WideRevision, Outcome)
   | ten_passes(Member, Machine, SmallRevision)
   | retract_run(Machine, WideRevision)
   | forget_test(Member)
@@ -1033,12 +1052,7 @@ fn model_record(edit kept: List<Posted>, new: Posted) -> Bool {
 }
 
 fn post_to_both(edit kept: List<Posted>, name: Str, new: Posted, machines: Int) {
-  reply = post(
-    new.revision,
-    build_name(new.build),
-    name,
-    if new.has_passed { "passed" } else { "failed" },
-  )
+  reply = post(new.revision, build_name(new.build), name, new.outcome.name)
   if new.build >= machines {
     expect reply.status() == 400
   } else {
@@ -1047,10 +1061,10 @@ fn post_to_both(edit kept: List<Posted>, name: Str, new: Posted, machines: Int) 
 }
 
 // Goes through a list one test at a time, and returns each entry's name and one of its numbers.
-fn listed(path: Str, field: Str) -> List<(Text, Int)> {
+fn listed(path: Str, filter: Str, field: Str) -> List<(Text, Int)> {
   var entries = List<(Text, Int)>(), from = ""
   loop {
-    page = developer().get("{path}?limit=1&from={from}")
+    page = developer().get("{path}?limit=1&from={from}{filter}")
     for i in 0..page.int_at("tests.size") {
       entries.push((page.text_at("tests.{i}.test"), page.int_at("tests.{i}.{field}")))
     }
@@ -1060,25 +1074,51 @@ fn listed(path: Str, field: Str) -> List<(Text, Int)> {
   }
 }
 
+type Sought = Outcome where it is not :passed
+
+// No rules have been accepted, so a proposal's rules allow only what the test did somewhere.
+fn expect_lists(kept: [List<Posted>], machines: Int, sought: Outcome?) {
+  var proposed = List<(Text, Int)>(), flaky = List<(Text, Int)>()
+  for i, name in suite {
+    behaviors = List.filled_by(machines, build => model_behavior(kept[i], build))
+    matching = List
+      .filled_by(machines, build => build)
+      .filter(build => sought.map(one => model_outcomes(kept[i], build).has(one.name)) != false)
+      .filter_map(build => behaviors[build])
+    if matching.any(each => each != "passing") {
+      proposed.push((name, behaviors.count(each => each is none)))
+    }
+
+    if matching.has("unreliable") {
+      flaky.push((name, behaviors.count(each => each == "unreliable")))
+    }
+  }
+
+  filter = sought.map(one => "&outcome={one.name}") else ""
+  expect listed("/proposals", filter, "guesses") == proposed
+  expect listed("/unreliable", filter, "configurations.size") == flaky
+}
+
 test "the lists agree with a plain model, as revisions age and configurations come and go" (
   actions: SuiteActions,
+  sought: Sought,
 ) with scenarios {
   set_time_limit(5m)
   with_matrix(() => {
     var kept = List.filled(suite.size, List<Posted>()), machines = 4, version = 1
     for action in actions {
       match action {
-        :one_run(member, build, revision, has_passed) => post_to_both(
+        :one_run(member, build, revision, outcome) => post_to_both(
           edit kept[member],
           suite[member],
-          Posted { build, revision, has_passed },
+          Posted { build, revision, outcome },
           machines,
         )
         :ten_passes(member, build, first) => for revision in first + 1..=first + 10 {
           post_to_both(
             edit kept[member],
             suite[member],
-            Posted { build, revision, has_passed: true },
+            Posted { build, revision, outcome: :passed },
             machines,
           )
         }
@@ -1104,19 +1144,8 @@ test "the lists agree with a plain model, as revisions age and configurations co
         }
       }
 
-      var proposed = List<(Text, Int)>(), flaky = List<(Text, Int)>()
-      for i, name in suite {
-        behaviors = List.filled_by(machines, build => model_behavior(kept[i], build))
-        if behaviors.any(each => each == "failing" or each == "unreliable") {
-          proposed.push((name, behaviors.count(each => each is none)))
-        }
-
-        count = behaviors.count(each => each == "unreliable")
-        if count > 0 { flaky.push((name, count)) }
-      }
-
-      expect listed("/proposals", "guesses") == proposed
-      expect listed("/unreliable", "configurations.size") == flaky
+      expect_lists(kept, machines, none)
+      expect_lists(kept, machines, sought)
     }
   })
 }
