@@ -41,10 +41,12 @@ TestResult is Json { name as "test" }
 
 data Posting is Json { revision: Int?, configuration: Map<Text, Text>, results: List<TestResult> }
 
-// It fails where an odd number of dimensions are 1, so no two of its failures can share a rule.
+// It fails, crashes or times out where an odd number of dimensions are 1, so no two of those can
+// share a rule.
 fn parity(number: Int) -> TestResult {
   ones = configuration(number).count((_, value) => value == "1")
-  TestResult { name: "parity.js", outcome: if ones % 2 == 1 { "failed" } else { "passed" } }
+  wrong = ["failed", "crashed", "timed_out"][number % 3]
+  TestResult { name: "parity.js", outcome: if ones % 2 == 1 { wrong } else { "passed" } }
 }
 
 fn posting(revision: Int?, number: Int, results: List<TestResult>) -> Posting {
@@ -65,15 +67,18 @@ fn main() {
     _ = api.post_json<Receipt>("/results", json.encode(posting(1, number, [parity(number)])))
   }
 
-  proposals = api.get_json<json.RawJson>("/proposals")
+  proposals = api.get_json<json.RawJson>("/proposals?outcome=crashed")
   if json.parse(proposals.text()).at("tests").item(0).at("rules").items().count() != 2_048 {
     panic("each failure should have a rule")
   }
 
   _ = api.request("/expectations", json_request("POST", proposals.text()))
 
-  longest =
-    List.filled_by(10_000, i => TestResult { name: i.zero_pad(5).repeat(100), outcome: "failed" })
+  longest = List.filled_by(10_000, i => TestResult {
+    name: i.zero_pad(5).repeat(100),
+    outcome: "timed_out",
+  })
+
   if api.post_json<Receipt>("/results", json.encode(posting(1, 0, longest))).recorded != 10_000 {
     panic("the largest posting wasn't recorded")
   }
