@@ -147,8 +147,24 @@ pub fn History.outcomes(self) -> Outcomes? {
     }
   }
 
-  var found = (try @runs.first()).outcomes()
-  for run in @runs {
+  newest = try @runs.first()
+  prove every run in @runs {
+    @disagrees_at(run.revision) == (run.outcomes().behavior() is :unreliable)
+  } by {
+    prove every outcome: Outcome { @saw(run.revision, outcome) == run.had(outcome) }
+    prove @saw(run.revision, :passed) == run.passed and @saw(run.revision, :failed) == run.failed
+    prove @saw(run.revision, :crashed) == run.crashed
+    prove @saw(run.revision, :timed_out) == run.timed_out
+  }
+
+  var found = newest.outcomes()
+  for at, run in @runs {
+    invariant every outcome: Outcome {
+      found.has(outcome)
+        == (newest.had(outcome)
+          or any done in @runs[..at] { done.had(outcome) and @disagrees_at(done.revision) })
+    }
+
     if run.outcomes().behavior() is :unreliable { found = found.union(run.outcomes()) }
   }
 

@@ -64,7 +64,11 @@ pub fn Outcomes.union(self, other: Outcomes) -> Outcomes {
 }
 
 // In the order that Outcome declares them.
-pub fn Outcomes.list(self) -> List<Outcome> { Outcome.all.filter(outcome => @has(outcome)) }
+pub fn Outcomes.list(self) -> List<Outcome> {
+  claim every outcome: Outcome { result.has(outcome) == @has(outcome) }
+
+  Outcome.all.filter(outcome => @has(outcome))
+}
 
 pub fn Outcomes.behavior(self) -> Behavior {
   claim (result is :passing) == (self == Outcomes.only(:passed))

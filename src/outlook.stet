@@ -34,7 +34,7 @@ pub fn Outlook.new(accepted: RuleSet, configuration: Configuration, recent: Hist
 }
 
 pub fn Outlook.is_surprised_by(self, outcome: Outcome) -> Bool {
-  claim result == not @expected_outcomes.has(outcome)
+  claim result == not @expected_outcomes.list().has(outcome)
 
   not @expected_outcomes.has(outcome)
 }

@@ -8,7 +8,7 @@ import ./history { Revision }
 import ./matrix { ConfigurationKey }
 import ./outcomes { Outcome }
 import ./outlook { Outlook }
-import ./selector { Configuration }
+import ./selector { Configuration, selects }
 import ./state { database, State, TestName }
 
 // Other writers wait for a change, so this is as many tests as one may touch.
@@ -237,6 +237,20 @@ fn verdicts_on(
   asked: [TestResult],
 ) -> List<Verdict> {
   claim are_verdicts(result, state, key, configuration, asked)
+
+  // No crash or timeout goes unnoticed, unless a maintainer accepted that very outcome there.
+  claim every verdict in result {
+    if verdict.outcome is :crashed | :timed_out and not verdict.is_surprise {
+      any rule in state.accepted(verdict.name).set.rules {
+        selects(rule.when, configuration)
+          and if verdict.outcome is :crashed {
+            rule.outcomes.crashed
+          } else {
+            rule.outcomes.timed_out
+          }
+      }
+    }
+  }
 
   // A test may be listed many times, and its rules may be long, so each is looked up once.
   var found = Map<Text, (Outlook, Text?)>(), verdicts = List<Verdict>()
