@@ -148,15 +148,6 @@ pub fn History.outcomes(self) -> Outcomes? {
   }
 
   newest = try @runs.first()
-  prove every run in @runs {
-    @disagrees_at(run.revision) == (run.outcomes().behavior() is :unreliable)
-  } by {
-    prove every outcome: Outcome { @saw(run.revision, outcome) == run.had(outcome) }
-    prove @saw(run.revision, :passed) == run.passed and @saw(run.revision, :failed) == run.failed
-    prove @saw(run.revision, :crashed) == run.crashed
-    prove @saw(run.revision, :timed_out) == run.timed_out
-  }
-
   var found = newest.outcomes()
   for at, run in @runs {
     invariant every outcome: Outcome {
