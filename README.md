@@ -36,7 +36,7 @@ It listens on `HOST`:`PORT` (127.0.0.1:8080), and saves in the folder `DATA` (da
 |-|-|-|
 | `PUT /matrix` | maintainer | Replaces the matrix of that `version`. A configuration exists if one of `combinations` selects it (by default, all do) and none of `excluded` does. A dimension that's added later needs a `default`: the value that builds had until then |
 | `GET /matrix`, `GET /configurations` | developer | The definition, and the configurations that exist |
-| `POST /results` | builder | Records outcomes, `passed` or `failed`, for a `revision` and a `configuration`. A later revision has a higher number |
+| `POST /results` | builder | Records outcomes, `passed`, `failed`, `crashed` or `timed_out`, for a `revision` and a `configuration`. A later revision has a higher number |
 | `POST /checks` | developer | Says for each result whether it `is_surprise`, what's `expected` and by which `rule`, whether that `is_guess`, and what was lately `observed`. It saves nothing |
 | `GET /test?name=` | developer | A test's rules, its `proposal` if there is one, and what it did on every configuration |
 | `GET /proposals` | developer | The tests whose rules should change, each with its new `rules` and what's `added` and `removed` |
@@ -46,22 +46,27 @@ It listens on `HOST`:`PORT` (127.0.0.1:8080), and saves in the folder `DATA` (da
 | `POST /retractions` | maintainer | Takes back the results of a `revision` on a `configuration` |
 | `DELETE /test?name=&version=` | maintainer | Forgets a test's results and rules. `version` is that of those rules, and may be left out if it's 0 |
 
-A rule is `{"expect": "failing", "when": {"os": ["linux", "mac"], "mode": ["debug"]}}`, or expects `unreliable`, which allows both outcomes. A test is expected to pass where no rule applies. In a reply, `guesses` counts the configurations of a rule or a test on which the test never ran.
+A rule is `{"expect": "failing", "when": {"os": ["linux", "mac"], "mode": ["debug"]}}`, or expects `crashing` or `timing_out`, and allows that one outcome. One that expects `unreliable` allows the two or more in its `outcomes`, such as `["passed", "timed_out"]`, or a pass and a failure if that's left out. Only a pass is allowed where no rule applies.
 
-The three lists of tests take `limit`, and `from` with the last page's `next`. A page may be short or even empty before the end, so go on until `next` is null. An error is `{"error", "message", "field"}`, and a stale `version` gets 409.
+A reply gives the outcomes of each `expected`, `observed` and `proposed` beside it, as `expected_outcomes`, `observed_outcomes` and `proposed_outcomes`. Its `guesses` counts the configurations of a rule or a test on which the test never ran.
 
-The limits are 32 dimensions of 64 values, 4,096 configurations, 10,000 results in a request, and 500 bytes in a test's name. The data is held in memory: 10,000 tests on 100 configurations, with two revisions each, took about 200 MB, and 6 seconds to start. Other writes wait while a retraction looks through the tests, which takes about 50 ms for 100,000. Looking for conflicts among a test's rules is slow if thousands of them each list dozens of values: 1,000 such rules took 4 seconds to accept and again at each start, and 5,000 got 503.
+The three lists of tests take `limit`, and `from` with the last page's `next`. A page may be short or even empty before the end, so go on until `next` is null. With `outcome=failed`, `crashed` or `timed_out`, they give only the tests with a proposed rule that allows it, with an accepted one that does, or that have it where they're unreliable. An error is `{"error", "message", "field"}`, and a stale `version` gets 409.
+
+The limits are 32 dimensions of 64 values, 4,096 configurations, 10,000 results in a request, and 500 bytes in a test's name. The data is held in memory: 10,000 tests on 100 configurations, with two revisions each, took about 200 MB, and 6 seconds to start. Telling crashes and timeouts apart has since added about a quarter to each. Other writes wait while a retraction looks through the tests, which takes about 50 ms for 100,000. Looking for conflicts among a test's rules is slow if thousands of them each list dozens of values: 1,000 such rules took 4 seconds to accept and again at each start, and 5,000 got 503. A test whose 4,096 configurations each need their own rule, of every kind, took 4 seconds to accept and 7 to report on.
+
+Data that was saved when tests could only pass or fail opens as it is. Going back to that release takes a backup from before the upgrade.
 
 ## What's proved, checked and tested
 
 The numbers are those of the rules in NOTES.md.
 
 **Proved, for every input:**
-- **No conflicts (2).** Among a test's rules, accepted or proposed, no two say different things about one configuration, even one that doesn't exist yet.
+- **No conflicts (2).** Among a test's rules, accepted or proposed, no two allow different outcomes on one configuration, even one that doesn't exist yet.
 - **Which results count (5).** A posting stores each result that isn't behind ten newer revisions, and its receipt counts the others as too old. It stores nothing else, and loses an earlier result only to ten newer revisions. With no retraction among them, results leave the same ones kept in any order. A retraction leaves no test with that revision there, and takes nothing else. Forgetting a test touches no other.
-- **Unreliable tests (3).** A test is called unreliable on a configuration exactly when a pass and a failure for one revision are kept there, in a check, in its report and in its entry in the list. Otherwise it's said to pass or fail there as its newest revision did.
+- **Unreliable tests (3).** A test is called unreliable on a configuration exactly when two different outcomes for one revision are kept there, in a check, in its report and in its entry in the list. Its outcomes there are exactly those of all such revisions and of the newest. Otherwise it's said to pass, fail, crash or time out there as its newest revision did.
 - **What a proposal is made from (1).** It's handed what the test did on every configuration that exists and has a kept result, and nothing else. If a test has no proposal, its accepted rules already reproduce all of those.
-- **Guesses and surprises (4).** In a check or a report, the expectation is what the accepted rules that apply say, or passing if none does, and it's marked as a guess exactly when no result is kept there. Each count of guesses takes in exactly those configurations, or for a rule, those of them that it selects. A surprise is exactly a failure where passing is expected, or a pass where failing is.
+- **Guesses and surprises (4, 10).** In a check or a report, the expectation is what the accepted rules that apply allow, or only a pass if none does, and it's marked as a guess exactly when no result is kept there. Each count of guesses takes in exactly those configurations, or for a rule, those of them that it selects. A surprise is exactly an outcome that isn't allowed, so a crash or a timeout is one unless an accepted rule for that configuration allows that very outcome.
+- **Asking a list for one outcome.** A test has an entry among the expectations exactly when an accepted rule allows it, and among the unreliable exactly when it has it where it's unreliable. A proposal that's given has a rule that allows it, and one is given whenever the test has that outcome on a configuration where its accepted rules don't allow just its outcomes.
 - **Whose results they are (9).** Two configurations share stored results exactly when they're the same build, in one matrix or across any changes that are allowed once there are results. The configuration that's found for a caller has the values that they gave, and the defaults for the rest.
 - **A page's size.** A page with more than one test has at most 8 MB of entries, which is half of what an acceptance may have.
 - **Stale versions (6).** Replacing the matrix, replacing a test's rules and forgetting a test each succeed only with the current version. As long as that version is current, the matrix or the rules are the ones that the maintainer read.
@@ -71,7 +76,7 @@ The numbers are those of the rules in NOTES.md.
 **Where the proofs stop.** They're about the functions that handlers call, from the request's values and the stored data to the reply's records, and they take the store's word for how tables work. Those on guesses, proposals, retractions, versions and finding a configuration start from an empty server. Data that an earlier release saved is assumed to follow the same rules, and isn't checked at startup.
 
 **Checked on every call:**
-- A proposal's rules reproduce what they're handed, and don't conflict (1). The check is proved, but the search that finds the rules isn't, so a bug there would give a 500 and never a wrong proposal.
+- A proposal's rules allow exactly the outcomes that they're handed, and don't conflict (1). The check is proved, but the search that finds the rules isn't, so a bug there would give a 500 and never a wrong proposal.
 - Each change is checked against the caller's role, as well as each route (6, 7). Only a maintainer's can alter the matrix or the accepted rules, or remove or rewrite a result. A builder's can lose one only to ten newer revisions.
 
 **Only tested:**
@@ -79,4 +84,6 @@ The numbers are those of the rules in NOTES.md.
 - Which combinations exist, that each of them is found, and that a valid matrix or acceptance is taken.
 - That handlers pass the request's values on to the proved functions, and send their answers. That includes storing the rules that were sent.
 - That the pages of a list reach every test, the rules' wording, a proposal's `added` and `removed`, and the total of `surprises`.
+- That a list for one outcome has the other proposals with a rule that allows it, such as a rule that's only kept.
+- Reading a rule's `outcomes`, the order of outcomes in a reply, and that data from before crashes and timeouts opens with the same meaning.
 - Sign-in, and surviving crashes and simultaneous or repeated requests. That includes a retraction of over 10,000 tests, whose batches are each proved, but not their sum.
