@@ -28,7 +28,15 @@ fn Run.outcomes(self) -> Outcomes {
   Outcomes { passed: @passed, failed: @failed, crashed: @crashed, timed_out: @timed_out }
 }
 
-pub fn Run.had(self, outcome: Outcome) -> Bool { @outcomes().has(outcome) }
+// Claims read a run's fields through this, and the code through `outcomes`.
+pub spec fn Run.had(self, outcome: Outcome) -> Bool {
+  match outcome {
+    :passed => @passed
+    :failed => @failed
+    :crashed => @crashed
+    :timed_out => @timed_out
+  }
+}
 
 // The runs of the newest revisions, newest first.
 pub type History { pub readonly runs: List<Run> = [] }
