@@ -1,7 +1,8 @@
 # Notes
 
 ## Open questions about the spec
-None.
+- What should a rename do if a rule of the old name conflicts with one of the new name? The ticket would keep both, which rule 2 forbids. For now it gets 409 `conflicting_rules`, after the ticket's own refusals, and the maintainer changes either name's rules first.
+- Should a rename be refused if it leaves a test with over 5,000 rules, which is more than an acceptance can give one? The ticket has no limit, so for now it isn't.
 
 ## Rules that must always hold
 1. Wherever a test ran, its proposed rules allow its outcomes there, as rule 3 gives them, and no others.
@@ -13,12 +14,15 @@ None.
 5. For each test and configuration, the results of up to ten revisions are kept, and only those count. All four outcomes are treated alike.
    - A result is `too_old` exactly when ten newer revisions are already kept there. Its posting still gets 200, and that result changes nothing.
    - Any other result is `recorded`. It stays until ten newer revisions are kept there, or a maintainer retracts it or forgets the test. A late one never pushes out a newer one.
+   - A rename moves the kept results, which then count as if they had been posted under the new name. So the ten newest revisions of the two names are kept, and the test is unreliable where they disagree about one.
    - The order in which results arrive doesn't change which are kept, unless a retraction comes between them. That makes room for an older revision, but doesn't bring back a result that was pushed out or too old.
-6. Only maintainers change the dimensions or the accepted rules, and none overwrites another's change unseen: to replace either, or to forget a test, they name the version that it has, or get 409. A test that's been forgotten is at version 0 again, with no rules.
+6. Only maintainers change the dimensions or the accepted rules, and none overwrites another's change unseen: to replace either, or to forget or rename a test, they name the version that it has, or get 409. A test that's been forgotten is at version 0 again, with no rules, and so is a rename's old name. Its new name keeps every rule that it has, and gets a new version.
 7. Only maintainers remove or rewrite results. A builder only adds them, and a developer changes nothing.
 8. A stored history has at least one run, and every test that has results is among those that the lists go through.
 9. Two different configurations never share stored results, and a configuration keeps its own as the matrix changes.
 10. A result is a surprise exactly when its outcome isn't allowed there, and only a pass is allowed where no rule applies. So a crash or a timeout is always a surprise, unless an accepted rule for that configuration allows that very outcome.
+11. A rename happens whole or not at all, even if the server is killed. One that's refused changes nothing.
+12. A rename touches no test but the two that it names.
 
 ## Other rules
 - A revision is a number that grows, such as a commit's position on the main branch. There is one line of history, with no branches.
@@ -36,6 +40,8 @@ None.
 - A failure that was saved before crashes and timeouts were told apart stays `failed`, and an unreliable rule from then allows a pass and a failure.
 - A write that succeeded isn't done again if it's repeated within a day under the same `idempotency-key` header.
 - A retraction takes the whole of a posting that overlaps it, or none of it. One of over 10,000 tests is saved in batches, so if it fails partway, send it again.
+- A rename also moves the results of configurations that have left the matrix, and rules that name values that have left it.
+- A rename leaves out a rule only if the new name had one with the same outcomes, dimensions and values, each in any order. One that a wider rule covers still moves, and so does one that the old name had twice.
 - A caller may leave out a dimension that has a default, and then means the default.
 - Earlier results stand for a new dimension's default. Its other values were never run, so the rules extend to them as guesses, and a change is proposed as soon as a result disagrees.
 - Once there are results, a dimension can't be removed, and its default can't change. The default value can only be excluded, and callers then have to name the dimension. Other values, and combinations, can go: their results stop counting, and count again if they come back.
