@@ -124,6 +124,13 @@ pub fn History.record(edit self, revision: Revision, outcome: Outcome) -> Bool {
   true
 }
 
+// Adds the other's results, as if each had been posted here.
+pub fn History.record_all(edit self, other: History) {
+  for run in other.runs {
+    for outcome in run.outcomes().list() { _ = @record(run.revision, outcome) }
+  }
+}
+
 pub fn History.retract(edit self, revision: Revision) {
   claim every other: Revision {
     every seen: Outcome {

@@ -59,3 +59,23 @@ test "a history agrees with a list of every result, in any order" (
   expect history_of(all).behavior() == expected
   expect history_of(all) == history_of(all.reversed())
 }
+
+test "two histories add up to that of all their results, even those that one had dropped" (
+  results: List<(Bool, SmallRevision, Outcome)>,
+  is_busy: Bool,
+) {
+  var ours = List<Posted>(), theirs = List<Posted>()
+  for (is_ours, revision, outcome) in results {
+    if is_ours { ours.push((revision, outcome)) } else { theirs.push((revision, outcome)) }
+  }
+
+  if is_busy {
+    for revision in 3..12 { theirs.push((revision, :failed)) }
+  }
+
+  for (own, moved) in [(ours, theirs), (theirs, ours)] {
+    var merged = history_of(own)
+    merged.record_all(history_of(moved))
+    expect merged == history_of(own + moved)
+  }
+}
