@@ -3,7 +3,7 @@
 import json { Json }
 import server/store
 import ./outcomes { Behavior, only_pass, Outcome, Outcomes, pass_or_fail }
-import ./selector { Configuration, Selector, are_apart, matches, selects }
+import ./selector { Configuration, Selector, are_apart, matches, selects, sorted_conditions }
 
 // The test may have any of these outcomes on the configurations that `when` selects.
 pub data Rule { outcomes: Outcomes, when: Selector } where outcomes != only_pass
@@ -100,6 +100,16 @@ pub fn RuleSet.of(take rules: List<Rule>) -> RuleSet? {
   claim if result is some(set) { identical(set.rules, old rules) }
 
   if rules.all(a => rules.all(b => a.agrees_with(b))) { RuleSet { rules } } else { none }
+}
+
+// These rules, and then those of `other` that aren't among them. Returns none if two conflict.
+pub fn RuleSet.followed_by(self, other: RuleSet) -> RuleSet? {
+  known = Set.of(@rules.map(rule => (rule.outcomes, sorted_conditions(rule.when))))
+  gained = other.rules.filter(rule => not known.has((rule.outcomes, sorted_conditions(rule.when))))
+
+  // Neither set has a conflict within it.
+  if not gained.all(a => @rules.all(b => a.agrees_with(b))) { return none }
+  RuleSet { rules: @rules + gained }
 }
 
 // Every rule that selects the configuration allows just these outcomes. If none does, only a pass

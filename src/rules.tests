@@ -31,3 +31,27 @@ test "rules that allow different outcomes conflict, and have different words" (a
   expect (RuleSet.of([on_mac, on_debug]) is not none) == (a.outcomes == b.outcomes)
   expect (a.describe() == Rule { ..b, when: a.when }.describe()) == (a.outcomes == b.outcomes)
 }
+
+fn merged(own: [Rule], moved: [Rule]) -> List<Text>? {
+  rule_set(own).followed_by(rule_set(moved)).map(set => set.rules.map(rule => rule.describe()))
+}
+
+test "a set gains the rules that it doesn't have, whatever the order of their conditions" {
+  moved = [failing("os=win"), failing("mode=debug os=mac|linux"), failing("os=linux mode=debug")]
+  expect merged([failing("os=linux|mac mode=debug")], moved) == [
+    "fails where os is linux or mac and mode is debug",
+    "fails where os is win",
+    "fails where os is linux and mode is debug",
+  ]
+}
+
+test "a rule that one set has twice stays twice" {
+  twice = [failing(""), failing("")]
+  expect merged([], twice) == ["fails everywhere", "fails everywhere"]
+  expect merged(twice, twice) == ["fails everywhere", "fails everywhere"]
+}
+
+test "a set can't gain a rule that conflicts with one of its own" {
+  expect merged([failing("os=mac")], [allowing("crashed", each("os=mac", "mode=debug", ""))])
+    is none
+}

@@ -45,3 +45,8 @@ pub fn are_apart(a: Selector, b: Selector) -> Bool {
       and not ours.any(value => theirs.has(value))
   )
 }
+
+// Two selectors give the same list if they differ only in the order of their dimensions or values.
+pub fn sorted_conditions(selector: Selector) -> List<(Name, List<Name>)> {
+  selector.keys().sorted().map(dimension => (dimension, selector[dimension].sorted()))
+}
