@@ -220,6 +220,24 @@ pub fn State.forget(edit self, name: Str, seen: Int) -> Bool {
   true
 }
 
+// Moves a test's results to another name, and forgets the old one. `set` replaces the new name's
+// rules, and this returns its version.
+pub fn State.rename(edit self, from: Str, to: TestName, take set: RuleSet) -> Int {
+  require from != to
+
+  for (_, key) in @results.keys_in(:under(from)) {
+    var recent = @history(to, key)
+    recent.record_all(@history(from, key))
+    @results.put((to, key), recent)
+    @results.remove((from, key))
+  }
+
+  version = @new_version()
+  @tests.remove(from)
+  @tests.put(to, Accepted { version, set })
+  version
+}
+
 pub fn State.accepted(self, name: Str) -> Accepted { @tests.get(name) else Accepted {} }
 
 // All tests share one counter, so a version is never used again for other rules.
@@ -243,6 +261,15 @@ pub fn State.accept(edit self, name: TestName, seen: Int, take accepted: Accepte
 pub fn stale_rules(field: Str) -> error.Error {
   stale = error.conflict("isn't the version of the test's accepted rules", code: "stale")
   error.with_field(stale, field)
+}
+
+// Returns true if a test that this change removes had just this history on that configuration. It
+// isn't a new one then, so its configuration may have left the matrix.
+fn is_moved(before: State, after: State, key: Str, recent: History?) -> Bool {
+  not after.tests.all_changes(
+    before.tests,
+    (name, _, now) => now is not none or before.results.get((name, key)) != recent,
+  )
 }
 
 pub State is saved_state.Stored {
@@ -287,7 +314,9 @@ pub State is saved_state.Stored {
       "a history has a run, and a new one has a listed test and a configuration that exists",
       results.all_changes(before.results, ((name, key), was, now) => {
         now?.runs.is_empty() != true
-          and (was is not none or (tests.has(name) and current.configurations.has(key)))
+          and (was is not none
+            or (tests.has(name)
+              and (current.configurations.has(key) or is_moved(before, after, key, now))))
       }),
     )
     proved require kept_histories

@@ -141,6 +141,23 @@ test "a new history is for a configuration that exists" {
   }) == if key == "os=linux" { none } else { history_rule }
 }
 
+test "a retired configuration's history can only come, as it was, from a test that goes" {
+  var before = sample()
+  expect before.set_matrix(1, Frozen.of(matrix_of("os=linux")))
+  change = each(0..4)
+  broken = broken_rule(before, access.maintainer, state => {
+    _ = state.rename("a.js", "b.js", RuleSet.empty())
+    match change {
+      0 => {}
+      1 => { _ = state.record("b.js", "os=mac", 3, :failed) }
+      2 => state.results.put(("b.js", "os=win"), state.history("b.js", "os=mac"))
+      else => state.tests.put("a.js", Accepted {})
+    }
+  })
+
+  expect broken == if change == 0 { none } else { history_rule }
+}
+
 test "stored results stay about the builds that ran them" {
   (text, is_fair) = each(
     ("os=linux", true),
