@@ -11,6 +11,7 @@ import ./access
 import ./expectation_routes
 import ./list_routes
 import ./matrix_routes
+import ./rename_routes
 import ./result_routes
 import ./state { database }
 import ./test_routes
@@ -20,6 +21,7 @@ fn add_routes(edit router: http.Router<Text>) {
   result_routes.add_routes(edit router)
   expectation_routes.add_routes(edit router)
   test_routes.add_routes(edit router)
+  rename_routes.add_routes(edit router)
   list_routes.add_routes(edit router)
   router.health("/healthz", () => true)
 }

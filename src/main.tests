@@ -4,7 +4,7 @@ import tasks
 import server/access_test { Customer }
 import server/request_search
 import server/scenarios {
-  Call, Reply, TestClient, anonymous, as_user, kill, set_disk_fault, start, wait,
+  Call, Reply, TestClient, anonymous, as_user, kill, send_sigterm, set_disk_fault, start, wait,
 }
 import ./outcomes { Outcome }
 import ./rules { Rule }
@@ -919,6 +919,175 @@ test "data from before crashes and timeouts opens with its results, rules and ve
   })
 }
 
+fn renaming(from: Str, to: Str, version: Int) -> Text {
+  json.object().put("from", from).put("to", to).put("version", version).finish()
+}
+
+fn rename_call(from: Str, to: Str, version: Int) -> Call {
+  maintainer().new_request("POST", "/renames", renaming(from, to, version))
+}
+
+fn rename(from: Str, to: Str, version: Int) -> Reply { rename_call(from, to, version).send() }
+
+fn rule_texts(name: Str) -> List<Text> {
+  shown = report(name)
+  List.filled_by(shown.int_at("rules.size"), i => shown.text_at("rules.{i}.text"))
+}
+
+fn reports(names: [Str]) -> List<Text> { names.map(name => report(name).body) }
+
+// The next six functions run in order, on one server.
+fn move_to_an_unknown_name() {
+  for name in ["a.js", "other.js"] { run_all(100, "failed passed failed -", name) }
+  expect maintainer().post("/expectations", developer().get("/proposals").body).int_at("version")
+    == 1
+  expect rule_texts("a.js") == ["fails where mode is debug"]
+  (moved, other) = (report("a.js").body, report("other.js").body)
+
+  reply = rename("a.js", "new/a.js", 1)
+  expect reply.status() == 200 and reply.body == `{"version":2}`
+  expect report("new/a.js").body
+    == moved.replace(`"test":"a.js","version":1`, `"test":"new/a.js","version":2`)
+  expect report("a.js").status() == 404
+  expect report("other.js").body == other
+  expect names_in("/expectations") == "new/a.js other.js"
+}
+
+fn start_the_old_name_afresh() {
+  for (name, is_unknown) in [("new/a.js", "false"), ("a.js", "true")] {
+    checked = ask(linux_debug, name, "failed")
+    expect checked.json_at("results.0.is_surprise") == is_unknown
+    expect checked.json_at("results.0.is_guess") == is_unknown
+  }
+
+  moved = report("new/a.js").body
+  run_all(101, "- passed - -")
+  shown = report("a.js")
+  expect shown.int_at("version") == 0 and shown.json_at("rules") == "[]"
+  expect [0, 1, 2, 3].map(i => shown.int_at("configurations.{i}.runs.size")) == [0, 1, 0, 0]
+  expect shown.int_at("configurations.1.runs.0.revision") == 101
+  expect report("new/a.js").body == moved
+}
+
+fn merge_results() {
+  for outcome in ["passed", "timed_out"] { _ = post(100, mac_debug, "b.js", outcome) }
+  _ = post(101, mac_debug, "new/b.js", "passed")
+  expect rename("b.js", "new/b.js", 0).body == `{"version":3}`
+
+  shown = report("new/b.js")
+  expect shown.int_at("configurations.2.runs.size") == 2
+  expect [0, 1].map(i => shown.int_at("configurations.2.runs.{i}.revision")) == [101, 100]
+  expect shown.text_at("configurations.2.observed") == "unreliable"
+  expect shown.json_at("configurations.2.observed_outcomes") == `["passed","timed_out"]`
+  expect shown.int_at("version") == 3 and shown.json_at("rules") == "[]"
+  expect names_in("/unreliable") == "new/b.js"
+}
+
+const merged_rules: List<Text> = [
+  "times out where mode is release",
+  "fails where mode is debug and os is linux",
+  "crashes where os is mac and mode is debug",
+]
+
+fn merge_rules() {
+  body = acceptance([
+    replacement("c.js", 0, [failing(linux_debug), allowing("crashed", mac_debug)]),
+    replacement("new/c.js", 0, [
+      allowing("timed_out", "mode=release"),
+      failing("mode=debug os=linux"),
+    ]),
+  ])
+
+  expect maintainer().post("/expectations", body).int_at("version") == 4
+  expect rename("c.js", "new/c.js", 4).body == `{"version":5}`
+  expect rule_texts("new/c.js") == merged_rules
+}
+
+fn refuse_bad_renames() {
+  names = ["a.js", "b.js", "new/a.js", "new/b.js", "new/c.js", "other.js", "x.js"]
+  before = reports(names)
+
+  stale = rename("new/a.js", "x.js", 1)
+  expect stale.status() == 409 and stale.text_at("error") == "stale"
+  expect maintainer().post("/renames", `{"from":"new/a.js","to":"x.js"}`).status() == 400
+  expect builder().post("/renames", renaming("new/a.js", "x.js", 2)).status() == 403
+  for to in ["new/a.js", "", "x".repeat(501)] { expect rename("new/a.js", to, 2).status() == 400 }
+  for version in [0, 7] { expect rename("b.js", "x.js", version).status() == 404 }
+  expect reports(names) == before
+}
+
+fn rename_back_and_restart() {
+  before = reports(["new/a.js", "new/b.js"])
+  expect rename("new/c.js", "c.js", 5).body == `{"version":6}`
+
+  send_sigterm()
+  start([])
+  expect rule_texts("c.js") == merged_rules and report("c.js").int_at("version") == 6
+  expect report("new/c.js").status() == 404
+  expect reports(["new/a.js", "new/b.js"]) == before
+}
+
+test "a renamed test takes its results and rules along" with scenarios {
+  with_matrix(() => {
+    move_to_an_unknown_name()
+    start_the_old_name_afresh()
+    merge_results()
+    merge_rules()
+    refuse_bad_renames()
+    rename_back_and_restart()
+  })
+}
+
+test "a malformed rename gets 400, whether or not its test is known" with scenarios {
+  is_known = each(false, true)
+  with_matrix(() => {
+    if is_known { run_all(1, "failed - - -") }
+    for bad in [
+      `{"from":"a.js","to":"b.js"}`,
+      `{"from":"a.js","to":"b.js","version":null}`,
+      `{"from":"a.js","version":0}`,
+      `{"to":"b.js","version":0}`,
+      `{"from":"a.js","to":"b.js","version":0,"force":true}`,
+      `{"from":"","to":"b.js","version":0}`,
+      `{"from":"a.js","to":"a.js","version":7}`,
+    ] {
+      expect maintainer().post("/renames", bad).status() == 400
+    }
+  })
+}
+
+test "a rename whose rules would conflict changes nothing" with scenarios {
+  with_matrix(() => {
+    run_all(1, "- - failed failed")
+    _ = accept("a.js", 0, [failing("os=mac")])
+    _ = accept("b.js", 0, [allowing("crashed", "mode=debug")])
+    before = reports(["a.js", "b.js"])
+
+    expect rename("a.js", "b.js", 2).text_at("error") == "stale"
+    reply = rename("a.js", "b.js", 1)
+    expect reply.status() == 409 and reply.text_at("error") == "conflicting_rules"
+    expect reports(["a.js", "b.js"]) == before
+
+    expect accept("b.js", 2, [allowing("crashed", linux_debug)]).int_at("version") == 3
+    expect rename("a.js", "b.js", 1).int_at("version") == 4
+  })
+}
+
+test "a rename brings a retired configuration's results and rules along" with scenarios {
+  with_matrix(() => {
+    run_all(1, "passed passed failed failed")
+    accept_proposal("a.js")
+    before = report("a.js").json_at("configurations")
+    expect define(1, [`{"name":"os","values":["linux"]}`, mode]).status() == 200
+    expect rename("a.js", "b.js", 1).status() == 200
+
+    expect define(2, [os, mode]).status() == 200
+    expect rule_texts("b.js") == ["fails where os is mac"]
+    expect report("b.js").json_at("configurations") == before
+    expect ask(mac_debug, "a.js", "failed").json_at("results.0.is_guess") == "true"
+  })
+}
+
 type Build = Int where 0 <= it < 8
 type SmallRevision = Int where 0 <= it < 3
 data Posted { build: Int, revision: Int, outcome: Outcome }
@@ -1210,6 +1379,8 @@ fn set_up_team(name: Str) -> Customer {
   _ = post(3, mac_release, "{name}-old.js", "failed")
   _ = maintainer().post("/retractions", retraction(3, mac_release))
   _ = maintainer().delete("/test?name={name}-old.js&version=0")
+  _ = post(1, linux_debug, "{name}-from.js", "failed")
+  _ = rename("{name}-from.js", "{name}-to.js", 0)
 
   Customer {
     people: [maintainer(), builder(), developer()],

@@ -111,7 +111,7 @@ spec fn has_cells(cells: [Cell], state: State, name: Str) -> Bool {
 // `version` is that of the accepted rules which go with the test, and is 0 if it has never had any.
 data Forgotten is http.Query { name: TestName, version: Int = 0 }
 
-// For a test that has been deleted or renamed.
+// For a test that has been deleted.
 fn forget(caller: Maintainer, request: Request, forgotten: Forgotten) -> Response {
   database.write(request, caller, (state, tx) => {
     if not state.tests.has(forgotten.name) { fail error.not_found() }
