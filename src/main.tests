@@ -1088,6 +1088,54 @@ test "a rename brings a retired configuration's results and rules along" with sc
   })
 }
 
+test "a rename goes by the rules that were accepted while it waited" with scenarios {
+  changed = each("a.js", "b.js")
+  with_matrix(() => {
+    both = ["a.js", "b.js"].map(name => replacement(name, 0, [failing("os=mac")]))
+    expect maintainer().post("/expectations", acceptance(both)).int_at("version") == 1
+    body = acceptance([replacement(changed, 1, [failing("os=linux")])])
+    replies = send_overlapping([
+      maintainer().new_request("POST", "/expectations", body),
+      with_key(rename_call("a.js", "b.js", if changed == "a.js" { 2 } else { 1 })),
+    ])
+
+    expect replies.map(reply => reply.int_at("version")) == [2, 3]
+    expect rule_texts("b.js").sorted() == ["fails where os is linux", "fails where os is mac"]
+  })
+}
+
+// Gives a.js and b.js results and a rule each. That of a.js is at version 1.
+fn with_both_names(scene: fn()) {
+  with_matrix(() => {
+    run_all(1, "failed failed passed -")
+    run_all(1, "- passed crashed crashed", "b.js")
+    _ = accept("a.js", 0, [failing("os=linux")])
+    _ = accept("b.js", 0, [allowing("crashed", "os=mac")])
+    scene()
+  })
+}
+
+test "whatever fails, a rename happens whole or not at all" with scenarios {
+  set_time_limit(5m)
+  names = ["a.js", "b.js"]
+  var whole = List<Text>()
+  with_both_names(() => {
+    expect rename("a.js", "b.js", 1).status() == 200
+    whole = reports(names)
+  })
+
+  with_both_names(() => {
+    before = reports(names)
+    call = with_key(rename_call("a.js", "b.js", 1))
+    reply = simulate(() => call.send())
+    after = reports(names)
+    expect after == whole or (after == before and reply.end is not :status(200))
+
+    expect call.send().int_at("version") == 3
+    expect reports(names) == whole
+  })
+}
+
 type Build = Int where 0 <= it < 8
 type SmallRevision = Int where 0 <= it < 3
 data Posted { build: Int, revision: Int, outcome: Outcome }
@@ -1204,6 +1252,7 @@ type SuiteAction =
   | ten_passes(Member, Machine, SmallRevision)
   | retract_run(Machine, WideRevision)
   | forget_test(Member)
+  | rename_test(Member, Member)
   | toggle_mac
 
 type SuiteActions = List<SuiteAction> where it.size <= 12
@@ -1306,6 +1355,15 @@ test "the lists agree with a plain model, as revisions age and configurations co
           _ = maintainer().delete("/test?name={suite[member].percent_encode()}")
           kept[member].clear()
         }
+        :rename_test(from, to) => {
+          shown = report(suite[from])
+          seen = if shown.status() == 200 { shown.int_at("version") } else { 0 }
+          expect rename(suite[from], suite[to], seen).status()
+            == if from == to { 400 } else { shown.status() }
+          if from != to {
+            for moved in replace(edit kept[from], []) { _ = model_record(edit kept[to], moved) }
+          }
+        }
         :toggle_mac => {
           machines = 6 - machines
           systems = if machines == 4 { os } else { `{"name":"os","values":["linux"]}` }
@@ -1319,8 +1377,16 @@ test "the lists agree with a plain model, as revisions age and configurations co
   })
 }
 
-// Each route that writes, with requests that bear on one another.
-type Write = post_both | retract_first | forget_first | accept_first | retire_linux | grow_matrix
+// Each route that writes, with requests that bear on one another. Each succeeds if it goes first.
+type Write =
+  | post_both
+  | retract_first
+  | forget_first
+  | accept_first
+  | rename_first
+  | rename_onto_first
+  | retire_linux
+  | grow_matrix
 
 fn Write.call(self) -> Call {
   match self {
@@ -1330,19 +1396,22 @@ fn Write.call(self) -> Call {
     :accept_first => maintainer().new_request("POST", "/expectations", acceptance([
       replacement("a.js", 0, [failing("os=linux")]),
     ]))
+    :rename_first => rename_call("a.js", "b.js", 0)
+    :rename_onto_first => rename_call("c.js", "a.js", 0)
     :retire_linux => maintainer()
       .new_request("PUT", "/matrix", matrix_json(1, [`{"name":"os","values":["mac"]}`, mode]))
     :grow_matrix => maintainer().new_request("PUT", "/matrix", matrix_json(1, [os, mode, asan]))
   }
 }
 
-// The replies that `send` gets from a new server where a.js has failed, and then all that it
-// stores.
+// The replies that `send` gets from a new server where a.js has failed and c.js has crashed, and
+// then all that it stores.
 fn effects_of(send: fn() -> List<Reply>) -> List<Text> {
   var effects = List<Text>()
   with_matrix(() => {
     _ = post(1, linux_debug, "a.js", "failed")
-    replies = send() + [developer().get("/matrix"), report("a.js"), report("b.js")]
+    _ = post(1, linux_debug, "c.js", "crashed")
+    replies = send() + [developer().get("/matrix"), report("a.js"), report("b.js"), report("c.js")]
     effects = replies.map(reply => "{reply.status()} {reply.body}")
   })
 
