@@ -13,6 +13,7 @@ const configuration_count = 4_096
 data Receipt is Json { recorded: Int }
 data Verdicts is Json { surprises: Int }
 data Retracted is Json { retracted: Int }
+data Renamed is Json { version: Int }
 
 fn start() -> exec.Child {
   program = settings.program("PROGRAM") else panic("PROGRAM isn't set")
@@ -53,6 +54,11 @@ fn posting(revision: Int?, number: Int, results: List<TestResult>) -> Posting {
   Posting { revision, configuration: configuration(number), results }
 }
 
+fn rename(api: web.Client, from: Str, to: Str, version: Int) {
+  body = json.object().put("from", from).put("to", to).put("version", version).finish()
+  _ = api.post_json<Renamed>("/renames", body)
+}
+
 fn main() {
   url = settings.url("URL") else panic("URL isn't set")
   api = web.Client { site: web.site(url), auth: web.bearer_from_secret(token, url), timeout: 60s }
@@ -73,6 +79,16 @@ fn main() {
   }
 
   _ = api.request("/expectations", json_request("POST", proposals.text()))
+
+  // The test moves to the longest name, and then back onto a copy of its rules.
+  rename(api, "parity.js", "x".repeat(500), 1)
+  _ = api.request("/expectations", json_request("POST", proposals.text()))
+  rename(api, "x".repeat(500), "parity.js", 2)
+  accepted = json.parse(api.get_json<json.RawJson>("/expectations").text())
+  entry = accepted.at("tests").item(0)
+  if entry.at("rules").items().count() != 2_048 or entry.at("guesses").int() != 0 {
+    panic("a renamed test should have all of its results, and each rule once")
+  }
 
   longest = List.filled_by(10_000, i => TestResult {
     name: i.zero_pad(5).repeat(100),
