@@ -124,11 +124,43 @@ pub fn History.record(edit self, revision: Revision, outcome: Outcome) -> Bool {
   true
 }
 
+spec fn have(runs: [Run], revision: Revision, outcome: Outcome) -> Bool {
+  any run in runs { run.revision == revision and run.had(outcome) }
+}
+
+// It has each result of the two that isn't behind ten newer revisions, and no other.
+pub spec fn History.unites(self, a: [Run], b: [Run]) -> Bool {
+  every revision: Revision {
+    every outcome: Outcome {
+      @saw(revision, outcome)
+        == ((have(a, revision, outcome) or have(b, revision, outcome))
+          and not @has_moved_past(revision))
+    }
+  }
+}
+
 // Adds the other's results, as if each had been posted here.
 pub fn History.record_all(edit self, other: History) {
-  for run in other.runs {
-    for outcome in run.outcomes().list() { _ = @record(run.revision, outcome) }
+  claim @unites(old @runs, other.runs)
+  claim if other.runs.is_empty() { identical(self, old self) }
+
+  for at, run in other.runs {
+    invariant @unites(old @runs, other.runs[..at])
+
+    @record_run(run)
   }
+}
+
+fn History.record_run(edit self, run: Run) {
+  claim @unites(old @runs, [run])
+  claim every revision: Revision {
+    if (old self).has_moved_past(revision) { @has_moved_past(revision) }
+  }
+
+  if run.passed { _ = @record(run.revision, :passed) }
+  if run.failed { _ = @record(run.revision, :failed) }
+  if run.crashed { _ = @record(run.revision, :crashed) }
+  if run.timed_out { _ = @record(run.revision, :timed_out) }
 }
 
 pub fn History.retract(edit self, revision: Revision) {

@@ -31,6 +31,22 @@ fn rename(caller: Maintainer, request: Request, renaming: Renaming) -> Response 
 // `seen` is the version of the rules that the maintainer means to move. Returns the new version.
 fn move_test(edit state: State, from: Str, to: TestName, seen: Int) -> Int {
   require from != to
+  claim succeeds
+    == ((old state).tests.row(from)?.version == seen
+      and (old state).accepted(to).set.can_gain((old state).accepted(from).set))
+  claim if fails { identical(state, old state) }
+  claim state.differs_only_in(old state, from, to)
+  claim if succeeds {
+    state.tests.row(from) is none
+      and (every key: Text { state.has_moved_results(old state, from, to, key) })
+      and state.accepted(to).version == result
+      and result > (old state).last_version
+      and identical(
+        state.accepted(to).set.rules,
+        (old state).accepted(to).set.rules
+          + (old state).accepted(to).set.gains((old state).accepted(from).set),
+      )
+  }
 
   moved = error.found(state.tests.get(from))
   if seen != moved.version { fail stale_rules("version") }

@@ -3,7 +3,10 @@
 import json { Json }
 import server/store
 import ./outcomes { Behavior, only_pass, Outcome, Outcomes, pass_or_fail }
-import ./selector { Configuration, Selector, are_apart, matches, selects, sorted_conditions }
+import ./selector {
+  Configuration, Selector, are_apart, have_same_conditions, matches, selects, sorted_conditions,
+  sorting_ignores_only_order,
+}
 
 // The test may have any of these outcomes on the configurations that `when` selects.
 pub data Rule { outcomes: Outcomes, when: Selector } where outcomes != only_pass
@@ -59,6 +62,10 @@ pub fn Rule.agrees_with(self, other: Rule) -> Bool {
   @outcomes == other.outcomes or are_apart(@when, other.when)
 }
 
+proof fn agreement_is_mutual(a: Rule, b: Rule) {
+  claim if a.agrees_with(b) { b.agrees_with(a) }
+}
+
 table verb_for(outcome: Outcome) -> Str {
   :passed    => "passes"
   :failed    => "fails"
@@ -102,13 +109,71 @@ pub fn RuleSet.of(take rules: List<Rule>) -> RuleSet? {
   if rules.all(a => rules.all(b => a.agrees_with(b))) { RuleSet { rules } } else { none }
 }
 
+// The rules of `other`, in order, but for any with the outcomes and conditions of one of these.
+pub spec fn RuleSet.gains(self, other: RuleSet) -> [Rule] {
+  other.rules.filter(rule => not any own in @rules {
+    own.outcomes == rule.outcomes and have_same_conditions(own.when, rule.when)
+  })
+}
+
+// The same, without comparing every pair.
+fn RuleSet.missing_rules(self, other: RuleSet) -> List<Rule> {
+  claim identical(result, @gains(other))
+
+  known = Set.of(@rules.map(rule => (rule.outcomes, sorted_conditions(rule.when))))
+  prove every rule in other.rules {
+    every own in @rules {
+      (sorted_conditions(own.when) == sorted_conditions(rule.when))
+        == have_same_conditions(own.when, rule.when)
+    }
+  } by {
+    sorting_ignores_only_order(
+      sorted_conditions(own.when),
+      own.when,
+      sorted_conditions(rule.when),
+      rule.when,
+    )
+  }
+
+  prove every rule in other.rules {
+    known.has((rule.outcomes, sorted_conditions(rule.when))) == any own in @rules {
+      own.outcomes == rule.outcomes and have_same_conditions(own.when, rule.when)
+    }
+  }
+
+  other.rules.filter(rule => not known.has((rule.outcomes, sorted_conditions(rule.when))))
+}
+
+pub spec fn RuleSet.can_gain(self, other: RuleSet) -> Bool {
+  every a in @gains(other) {
+    every b in @rules { a.agrees_with(b) }
+  }
+}
+
 // These rules, and then those of `other` that aren't among them. Returns none if two conflict.
 pub fn RuleSet.followed_by(self, other: RuleSet) -> RuleSet? {
-  known = Set.of(@rules.map(rule => (rule.outcomes, sorted_conditions(rule.when))))
-  gained = other.rules.filter(rule => not known.has((rule.outcomes, sorted_conditions(rule.when))))
+  claim if result is some(set) { identical(set.rules, @rules + @gains(other)) }
+  claim (result is not none) == @can_gain(other)
+
+  // No failure that either set knew of becomes a surprise.
+  claim if result is some(set) {
+    every configuration: Configuration {
+      every rule in @rules + other.rules {
+        if selects(rule.when, configuration) { set.says(configuration, rule.outcomes) }
+      }
+    }
+  }
+
+  gained = @missing_rules(other)
 
   // Neither set has a conflict within it.
   if not gained.all(a => @rules.all(b => a.agrees_with(b))) { return none }
+  prove every a in gained {
+    every b in @rules { b.agrees_with(a) }
+  } by {
+    agreement_is_mutual(a, b)
+  }
+
   RuleSet { rules: @rules + gained }
 }
 

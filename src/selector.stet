@@ -1,4 +1,5 @@
 // Configurations, and the selectors that pick out sets of them.
+part proofs/selector
 
 const name_characters =
   ascii_set_where(c => c is 'a'..='z' | 'A'..='Z' | '0'..='9' | '_' | '-' | '.' | '+')
@@ -46,7 +47,19 @@ pub fn are_apart(a: Selector, b: Selector) -> Bool {
   )
 }
 
+// They name the same dimensions, and the same values of each.
+pub spec fn have_same_conditions(a: Selector, b: Selector) -> Bool {
+  every dimension: Name {
+    a.has(dimension) == b.has(dimension)
+      and if a.get(dimension) is some(ours) and b.get(dimension) is some(theirs) {
+        every value: Name { ours.has(value) == theirs.has(value) }
+      }
+  }
+}
+
 // Two selectors give the same list if they differ only in the order of their dimensions or values.
 pub fn sorted_conditions(selector: Selector) -> List<(Name, List<Name>)> {
+  claim lists_in_order(result, selector)
+
   selector.keys().sorted().map(dimension => (dimension, selector[dimension].sorted()))
 }

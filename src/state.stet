@@ -220,14 +220,59 @@ pub fn State.forget(edit self, name: Str, seen: Int) -> Bool {
   true
 }
 
+// The new name has what either name had on that configuration, and the old one has nothing.
+pub spec fn State.has_moved_results(self, was: State, from: Str, to: Str, key: Str) -> Bool {
+  own = was.results.row((to, key))
+  @results.row((from, key)) is none
+    and if was.results.row((from, key)) is some(moved) {
+      @results.row((to, key)) is some(both)
+        and not both.runs.is_empty()
+        and if own is some(kept) {
+          both.unites(moved.runs, kept.runs)
+        } else {
+          identical(both, moved)
+        }
+    } else {
+      identical(@results.row((to, key)), own)
+    }
+}
+
+// Every test but these two has the same results and rules.
+pub spec fn State.differs_only_in(self, was: State, a: Str, b: Str) -> Bool {
+  every name: Text {
+    if name != a and name != b {
+      identical(@tests.row(name), was.tests.row(name)) and every key: ConfigurationKey {
+        identical(@results.row((name, key)), was.results.row((name, key)))
+      }
+    }
+  }
+}
+
 // Moves a test's results to another name, and forgets the old one. `set` replaces the new name's
 // rules, and this returns its version.
 pub fn State.rename(edit self, from: Str, to: TestName, take set: RuleSet) -> Int {
   require from != to
+  claim every key: ConfigurationKey { @has_moved_results(old self, from, to, key) }
+  claim @differs_only_in(old self, from, to)
+  claim @tests.row(from) is none
+  claim result == old @last_version + 1 and @last_version == result
+  claim @tests.row(to) is some(now) and now.version == result and identical(now.set, old set)
 
-  for (_, key) in @results.keys_in(:under(from)) {
-    var recent = @history(to, key)
-    recent.record_all(@history(from, key))
+  rows = @results.keys_in(:under(from))
+  for at, (_, key) in rows {
+    invariant @differs_only_in(old self, from, to)
+    invariant every on: ConfigurationKey {
+      if rows[..at].has((from, on)) {
+        @has_moved_results(old self, from, to, on)
+      } else {
+        identical(@results.row((from, on)), (old @results).row((from, on)))
+          and identical(@results.row((to, on)), (old @results).row((to, on)))
+      }
+    }
+
+    var recent = @history(from, key)
+    recent.record_all(@history(to, key))
+    if recent.runs.is_empty() { panic("a stored history has a run") }
     @results.put((to, key), recent)
     @results.remove((from, key))
   }

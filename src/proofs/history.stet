@@ -43,6 +43,42 @@ pub proof fn order_is_ignored(a: [Posted], b: [Posted], posted: Posted) {
   keeps_no_less(history_of(b), history_of(a), a, posted)
 }
 
+// Uniting two names' histories keeps just what posting all of their results under one would have.
+pub proof fn uniting_is_posting(united: History, a: [Posted], b: [Posted], posted: Posted) {
+  require (a + b).size <= Size.max_items()
+  claim if united.unites(history_of(a).runs, history_of(b).runs) {
+    united.saw(posted.0, posted.1) == history_of(a + b).saw(posted.0, posted.1)
+  }
+
+  if united.unites(history_of(a).runs, history_of(b).runs) {
+    prove every (revision, outcome) in a {
+      united.saw(revision, outcome) or united.has_moved_past(revision)
+    } by {
+      stays_too_old(united, history_of(a), revision)
+    }
+
+    prove every (revision, outcome) in b {
+      united.saw(revision, outcome) or united.has_moved_past(revision)
+    } by {
+      stays_too_old(united, history_of(b), revision)
+    }
+
+    keeps_no_less(united, history_of(a + b), a + b, posted)
+    keeps_no_less(history_of(a + b), united, a + b, posted)
+  }
+}
+
+proof fn stays_too_old(now: History, earlier: History, revision: Revision) {
+  require now.has_kept(earlier)
+  claim if earlier.has_moved_past(revision) { now.has_moved_past(revision) }
+
+  if earlier.has_moved_past(revision) and not now.has_moved_past(revision) {
+    prove every run in earlier.runs { now.runs.map(each => each.revision).has(run.revision) }
+
+    pigeonhole(earlier.runs, run => run.revision, now.runs.map(run => run.revision))
+  }
+}
+
 proof fn keeps_no_less(ours: History, theirs: History, results: [Posted], posted: Posted) {
   require ours.sums_up(results), theirs.sums_up(results)
   claim if ours.saw(posted.0, posted.1) { theirs.saw(posted.0, posted.1) }
