@@ -144,11 +144,7 @@ pub fn History.record_all(edit self, other: History) {
   claim @unites(old @runs, other.runs)
   claim if other.runs.is_empty() { identical(self, old self) }
 
-  for at, run in other.runs {
-    invariant @unites(old @runs, other.runs[..at])
-
-    @record_run(run)
-  }
+  for run in other.runs { @record_run(run) }
 }
 
 fn History.record_run(edit self, run: Run) {

@@ -51,6 +51,7 @@ pub proof fn uniting_is_posting(united: History, a: [Posted], b: [Posted], poste
   }
 
   if united.unites(history_of(a).runs, history_of(b).runs) {
+    // A result that either name had dropped is too old for the two together.
     prove every (revision, outcome) in a {
       united.saw(revision, outcome) or united.has_moved_past(revision)
     } by {
@@ -63,6 +64,7 @@ pub proof fn uniting_is_posting(united: History, a: [Posted], b: [Posted], poste
       stays_too_old(united, history_of(b), revision)
     }
 
+    // So both sum up the same results, and each keeps whatever the other does.
     keeps_no_less(united, history_of(a + b), a + b, posted)
     keeps_no_less(history_of(a + b), united, a + b, posted)
   }
@@ -73,8 +75,6 @@ proof fn stays_too_old(now: History, earlier: History, revision: Revision) {
   claim if earlier.has_moved_past(revision) { now.has_moved_past(revision) }
 
   if earlier.has_moved_past(revision) and not now.has_moved_past(revision) {
-    prove every run in earlier.runs { now.runs.map(each => each.revision).has(run.revision) }
-
     pigeonhole(earlier.runs, run => run.revision, now.runs.map(run => run.revision))
   }
 }
