@@ -2,7 +2,7 @@
 
 ## Open questions about the spec
 - What should a rename do if a rule of the old name conflicts with one of the new name? The ticket would keep both, which rule 2 forbids. For now it gets 409 `conflicting_rules`, after the ticket's own refusals, and the maintainer changes either name's rules first.
-- Should a rename be refused if it leaves a test with over 5,000 rules, which is more than an acceptance can give one? The ticket has no limit, so for now it isn't.
+- Should a rename be refused if it leaves a test with over 5,000 rules, which is more than an acceptance can give one? The ticket has no limit, so for now it isn't, though such a test's report can take nearly all of a request's 10 seconds.
 
 ## Rules that must always hold
 1. Wherever a test ran, its proposed rules allow its outcomes there, as rule 3 gives them, and no others.
@@ -35,7 +35,7 @@
 - A rule's text begins "fails", "crashes", "times out", or as in "is unreliable (passes or times out)". One that allows just a pass and a failure begins "is unreliable", with no brackets.
 - A rule's `outcomes` that's null counts as left out. A list's `outcome` that's empty gets 400.
 - `GET /proposals?outcome=` goes by all of a proposal's `rules`, including those that it keeps, and not by what it removes.
-- One test's proposal that's over an acceptance's limits is shown whole, and refused if it's sent back, so the maintainer has to shorten it. That takes about 5,000 hand-written rules, or thousands with very long names.
+- One test's proposal that's over an acceptance's limits is shown whole, and refused if it's sent back, so the maintainer has to shorten it. That takes about 5,000 rules, written by hand or joined by renames, or thousands with very long names.
 - Posting a result twice is the same as posting it once. A skipped test isn't posted.
 - A failure that was saved before crashes and timeouts were told apart stays `failed`, and an unreliable rule from then allows a pass and a failure.
 - A write that succeeded isn't done again if it's repeated within a day under the same `idempotency-key` header.

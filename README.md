@@ -44,15 +44,20 @@ It listens on `HOST`:`PORT` (127.0.0.1:8080), and saves in the folder `DATA` (da
 | `GET /expectations` | developer | The accepted rules |
 | `GET /unreliable` | developer | The unreliable tests, and where |
 | `POST /retractions` | maintainer | Takes back the results of a `revision` on a `configuration` |
+| `POST /renames` | maintainer | Takes `{"from", "to", "version"}`, moves a test's results and rules to the new name, and forgets the old one. `version` is that of the old name's rules, even if it's 0. The reply has the new name's new `version` |
 | `DELETE /test?name=&version=` | maintainer | Forgets a test's results and rules. `version` is that of those rules, and may be left out if it's 0 |
 
 A rule is `{"expect": "failing", "when": {"os": ["linux", "mac"], "mode": ["debug"]}}`, or expects `crashing` or `timing_out`, and allows that one outcome. One that expects `unreliable` allows the two or more in its `outcomes`, such as `["passed", "timed_out"]`, or a pass and a failure if that's left out. Only a pass is allowed where no rule applies.
 
 A reply gives the outcomes of each `expected`, `observed` and `proposed` beside it, as `expected_outcomes`, `observed_outcomes` and `proposed_outcomes`. Its `guesses` counts the configurations of a rule or a test on which the test never ran.
 
+If a rename's new name is already known, it keeps what it has. The moved results count as if they had been posted under it, and the moved rules follow its own, leaving out those that it has. If two of those rules would conflict, the rename gets 409 `conflicting_rules` and changes nothing, so accept other rules for either name first.
+
 The three lists of tests take `limit`, and `from` with the last page's `next`. A page may be short or even empty before the end, so go on until `next` is null. With `outcome=failed`, `crashed` or `timed_out`, they give only the tests with a proposed rule that allows it, with an accepted one that does, or that have it where they're unreliable. An error is `{"error", "message", "field"}`, and a stale `version` gets 409.
 
 The limits are 32 dimensions of 64 values, 4,096 configurations, 10,000 results in a request, and 500 bytes in a test's name. The data is held in memory: 10,000 tests on 100 configurations, with two revisions each, took about 200 MB, and 6 seconds to start. Telling crashes and timeouts apart has since added about a quarter to each. Other writes wait while a retraction looks through the tests, which takes about 50 ms for 100,000. Looking for conflicts among a test's rules is slow if thousands of them each list dozens of values: 1,000 such rules took 4 seconds to accept and again at each start, and 5,000 got 503. A test whose 4,096 configurations each need their own rule, of every kind, took 4 seconds to accept and 7 to report on.
+
+Other writes also wait for a rename. One with ten revisions on 4,096 configurations under both names took half a second, and one that joined 5,000 rules to 5,000 of the same kind took about one. Rules of different kinds are slower: joining 3,000 to 3,000 took 9 seconds, and 11 at each later start, and joining 5,000 to 5,000 got 422 `over_cpu` after 16.
 
 Data that was saved when tests could only pass or fail opens as it is. Going back to that release takes a backup from before the upgrade.
 
@@ -68,10 +73,11 @@ The numbers are those of the rules in NOTES.md.
 - **Guesses and surprises (4, 10).** In a check or a report, the expectation is what the accepted rules that apply allow, or only a pass if none does, and it's marked as a guess exactly when no result is kept there. Each count of guesses takes in exactly those configurations, or for a rule, those of them that it selects. A surprise is exactly an outcome that isn't allowed, so a crash or a timeout is one unless an accepted rule for that configuration allows that very outcome.
 - **Asking a list for one outcome.** A test has an entry among the expectations exactly when an accepted rule allows it, and among the unreliable exactly when it has it where it's unreliable. A proposal that's given has a rule that allows it, and one is given whenever the test has that outcome on a configuration where its accepted rules don't allow just its outcomes.
 - **Whose results they are (9).** Two configurations share stored results exactly when they're the same build, in one matrix or across any changes that are allowed once there are results. The configuration that's found for a caller has the values that they gave, and the defaults for the rest.
+- **Renames (2, 5, 6, 11, 12).** A rename to a different name succeeds exactly when the old one is known, the version is its own, and the rules to be added pass the check for conflicts with the new name's. Otherwise it changes nothing. The old name is left with nothing. On every configuration, even one that has left the matrix, the new name has just the results that posting both names' under it would have kept. Its rules are its own and then the old name's, in order, less exactly those with the outcomes and conditions of one of its own. So wherever a rule of either name applied, the same outcomes are still allowed. No other test's results or rules change.
 - **A page's size.** A page with more than one test has at most 8 MB of entries, which is half of what an acceptance may have.
 - **Stale versions (6).** Replacing the matrix, replacing a test's rules and forgetting a test each succeed only with the current version. As long as that version is current, the matrix or the rules are the ones that the maintainer read.
 
-**Proved of every route, and also checked on every change (6, 8, 9):** a stored history has a run, a test with results is among those that the lists go through, and a new history is for a configuration that exists. Once there are results, no dimension goes or changes its default, and a new one has a default. A changed matrix gets a higher version, and changed rules get one that's never been used, unless they go back to none at version 0.
+**Proved of every route, and also checked on every change (6, 8, 9):** a stored history has a run, a test with results is among those that the lists go through, and a new history is for a configuration that exists, unless it's moved unchanged from a test that the same change removes. Once there are results, no dimension goes or changes its default, and a new one has a default. A changed matrix gets a higher version, and changed rules get one that's never been used, unless they go back to none at version 0.
 
 **Where the proofs stop.** They're about the functions that handlers call, from the request's values and the stored data to the reply's records, and they take the store's word for how tables work. Those on guesses, proposals, retractions, versions and finding a configuration start from an empty server. Data that an earlier release saved is assumed to follow the same rules, and isn't checked at startup.
 
@@ -82,8 +88,9 @@ The numbers are those of the rules in NOTES.md.
 **Only tested:**
 - That the search succeeds and its rules are short. It's greedy, so they aren't always the shortest.
 - Which combinations exist, that each of them is found, and that a valid matrix or acceptance is taken.
+- That the check for conflicts refuses no more than it should, and which status a refused rename gets.
 - That handlers pass the request's values on to the proved functions, and send their answers. That includes storing the rules that were sent.
 - That the pages of a list reach every test, the rules' wording, a proposal's `added` and `removed`, and the total of `surprises`.
 - That a list for one outcome has the other proposals with a rule that allows it, such as a rule that's only kept.
 - Reading a rule's `outcomes`, the order of outcomes in a reply, and that data from before crashes and timeouts opens with the same meaning.
-- Sign-in, and surviving crashes and simultaneous or repeated requests. That includes a retraction of over 10,000 tests, whose batches are each proved, but not their sum.
+- Sign-in, and surviving crashes and simultaneous or repeated requests. That includes a rename's being saved whole or not at all (11), and a retraction of over 10,000 tests, whose batches are each proved, but not their sum.
