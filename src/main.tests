@@ -1088,6 +1088,16 @@ test "a rename brings a retired configuration's results and rules along" with sc
   })
 }
 
+test "a rename makes the new name's version stale, even if it brings no rules" with scenarios {
+  with_matrix(() => {
+    _ = post(0, linux_debug, "a.js", "timed_out")
+    expect rename("a.js", "b.js", 0).int_at("version") == 1
+    expect accept("b.js", 0, []).text_at("error") == "stale"
+    expect maintainer().delete("/test?name=b.js").text_at("error") == "stale"
+    expect maintainer().delete("/test?name=b.js&version=1").status() == 204
+  })
+}
+
 test "a rename goes by the rules that were accepted while it waited" with scenarios {
   changed = each("a.js", "b.js")
   with_matrix(() => {
@@ -1317,6 +1327,11 @@ fn expect_lists(kept: [List<Posted>], machines: Int, sought: Outcome?) {
   expect listed("/unreliable", filter, "configurations.size") == flaky
 }
 
+fn version_of(name: Str) -> Int {
+  shown = report(name)
+  if shown.status() == 404 { 0 } else { shown.int_at("version") }
+}
+
 test "the lists agree with a plain model, as revisions age and configurations come and go" (
   actions: SuiteActions,
   sought: Sought,
@@ -1352,13 +1367,13 @@ test "the lists agree with a plain model, as revisions age and configurations co
           }
         }
         :forget_test(member) => {
-          _ = maintainer().delete("/test?name={suite[member].percent_encode()}")
+          name = suite[member]
+          _ = maintainer().delete("/test?name={name.percent_encode()}&version={version_of(name)}")
           kept[member].clear()
         }
         :rename_test(from, to) => {
           shown = report(suite[from])
-          seen = if shown.status() == 200 { shown.int_at("version") } else { 0 }
-          expect rename(suite[from], suite[to], seen).status()
+          expect rename(suite[from], suite[to], version_of(suite[from])).status()
             == if from == to { 400 } else { shown.status() }
           if from != to {
             for moved in replace(edit kept[from], []) { _ = model_record(edit kept[to], moved) }
