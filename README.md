@@ -67,30 +67,36 @@ The numbers are those of the rules in NOTES.md.
 
 **Proved, for every input:**
 - **No conflicts (2).** Among a test's rules, accepted or proposed, no two allow different outcomes on one configuration, even one that doesn't exist yet.
-- **Which results count (5).** A posting stores each result that isn't behind ten newer revisions, and its receipt counts the others as too old. It stores nothing else, and loses an earlier result only to ten newer revisions. With no retraction among them, results leave the same ones kept in any order. A retraction leaves no test with that revision there, and takes nothing else. Forgetting a test touches no other.
+- **Which results count (5).** A posting stores each result that isn't behind ten newer revisions, and its receipt counts the others as too old. It stores nothing else, and loses an earlier result only to ten newer revisions. With no retraction among them, results leave the same ones kept in any order. A retraction of up to 10,000 tests leaves none with that revision on that configuration, and takes no other result. Forgetting a test touches no other.
 - **Unreliable tests (3).** A test is called unreliable on a configuration exactly when two different outcomes for one revision are kept there, in a check, in its report and in its entry in the list. Its outcomes there are exactly those of all such revisions and of the newest. Otherwise it's said to pass, fail, crash or time out there as its newest revision did.
-- **What a proposal is made from (1).** It's handed what the test did on every configuration that exists and has a kept result, and nothing else. If a test has no proposal, its accepted rules already reproduce all of those.
+- **What a proposal is made from (1).** It goes by what the test did on every configuration that exists and has a kept result. If a test has no proposal, its accepted rules already reproduce all of those.
 - **Guesses and surprises (4, 10).** In a check or a report, the expectation is what the accepted rules that apply allow, or only a pass if none does, and it's marked as a guess exactly when no result is kept there. Each count of guesses takes in exactly those configurations, or for a rule, those of them that it selects. A surprise is exactly an outcome that isn't allowed, so a crash or a timeout is one unless an accepted rule for that configuration allows that very outcome.
-- **Asking a list for one outcome.** A test has an entry among the expectations exactly when an accepted rule allows it, and among the unreliable exactly when it has it where it's unreliable. A proposal that's given has a rule that allows it, and one is given whenever the test has that outcome on a configuration where its accepted rules don't allow just its outcomes.
+- **Asking a list for one outcome.** Take `outcome=crashed`, though the others are alike. A test has an entry among the expectations exactly when one of its accepted rules allows a crash, and among the unreliable exactly when it crashes on a configuration where it's unreliable. Each proposal that's given has a rule that allows a crash, and a test gets one whenever it crashes on a configuration where its accepted rules don't match what it did.
 - **Whose results they are (9).** Two configurations share stored results exactly when they're the same build, in one matrix or across any changes that are allowed once there are results. The configuration that's found for a caller has the values that they gave, and the defaults for the rest.
-- **Renames (2, 5, 6, 11, 12).** A rename to a different name succeeds exactly when the old one is known, the version is its own, and the rules to be added pass the check for conflicts with the new name's. Otherwise it changes nothing. The old name is left with nothing. On every configuration, even one that has left the matrix, the new name has just the results that posting both names' under it would have kept. Its rules are its own and then the old name's, in order, less exactly those with the outcomes and conditions of one of its own. So wherever a rule of either name applied, the same outcomes are still allowed. No other test's results or rules change.
+- **Renames (2, 5, 6, 11, 12).**
+  - A rename to a different name is refused exactly when the old name is unknown, its version is stale, or the check for conflicts finds one between the two names' rules. A refused one changes nothing.
+  - The old name is left with nothing, and no third test's results or rules change.
+  - The new name has just the results that it would have kept if both names' had been posted under it, even on a configuration that has left the matrix.
+  - It has its own rules and then the old name's, in order, less those that it already had. So wherever a rule of either name applied, the same outcomes are still allowed.
 - **A page's size.** A page with more than one test has at most 8 MB of entries, which is half of what an acceptance may have.
-- **Stale versions (6).** Replacing the matrix, replacing a test's rules and forgetting a test each succeed only with the current version. As long as that version is current, the matrix or the rules are the ones that the maintainer read.
+- **Stale versions (6).** Replacing the matrix, replacing a test's rules and forgetting a test each succeed only with the current version. As long as that version is current, the matrix or the rules are the ones that the maintainer read. A version says nothing about a test's results.
 
 **Proved of every route, and also checked on every change (6, 8, 9):** a stored history has a run, a test with results is among those that the lists go through, and a new history is for a configuration that exists, unless it's moved unchanged from a test that the same change removes. Once there are results, no dimension goes or changes its default, and a new one has a default. A changed matrix gets a higher version, and changed rules get one that's never been used, unless they go back to none at version 0.
 
-**Where the proofs stop.** They're about the functions that handlers call, from the request's values and the stored data to the reply's records, and they take the store's word for how tables work. Those on guesses, proposals, retractions, versions and finding a configuration start from an empty server. Data that an earlier release saved is assumed to follow the same rules, and isn't checked at startup.
+**Where the proofs stop.** They're about the functions that handlers call, from the request's values and the stored data to the reply's records, and they take the store's word for how tables work. They don't promise an answer: a valid request can still run out of time or memory, as the largest renames do. Those on guesses, proposals, retractions, versions and finding a configuration start from an empty server. Data that an earlier release saved is assumed to follow the same rules, and isn't checked at startup.
 
 **Checked on every call:**
-- A proposal's rules allow exactly the outcomes that they're handed, and don't conflict (1). The check is proved, but the search that finds the rules isn't, so a bug there would give a 500 and never a wrong proposal.
+- A proposal's rules allow exactly the outcomes that they're handed, and don't conflict (1). The check is proved, but the search that finds the rules isn't, so a bug there could give a 500 or a needlessly long rule, but never a proposal that contradicts those outcomes.
 - Each change is checked against the caller's role, as well as each route (6, 7). Only a maintainer's can alter the matrix or the accepted rules, or remove or rewrite a result. A builder's can lose one only to ten newer revisions.
 
 **Only tested:**
-- That the search succeeds and its rules are short. It's greedy, so they aren't always the shortest.
+- That the search succeeds and its rules are short. It's greedy, so they aren't always the shortest, and now and then one keeps a condition that it doesn't need (REVIEWS.md).
 - Which combinations exist, that each of them is found, and that a valid matrix or acceptance is taken.
 - That the check for conflicts refuses no more than it should, and which status a refused rename gets.
 - That handlers pass the request's values on to the proved functions, and send their answers. That includes storing the rules that were sent.
-- That the pages of a list reach every test, the rules' wording, a proposal's `added` and `removed`, and the total of `surprises`.
+- That the pages of a list reach every test, and that a page of proposals can be sent back as an acceptance.
+- That a proposal keeps the accepted rules that nothing contradicts, and what it guesses where the test never ran.
+- The rules' wording, which `rule` a check names, a proposal's `added` and `removed`, and the total of `surprises`.
 - That a list for one outcome has the other proposals with a rule that allows it, such as a rule that's only kept.
 - Reading a rule's `outcomes`, the order of outcomes in a reply, and that data from before crashes and timeouts opens with the same meaning.
 - Sign-in, and surviving crashes and simultaneous or repeated requests. That includes a rename's being saved whole or not at all (11), and a retraction of over 10,000 tests, whose batches are each proved, but not their sum.
