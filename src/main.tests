@@ -588,8 +588,8 @@ test "a retraction that overlaps a new default never takes another build's resul
   })
 }
 
-fn with_key(call: Call) -> Call {
-  Call { ..call, headers: call.headers + [("idempotency-key", "0123456789abcdef")] }
+fn with_key(call: Call, key: Text = "0123456789abcdef") -> Call {
+  Call { ..call, headers: call.headers + [("idempotency-key", key)] }
 }
 
 test "a retraction that's repeated under its key leaves the results that were posted since"
@@ -606,6 +606,23 @@ test "a retraction that's repeated under its key leaves the results that were po
       == `[{"revision":1,"passed":true,"failed":false,"crashed":false,"timed_out":false}]`
     expect repeat.int_at("retracted") == count
     expect with_key(retraction_call(2, linux_debug)).send().text_at("error") == "key_reused"
+  })
+}
+
+test "a retraction that's repeated while it runs gives both requests the whole count"
+    with scenarios {
+  set_time_limit(5m)
+  with_matrix(() => {
+    for names in List.filled_by(30_000, i => "t{i.zero_pad(6)}.js").chunks(10_000) {
+      expect posting_call(1, linux_debug, names, "failed").send().status() == 200
+    }
+
+    call = retraction_call(1, linux_debug)
+    for reply in simulate(only: [], () => tasks.map_index(2, _ => with_key(call).send())) {
+      expect reply.body == `{"retracted":30000}`
+    }
+
+    expect with_key(call, "another-key").send().body == `{"retracted":0}`
   })
 }
 

@@ -2,11 +2,10 @@
 // and a test whose failures can't be condensed at all. Behavior is tested in src/main.tests.
 import exec
 import json { Json }
-import settings
 import unix
 import web
+import ./built { json_request, maintainer, start }
 
-const token = "a-token-only-for-this-script"
 const dimension_count = 12
 const configuration_count = 4_096
 
@@ -14,23 +13,6 @@ data Receipt is Json { recorded: Int }
 data Verdicts is Json { surprises: Int }
 data Retracted is Json { retracted: Int }
 data Renamed is Json { version: Int }
-
-fn start() -> exec.Child {
-  program = settings.program("PROGRAM") else panic("PROGRAM isn't set")
-  options = exec.Start {
-    output: :pipe,
-    env: [exec.Variable { name: "MAINTAINER_TOKENS", value: "mia:{token}" }],
-    overrides: exec.any_environment(),
-  }
-
-  :started(server) = exec.start(program, options) else panic("the server didn't start")
-  if Exec.stream(server, :output)?.next() is none { panic("the server didn't start") }
-  server
-}
-
-fn json_request(method: Literal, body: Str) -> web.Request {
-  web.Request { method, body: :bytes("application/json", body.bytes) }
-}
 
 // Bit i of the number is the value of dimension i.
 fn configuration(number: Int) -> Map<Text, Text> {
@@ -60,8 +42,7 @@ fn rename(api: web.Client, from: Str, to: Str, version: Int) {
 }
 
 fn main() {
-  url = settings.url("URL") else panic("URL isn't set")
-  api = web.Client { site: web.site(url), auth: web.bearer_from_secret(token, url), timeout: 60s }
+  api = maintainer()
   var server = start()
 
   dimensions = List.filled_by(dimension_count, i => "\{\"name\":\"d{i}\",\"values\":[\"0\",\"1\"]}")
