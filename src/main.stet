@@ -12,7 +12,7 @@ import ./expectation_routes
 import ./list_routes
 import ./matrix_routes
 import ./rename_routes
-import ./result_routes
+import ./result_routes { Batching }
 import ./state { database }
 import ./test_routes
 
@@ -26,7 +26,9 @@ fn add_routes(edit router: http.Router<Text>) {
   router.health("/healthz", () => true)
 }
 
-fn main() {
+fn main() { serve(Batching {}) }
+
+fn serve(batching: Batching) {
   system.private_file_modes()  // so that this machine's other users can't read what it saves
   host = settings.host("HOST") else "127.0.0.1"
   port = settings.port("PORT") else 8080
@@ -35,7 +37,7 @@ fn main() {
 
   // Check the settings first, since opening the data may upgrade it, and that can't be undone.
   http_config.validate(host)
-  with saved_state.Store = database.open() {
+  with saved_state.Store = database.open(), settings.Given = settings.give(batching) {
     cores.each(config.core_count(port), _ => {
       http.serve(
         host,

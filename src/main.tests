@@ -14,14 +14,16 @@ fn token(name: Str) -> Text { "{name}-0123456789abcdef" }
 
 fn with_server(scene: fn()) { with_files([], scene) }
 
-fn with_files(files: [(Str, [u8])], scene: fn()) {
-  tokens = [
+fn tokens() -> List<Text> {
+  [
     "MAINTAINER_TOKENS=mia:{token("mia")}",
     "BUILDER_TOKENS=bot:{token("bot")}",
     "DEVELOPER_TOKENS=dev:{token("dev")}",
   ]
+}
 
-  scenarios.run(main, settings: tokens, files: files, scene)
+fn with_files(files: [(Str, [u8])], scene: fn()) {
+  scenarios.run(main, settings: tokens().map(each => each[..]), files: files, scene)
 }
 
 fn client(name: Str) -> TestClient {
@@ -623,6 +625,48 @@ test "a retraction that's repeated while it runs gives both requests the whole c
     }
 
     expect with_key(call, "another-key").send().body == `{"retracted":0}`
+  })
+}
+
+// A retraction of more than one test takes several changes on this server.
+fn main_with_small_batches() -> u8 {
+  serve(Batching { size: 1 }) catch _ { return 1 }
+  0
+}
+
+fn with_small_batches(scene: fn()) {
+  scenarios.run(main_with_small_batches, settings: tokens().map(each => each[..]), () => {
+    expect define(0, [os, mode]).status() == 200
+    scene()
+  })
+}
+
+type SuiteSize = Int where 1 <= it <= 8
+type Delay = Int where 0 <= it <= 20
+
+// Each sender posts an outcome of its own once it has its reply, and all three should be kept.
+test "however its repeats overlap it, a retraction counts each test once and spares later results" (
+  size: SuiteSize,
+  delays: [Delay; 3],
+) with scenarios {
+  set_time_limit(5m)
+  with_small_batches(() => {
+    names = List.filled_by(size, i => "{i}.js")
+    _ = posting_call(1, linux_debug, names, "failed").send()
+    replies = simulate(only: [], () => tasks.map_index(3, i => {
+      wait(1ms * delays[i])
+      reply = with_key(retraction_call(1, linux_debug)).send()
+      later = posting_call(1, linux_debug, names, ["passed", "crashed", "timed_out"][i]).send()
+      expect later.int_at("recorded") == size
+      reply
+    }))
+
+    for name in names {
+      expect first_runs(name)
+        == `[{"revision":1,"passed":true,"failed":false,"crashed":true,"timed_out":true}]`
+    }
+
+    expect replies.all(reply => reply.int_at("retracted") == size)
   })
 }
 
@@ -1466,6 +1510,12 @@ test "a write that's repeated under its key isn't done again, whatever came betw
   })
 
   expect effects_of(() => [call.send(), between.send(), call.send()]) == once
+}
+
+test "a write that overlaps its repeat is done once, and both get its reply" with scenarios {
+  call = with_key(each(Write.all).call())
+  once = effects_of(() => List.filled(2, call.send()))
+  expect effects_of(() => send_overlapping([call, call])) == once
 }
 
 // Gives the next two tests a working request for each route. There's one team, so every name gets

@@ -1,6 +1,7 @@
 // Build machines post what they saw, and developers ask whether a result is a surprise.
 import format
 import json { Json }
+import settings
 import server/http { Request, Response }
 import server/verbs { Verbs }
 import ./access { Builder, Developer, Maintainer }
@@ -13,6 +14,9 @@ import ./state { database, State, TestName }
 
 // Other writers wait for a change, so this is as many tests as one may touch.
 const batch_size = 10_000
+
+// How many tests a retraction takes in one change. Tests lower it, to try many orders cheaply.
+pub data Batching { size: Size = batch_size } where size > 0
 
 pub fn add_routes(edit router: http.Router<Text>) {
   router.write("POST /results", record)
@@ -120,14 +124,14 @@ const needs_batches = 413
 // came before it. If they're too many for one change, batches of them go first. If that fails
 // partway, sending it again does the rest.
 fn retract(caller: Maintainer, request: Request, retraction: Retraction) -> Response {
-  revision = retraction.revision
+  (revision, limit) = (retraction.revision, settings.Given<Batching>.get().size)
   var retracted = 0
   loop {
     // This is tried first, so that a repeated request stops here. A rollback leaves the request's
     // idempotency key unused, and allows another try.
     response = database.write(request, caller, (state, tx) => {
       key = retraction.key_in(state)
-      rest = retract_all(edit state, key, revision) else {
+      rest = retract_all(edit state, key, revision, limit) else {
         tx.rollback()
         return http.empty(needs_batches)
       }
@@ -139,7 +143,7 @@ fn retract(caller: Maintainer, request: Request, retraction: Retraction) -> Resp
 
     names =
       database.read(request, state => tests_that_ran(state, retraction.key_in(state), revision))
-    for batch in names.chunks(batch_size) {
+    for batch in names.chunks(limit) {
       retracted += database.change(caller, (state, _) => {
         key = retraction.key_in(state)
         retract_from(edit state, batch, key, revision)
@@ -153,15 +157,15 @@ fn Retraction.key_in(self, state: State) -> ConfigurationKey {
   state.matrix().resolve(@configuration).0
 }
 
-// Returns how many tests lost the revision, or none if that would be more than a batch.
-fn retract_all(edit state: State, key: Str, revision: Revision) -> Int? {
+// Returns how many tests lost the revision, or none if that would be more than `limit`.
+fn retract_all(edit state: State, key: Str, revision: Revision, limit: Size) -> Int? {
   claim if result is none { identical(state, old state) }
   claim if result is not none and (old state).is_valid() {
     every name: Text { has_retracted(state, old state, name, key, revision) }
   }
 
   names = tests_that_ran(state, key, revision)
-  if names.size > batch_size { return none }
+  if names.size > limit { return none }
   retract_from(edit state, names, key, revision)
 }
 
