@@ -23,6 +23,7 @@
 10. A result is a surprise exactly when its outcome isn't allowed there, and only a pass is allowed where no rule applies. So a crash or a timeout is always a surprise, unless an accepted rule for that configuration allows that very outcome.
 11. A rename happens whole or not at all, even if the server is killed. One that's refused changes nothing.
 12. A rename touches no test but the two that it names.
+13. Once a retraction has got 200, neither it nor a repeat under its key removes a result that's posted afterward.
 
 ## Other rules
 - A revision is a number that grows, such as a commit's position on the main branch. There is one line of history, with no branches.
@@ -39,7 +40,8 @@
 - Posting a result twice is the same as posting it once. A skipped test isn't posted.
 - A failure that was saved before crashes and timeouts were told apart stays `failed`, and an unreliable rule from then allows a pass and a failure.
 - A write that succeeded isn't done again if it's repeated within a day under the same `idempotency-key` header.
-- A retraction takes the whole of a posting that overlaps it, or none of it. One of over 10,000 tests is saved in batches, so if it fails partway, send it again.
+- A retraction takes the whole of a posting that overlaps it, or none of it. One of over 10,000 tests is saved in batches, so if it fails partway, send it again. The reply then counts only the tests that were left.
+- A retraction that's repeated under its key while the first is running waits, and gets the same reply. If that takes over 10 seconds, it gets 409 `still_running` and can be sent again.
 - A rename also moves the results of configurations that have left the matrix, and rules that name values that have left it.
 - A rename leaves out a rule only if the new name had one with the same outcomes, dimensions and values, each in any order. One that a wider rule covers still moves, and so does one that the old name had twice.
 - A caller may leave out a dimension that has a default, and then means the default.

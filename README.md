@@ -99,4 +99,4 @@ The numbers are those of the rules in NOTES.md.
 - The rules' wording, which `rule` a check names, a proposal's `added` and `removed`, and the total of `surprises`.
 - That a list for one outcome has the other proposals with a rule that allows it, such as a rule that's only kept.
 - Reading a rule's `outcomes`, the order of outcomes in a reply, and that data from before crashes and timeouts opens with the same meaning.
-- Sign-in, and surviving crashes and simultaneous or repeated requests. That includes a rename's being saved whole or not at all (11), and a retraction of over 10,000 tests, whose batches are each proved, but not their sum.
+- Sign-in, and surviving crashes and simultaneous or repeated requests. That includes a rename's being saved whole or not at all (11), a repeated retraction's sparing later results (13), and a retraction of over 10,000 tests, whose batches are each proved, but not their sum.

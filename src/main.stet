@@ -7,6 +7,7 @@ import system
 import server/config
 import server/http
 import server/saved_state
+import server/slots
 import ./access
 import ./expectation_routes
 import ./list_routes
@@ -37,7 +38,11 @@ fn serve(batching: Batching) {
 
   // Check the settings first, since opening the data may upgrade it, and that can't be undone.
   http_config.validate(host)
-  with saved_state.Store = database.open(), settings.Given = settings.give(batching) {
+
+  // The cores share their slots, since a request's repeat may come to another core.
+  with saved_state.Store = database.open(),
+      settings.Given = settings.give(batching),
+      slots.Slots = slots.SlotTable.new() {
     cores.each(config.core_count(port), _ => {
       http.serve(
         host,

@@ -608,6 +608,7 @@ test "a retraction that's repeated under its key leaves the results that were po
       == `[{"revision":1,"passed":true,"failed":false,"crashed":false,"timed_out":false}]`
     expect repeat.int_at("retracted") == count
     expect with_key(retraction_call(2, linux_debug)).send().text_at("error") == "key_reused"
+    expect with_key(retraction_call(1, linux_debug), " ").send().text_at("error") == "odd_key"
   })
 }
 
@@ -667,6 +668,33 @@ test "however its repeats overlap it, a retraction counts each test once and spa
     }
 
     expect replies.all(reply => reply.int_at("retracted") == size)
+  })
+}
+
+test "a repeat that waits too long for the first is told to try again" with scenarios {
+  with_matrix(() => {
+    _ = post(1, linux_debug, "a.js", "failed")
+    call = with_key(retraction_call(1, linux_debug))
+    set_disk_fault(:slow(12s))
+    replies = tasks.map_index(2, i => {
+      wait(100ms * i)
+      call.send()
+    })
+
+    set_disk_fault(:ok)
+    expect replies[1].status() == 409 and replies[1].text_at("error") == "still_running"
+    expect replies[0].int_at("retracted") == 1 and call.send().int_at("retracted") == 1
+  })
+}
+
+test "whatever fails, a retraction and its repeat can be finished under their key" with scenarios {
+  set_time_limit(5m)
+  with_small_batches(() => {
+    _ = posting_call(1, linux_debug, ["a.js", "b.js", "c.js"], "failed").send()
+    call = with_key(retraction_call(1, linux_debug))
+    _ = simulate(() => tasks.map_index(2, _ => call.send()))
+    expect call.send().status() == 200
+    expect retraction_call(1, linux_debug).send().int_at("retracted") == 0
   })
 }
 

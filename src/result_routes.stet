@@ -1,8 +1,10 @@
 // Build machines post what they saw, and developers ask whether a result is a surprise.
+import error
 import format
 import json { Json }
 import settings
 import server/http { Request, Response }
+import server/slots
 import server/verbs { Verbs }
 import ./access { Builder, Developer, Maintainer }
 import ./history { Revision }
@@ -117,13 +119,33 @@ data Retracted is Json { retracted: Int }
 // The status of a write that found too much to retract at once. It's never sent.
 const needs_batches = 413
 
+// This leaves a repeat most of its 30 seconds, in case the first fails and it has to do the rest.
+const wait_for_first = 10s
+
 // Takes back what was posted for a revision, as by a broken machine. A revision number that's far
 // too high would otherwise hide every real result after it.
 //
+// The store only knows an idempotency key once the last change is saved, so requests under one key
+// take turns. A repeat would otherwise run batches of its own, even after the first had its reply.
+fn retract(caller: Maintainer, request: Request, retraction: Retraction) -> Response {
+  // A header that can't be read is left for `database.write` to refuse, as on any other route.
+  sent = request.header("idempotency-key") catch _ { none }
+  key = sent else return carry_out(caller, request, retraction)
+  slot = "retraction {caller.id} {key}"
+  response = slots.run_when_free(slot, () => 1, wait_for_first, () => {
+    carry_out(caller, request, retraction)
+  })
+
+  response else fail error.conflict(
+    "a retraction under this key is still running, so try again",
+    code: "still_running",
+  )
+}
+
 // The last change looks through all the tests itself, so it takes the whole of any posting that
 // came before it. If they're too many for one change, batches of them go first. If that fails
 // partway, sending it again does the rest.
-fn retract(caller: Maintainer, request: Request, retraction: Retraction) -> Response {
+fn carry_out(caller: Maintainer, request: Request, retraction: Retraction) -> Response {
   (revision, limit) = (retraction.revision, settings.Given<Batching>.get().size)
   var retracted = 0
   loop {
