@@ -820,6 +820,47 @@ test "rules conflict unless they allow the same outcomes" with scenarios {
   })
 }
 
+// `rules` are JSON.
+fn entry_of(name: Str, rules: [Str]) -> Text {
+  "\{\"test\":\"{name}\",\"version\":0,\"rules\":[{rules.join(",")}]}"
+}
+
+fn accept_entries(entries: [Text]) -> Reply {
+  maintainer().post("/expectations", acceptance(entries))
+}
+
+fn refusal(reply: Reply) -> Text {
+  "{reply.status()} {reply.text_at("error")} {reply.text_at("field")}"
+}
+
+test "a rule with an unknown field is refused, with the rest of its request" with scenarios {
+  with_matrix(() => {
+    unless = `{"expect":"failing","when":{"os":["mac"]},"unless":{"mode":["debug"]}}`
+    both = [replacement("a.js", 0, [failing("os=linux")]), entry_of("b.js", [unless])]
+    expect refusal(accept_entries(both)) == "400 unknown_name tests[1].rules[0].unless"
+
+    misspelt =
+      entry_of("c.js", [`{"expect":"unreliable","outcome":["passed","timed_out"],"when":{}}`])
+    expect refusal(accept_entries([misspelt])) == "400 unknown_name tests[0].rules[0].outcome"
+    for name in ["a.js", "b.js", "c.js"] { expect report(name).status() == 404 }
+
+    expect accept_entries([misspelt.replace("outcome", "outcomes")]).body == `{"version":1}`
+    expect rule_texts("c.js") == ["is unreliable (passes or times out) everywhere"]
+  })
+}
+
+test "a page of proposals or of accepted rules is taken whole" with scenarios {
+  with_matrix(() => {
+    run_all(1, "failed - passed -")
+    for i, path in ["/proposals", "/expectations"] {
+      expect maintainer().post("/expectations", developer().get(path).body).body
+        == "\{\"version\":{i + 1}}"
+    }
+
+    expect rule_texts("a.js") == ["fails where os is linux"]
+  })
+}
+
 const all_outcomes: [Str; 4] = ["passed", "failed", "crashed", "timed_out"]
 
 // The outcomes that would be a surprise, with spaces between.
