@@ -9,6 +9,7 @@ import server/scenarios {
 import ./outcomes { Outcome }
 import ./rules { Rule }
 import ./samples { allowing, configuration_of, failing, selector_of, unreliable }
+import ./selector { Name }
 
 fn token(name: Str) -> Text { "{name}-0123456789abcdef" }
 
@@ -846,6 +847,62 @@ test "a rule with an unknown field is refused, with the rest of its request" wit
 
     expect accept_entries([misspelt.replace("outcome", "outcomes")]).body == `{"version":1}`
     expect rule_texts("c.js") == ["is unreliable (passes or times out) everywhere"]
+  })
+}
+
+// The names that a page has somewhere, and some that a maintainer might try.
+const likely_fields: List<Text> = [
+  "text", "guesses", "next", "added", "removed", "test", "version", "rules", "tests", "behavior",
+  "outcome", "When", "unless", "os", "rest",
+]
+
+type Level = in_request | in_entry | in_rule
+
+// What a request has at that level already.
+table own_fields(level: Level) -> Str {
+  :in_request => "tests"
+  :in_entry   => "test version rules"
+  :in_rule    => "expect outcomes when"
+}
+
+// The second rule of b.js, its entry or the whole request has `member` too.
+fn acceptance_with(member: Str, level: Level, rule: Rule) -> Text {
+  [in_request, in_entry, in_rule] = Level.all.map(each => if each == level {
+    ",{member}}"
+  } else {
+    "}"
+  }) else panic("there are three levels")
+
+  written = json.encode(rule.written())
+  entry = entry_of("b.js", [written, written[..written.size - 1] + in_rule])
+  body = acceptance([entry_of("a.js", []), entry[..entry.size - 1] + in_entry])
+  body[..body.size - 1] + in_request
+}
+
+test "no field of a rule is ignored but its text and guesses, and any other field is" (
+  rule: Rule,
+  drawn: Name,
+  value: json.Sample,
+) with scenarios {
+  set_time_limit(5m)
+  (level, sent) = (each(Level.all), Rule { ..rule, when: selector_of("os=mac") })
+  with_matrix(() => {
+    for field in likely_fields + [drawn] {
+      if own_fields(level).words().has(field) { continue }
+      body = acceptance_with("\"{field}\":{json.encode(value.tree())}", level, sent)
+      reply = maintainer().post("/expectations", body)
+      if level is :in_rule and field != "text" and field != "guesses" {
+        expect reply.status() == 400
+        expect refusal(reply) == "400 unknown_name tests[1].rules[1].{field}"
+        expect report("a.js").status() == 404 and report("b.js").status() == 404
+      } else {
+        expect rule_texts("b.js") == List.filled(2, sent.describe())
+        for name in ["a.js", "b.js"] {
+          expect maintainer().delete("/test?name={name}&version={reply.int_at("version")}").status()
+            == 204
+        }
+      }
+    }
   })
 }
 
