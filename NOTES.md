@@ -24,6 +24,7 @@
 11. A rename happens whole or not at all, even if the server is killed. One that's refused changes nothing.
 12. A rename touches no test but the two that it names.
 13. Once a retraction has got 200, neither it nor a repeat under its key removes a result that's posted afterward.
+14. A page of proposals or of accepted rules can be sent back as it is, unless one test's entry is over an acceptance's limits, or its rules name a value that has left the matrix.
 
 ## Other rules
 - A revision is a number that grows, such as a commit's position on the main branch. There is one line of history, with no branches.

@@ -47,7 +47,7 @@ It listens on `HOST`:`PORT` (127.0.0.1:8080), and saves in the folder `DATA` (da
 | `POST /renames` | maintainer | Takes `{"from", "to", "version"}`, moves a test's results and rules to the new name, and forgets the old one. `version` is that of the old name's rules, even if it's 0. The reply has the new name's new `version` |
 | `DELETE /test?name=&version=` | maintainer | Forgets a test's results and rules. `version` is that of those rules, and may be left out if it's 0 |
 
-A rule is `{"expect": "failing", "when": {"os": ["linux", "mac"], "mode": ["debug"]}}`, or expects `crashing` or `timing_out`, and allows that one outcome. One that expects `unreliable` allows the two or more in its `outcomes`, such as `["passed", "timed_out"]`, or a pass and a failure if that's left out. Only a pass is allowed where no rule applies.
+A rule is `{"expect": "failing", "when": {"os": ["linux", "mac"], "mode": ["debug"]}}`, or expects `crashing` or `timing_out`, and allows that one outcome. One that expects `unreliable` allows the two or more in its `outcomes`, such as `["passed", "timed_out"]`, or a pass and a failure if that's left out. Only a pass is allowed where no rule applies. An acceptance ignores a rule's `text` and `guesses`, and unknown fields outside a rule, so a page of proposals or of accepted rules can be sent back whole. Any other field in a rule gets 400 `unknown_name`, with its path in `field`, and nothing is accepted.
 
 A reply gives the outcomes of each `expected`, `observed` and `proposed` beside it, as `expected_outcomes`, `observed_outcomes` and `proposed_outcomes`. Its `guesses` counts the configurations of a rule or a test on which the test never ran.
 
@@ -98,5 +98,5 @@ The numbers are those of the rules in NOTES.md.
 - That a proposal keeps the accepted rules that nothing contradicts, and what it guesses where the test never ran.
 - The rules' wording, which `rule` a check names, a proposal's `added` and `removed`, and the total of `surprises`.
 - That a list for one outcome has the other proposals with a rule that allows it, such as a rule that's only kept.
-- Reading a rule's `outcomes`, the order of outcomes in a reply, and that data from before crashes and timeouts opens with the same meaning.
+- Reading a rule's `outcomes`, refusing its unknown fields, the order of outcomes in a reply, and that data from before crashes and timeouts opens with the same meaning.
 - Sign-in, and surviving crashes and simultaneous or repeated requests. That includes a rename's being saved whole or not at all (11), a repeated retraction's sparing later results (13), and a retraction of over 10,000 tests, whose batches are each proved, but not their sum.

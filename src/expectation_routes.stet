@@ -1,5 +1,6 @@
 // The accepted rules, which results are judged by.
 import error
+import format
 import json { Json }
 import server/http { Request, Response }
 import server/verbs { Verbs }
@@ -10,22 +11,25 @@ import ./state { Accepted, database, stale_rules, State, TestName }
 pub const max_acceptance_bytes = 16_000_000
 
 pub fn add_routes(edit router: http.Router<Text>) {
-  // Other fields are ignored, so that a page of proposals can be sent back as it is. Looking
-  // for conflicts takes seconds if a test has thousands of rules.
-  options = http.Options {
-    ignores_unknown_names: true,
-    max_body: max_acceptance_bytes,
-    cpu: 10s,
-    memory: 512 << 20,
-  }
-
+  // Looking for conflicts takes seconds if a test has thousands of rules.
+  options = http.Options { max_body: max_acceptance_bytes, cpu: 10s, memory: 512 << 20 }
   router.with(options, group => { group.write("POST /expectations", accept) })
 }
 
-type Rules = List<WrittenRule> where it.size <= 5_000, "must have at most 5,000 rules"
+// A page can be sent back as it is, so what it adds to a rule is ignored, and so is the `rest` of
+// the records around one. Any other field of a rule is refused, since it might change the meaning.
+data SentRule is Json {
+  written: format.Flat<WrittenRule>,
+  text: json.RawJson? = none,
+  guesses: json.RawJson? = none,
+}
+
+type OtherFields = format.Flat<Map<Text, json.RawJson>>
+
+type Rules = List<SentRule> where it.size <= 5_000, "must have at most 5,000 rules"
 
 // `version` is that of the accepted rules which these replace.
-data Replacement { name: TestName, version: Int, rules: Rules }
+data Replacement { name: TestName, version: Int, rules: Rules, rest: OtherFields }
 Replacement is Json { name as "test" }
 
 // A page of proposals ends before it reaches either limit.
@@ -33,13 +37,13 @@ type Replacements = List<Replacement>
   where it.size <= 1_000 and it.sum(each => each.rules.size) <= 15_000,
     "must have at most 1,000 tests and 15,000 rules"
 
-data Acceptance is Json { tests: Replacements }
+data Acceptance is Json { tests: Replacements, rest: OtherFields }
 data Receipt is Json { version: Int }
 
 fn accept(caller: Maintainer, request: Request, acceptance: Acceptance) -> Response {
   tests = acceptance.tests
   sets = request.compute(() => List.filled_by(tests.size, i => {
-    RuleSet.of(tests[i].rules.map(written => written.rule())) else {
+    RuleSet.of(tests[i].rules.map(sent => sent.written.value.rule())) else {
       conflict = error.bad_request(
         "could give one configuration two rules that allow different outcomes",
         code: "conflicting_rules",
@@ -64,8 +68,8 @@ fn replace_all(edit state: State, tests: [Replacement], sets: [RuleSet]) -> Int 
       fail stale_rules("tests[{i}].version")
     }
 
-    for j, rule in replacement.rules {
-      current.check_names(rule.when, "tests[{i}].rules[{j}].when")
+    for j, sent in replacement.rules {
+      current.check_names(sent.written.value.when, "tests[{i}].rules[{j}].when")
     }
   }
 
