@@ -1260,6 +1260,41 @@ test "a rename whose rules would conflict changes nothing" with scenarios {
   })
 }
 
+// Each is different, if `a` and `b` have 64 values.
+fn numbered_rule(number: Int) -> Rule {
+  (a, b) = (number % 64, number / 64)
+  failing(if b < 64 { "a={a} b={b}" } else { "a={a} b=0|{b - 63}" })
+}
+
+test "a rename that would leave over 5,000 rules changes nothing" with scenarios {
+  set_time_limit(5m)
+  with_server(() => {
+    values = List.filled_by(64, i => "{i}")
+    dimensions =
+      ["a", "b"].map(name => json.object().put("name", name).put("values", values).finish())
+    expect define(0, [dimensions[0], dimensions[1]]).status() == 200
+    rules = List.filled_by(5_000, numbered_rule)
+    expect accept("big.js", 0, copy rules[..4_999]).int_at("version") == 1
+    expect accept("x.js", 0, copy rules[4_998..]).int_at("version") == 2
+    expect accept("y.js", 0, [allowing("crashed", "")]).int_at("version") == 3
+    expect rename("x.js", "big.js", 2).body == `{"version":4}`
+
+    (big, small) = (report("big.js"), report("y.js"))
+    expect big.int_at("rules.size") == 5_000
+    for (version, code) in [(0, "stale"), (3, "too_many_rules")] {
+      reply = rename("y.js", "big.js", version)
+      expect reply.status() == 409 and reply.text_at("error") == code
+    }
+
+    expect reports(["big.js", "y.js"]) == [big.body, small.body]
+    expect maintainer().post("/expectations", acceptance([big.body])).body == `{"version":5}`
+
+    // Nothing conflicts here.
+    _ = accept("z.js", 0, [numbered_rule(5_000)])
+    expect rename("z.js", "big.js", 6).status() == 409
+  })
+}
+
 test "a rename brings a retired configuration's results and rules along" with scenarios {
   with_matrix(() => {
     run_all(1, "passed passed failed failed")
