@@ -6,7 +6,7 @@ import server/http { Request, Response }
 import server/verbs { Verbs }
 import ./access { Maintainer }
 import ./rules { RuleSet, WrittenRule }
-import ./state { Accepted, database, stale_rules, State, TestName }
+import ./state { Accepted, database, max_rules, stale_rules, State, TestName }
 
 pub const max_acceptance_bytes = 16_000_000
 
@@ -26,7 +26,7 @@ data SentRule is Json {
 
 type OtherFields = format.Flat<Map<Text, json.RawJson>>
 
-type Rules = List<SentRule> where it.size <= 5_000, "must have at most 5,000 rules"
+type Rules = List<SentRule> where it.size <= max_rules, "must have at most 5,000 rules"
 
 // `version` is that of the accepted rules which these replace.
 data Replacement { name: TestName, version: Int, rules: Rules, rest: OtherFields }
@@ -40,16 +40,21 @@ type Replacements = List<Replacement>
 data Acceptance is Json { tests: Replacements, rest: OtherFields }
 data Receipt is Json { version: Int }
 
+// Proofs can't see into `request.compute`, so the limit comes out of it in a type.
+type SentSet = RuleSet where it.rules.size <= max_rules
+
 fn accept(caller: Maintainer, request: Request, acceptance: Acceptance) -> Response {
   tests = acceptance.tests
   sets = request.compute(() => List.filled_by(tests.size, i => {
-    RuleSet.of(tests[i].rules.map(sent => sent.written.value.rule())) else {
+    set = RuleSet.of(tests[i].rules.map(sent => sent.written.value.rule())) else {
       conflict = error.bad_request(
         "could give one configuration two rules that allow different outcomes",
         code: "conflicting_rules",
       )
       fail error.with_field(conflict, "tests[{i}].rules")
     }
+
+    SentSet(set)
   }))
 
   database.write(request, caller, (state, _) => {
@@ -58,7 +63,7 @@ fn accept(caller: Maintainer, request: Request, acceptance: Acceptance) -> Respo
 }
 
 // Gives each test the set at its position, and returns their new version.
-fn replace_all(edit state: State, tests: [Replacement], sets: [RuleSet]) -> Int {
+fn replace_all(edit state: State, tests: [Replacement], sets: [SentSet]) -> Int {
   claim if succeeds { has_replaced(state, old state, tests, sets, result) }
 
   current = state.matrix()
@@ -82,7 +87,7 @@ spec fn has_replaced(
   now: State,
   was: State,
   tests: [Replacement],
-  sets: [RuleSet],
+  sets: [SentSet],
   version: Int,
 ) -> Bool {
   tests.size <= sets.size and every name: Text {

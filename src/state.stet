@@ -14,6 +14,10 @@ import ./selector { Configuration }
 
 pub type TestName = Text where 1 <= it.size <= 500, "must be 1 to 500 bytes"
 
+// No change gives a test more rules than this. One that an earlier release saved may have more, so
+// it isn't a limit of the stored type.
+pub const max_rules = 5_000
+
 // A test's accepted rules. The version is 0 until a maintainer first accepts some.
 pub data Accepted { version: Int = 0, set: RuleSet = RuleSet.empty() }
 
@@ -405,6 +409,15 @@ pub State is saved_state.Stored {
         }),
     )
     proved require kept_versions
+
+    kept_few_rules = tx.keeps_rule(
+      "changed rules are no more than a maintainer can send back",
+      tests.all_changes(before.tests, (_, _, now) => match now {
+        none => true
+        some(accepted) => accepted.set.rules.size <= max_rules
+      }),
+    )
+    proved require kept_few_rules
 
     if not tx.skips_proof {
       proved require if before.is_valid() { after.is_valid() and after.follows(before) }

@@ -134,6 +134,34 @@ test "changed rules have a new version" {
     == "changed rules have a new version"
 }
 
+fn put_rules(edit state: State, count: Size) {
+  set = rule_set(List.filled(count, failing("")))
+  state.tests.put("a.js", Accepted { version: state.new_version(), set })
+}
+
+test "changed rules are no more than a maintainer can send back" {
+  count = each(5_000, 5_001)
+  expect broken_rule(sample(), access.maintainer, state => put_rules(edit state, count))
+    == if count == 5_000 {
+      none
+    } else {
+      "changed rules are no more than a maintainer can send back"
+    }
+}
+
+test "a test that already has too many rules can get results and fewer rules, or be forgotten" {
+  var before = sample()
+  put_rules(edit before, 5_001)
+  for change in 0..4 {
+    expect broken_rule(before, access.maintainer, state => match change {
+      0 => { expect state.record("a.js", "os=linux", 3, :passed) }
+      1 => state.retract("a.js", "os=mac", 1)
+      2 => put_rules(edit state, 1)
+      else => { expect state.forget("a.js", 1) }
+    }) is none
+  }
+}
+
 test "a new history is for a configuration that exists" {
   key = each("os=linux", "os=win", "")
   expect broken_rule(sample(), access.builder, state => {
