@@ -1,9 +1,5 @@
 # Notes
 
-## Open questions about the spec
-- What should a rename do if a rule of the old name conflicts with one of the new name? The ticket would keep both, which rule 2 forbids. For now it gets 409 `conflicting_rules`, after the ticket's own refusals, and the maintainer changes either name's rules first.
-- Should a rename be refused if it leaves a test with over 5,000 rules, which is more than an acceptance can give one? The ticket has no limit, so for now it isn't, though such a test's report can take nearly all of a request's 10 seconds.
-
 ## Rules that must always hold
 1. Wherever a test ran, its proposed rules allow its outcomes there, as rule 3 gives them, and no others.
 2. No configuration, even one that is added later, gets two rules that allow different outcomes.
@@ -25,6 +21,7 @@
 12. A rename touches no test but the two that it names.
 13. Once a retraction has got 200, neither it nor a repeat under its key removes a result that's posted afterward.
 14. A page of proposals or of accepted rules can be sent back as it is, unless one test's entry is over an acceptance's limits, or its rules name a value that has left the matrix.
+15. No change gives a test over 5,000 rules, which is as many as a maintainer can send back. One that an earlier release saved with more still opens as it is.
 
 ## Other rules
 - A revision is a number that grows, such as a commit's position on the main branch. There is one line of history, with no branches.
@@ -45,6 +42,7 @@
 - A retraction that's repeated under its key while the first is running waits, and gets the same reply. If that takes over 10 seconds, it gets 409 `still_running` and can be sent again.
 - A rename also moves the results of configurations that have left the matrix, and rules that name values that have left it.
 - A rename leaves out a rule only if the new name had one with the same outcomes, dimensions and values, each in any order. One that a wider rule covers still moves, and so does one that the old name had twice.
+- A rename that would leave over 5,000 rules is refused even if it adds none. So a test that already has more needs a shorter set before it's renamed, or another is renamed to it.
 - A caller may leave out a dimension that has a default, and then means the default.
 - Earlier results stand for a new dimension's default. Its other values were never run, so the rules extend to them as guesses, and a change is proposed as soon as a result disagrees.
 - Once there are results, a dimension can't be removed, and its default can't change. The default value can only be excluded, and callers then have to name the dimension. Other values, and combinations, can go: their results stop counting, and count again if they come back.

@@ -51,13 +51,13 @@ A rule is `{"expect": "failing", "when": {"os": ["linux", "mac"], "mode": ["debu
 
 A reply gives the outcomes of each `expected`, `observed` and `proposed` beside it, as `expected_outcomes`, `observed_outcomes` and `proposed_outcomes`. Its `guesses` counts the configurations of a rule or a test on which the test never ran.
 
-If a rename's new name is already known, it keeps what it has. The moved results count as if they had been posted under it, and the moved rules follow its own, leaving out those that it has. If two of those rules would conflict, the rename gets 409 `conflicting_rules` and changes nothing, so accept other rules for either name first.
+If a rename's new name is already known, it keeps what it has. The moved results count as if they had been posted under it, and the moved rules follow its own, leaving out those that it has. If that would leave the new name with over 5,000 rules, the rename gets 409 `too_many_rules`, and otherwise if two of them would conflict, 409 `conflicting_rules`. It then changes nothing, so accept other rules for either name first.
 
 The three lists of tests take `limit`, and `from` with the last page's `next`. A page may be short or even empty before the end, so go on until `next` is null. With `outcome=failed`, `crashed` or `timed_out`, they give only the tests with a proposed rule that allows it, with an accepted one that does, or that have it where they're unreliable. An error is `{"error", "message", "field"}`, and a stale `version` gets 409.
 
 The limits are 32 dimensions of 64 values, 4,096 configurations, 10,000 results in a request, and 500 bytes in a test's name. The data is held in memory: 10,000 tests on 100 configurations, with two revisions each, took about 200 MB, and 6 seconds to start. Telling crashes and timeouts apart has since added about a quarter to each. Other writes wait while a retraction looks through the tests, which takes about 50 ms for 100,000. Looking for conflicts among a test's rules is slow if thousands of them each list dozens of values: 1,000 such rules took 4 seconds to accept and again at each start, and 5,000 got 503. A test whose 4,096 configurations each need their own rule, of every kind, took 4 seconds to accept and 7 to report on.
 
-Other writes also wait for a rename. One with ten revisions on 4,096 configurations under both names took half a second, and one that joined 5,000 rules to 5,000 of the same kind took about one. Rules of different kinds are slower: joining 3,000 to 3,000 took 9 seconds, and 11 at each later start, and joining 5,000 to 5,000 got 422 `over_cpu` after 16.
+Other writes also wait for a rename. One with ten revisions on 4,096 configurations under both names took half a second, and so did one that joined 2,500 short rules to 2,500 of another kind. Long rules of different kinds can take several seconds to join, and as long again at each later start.
 
 Data that was saved when tests could only pass or fail opens as it is. Going back to that release takes a backup from before the upgrade.
 
@@ -74,16 +74,16 @@ The numbers are those of the rules in NOTES.md.
 - **Asking a list for one outcome.** Take `outcome=crashed`, though the others are alike. A test has an entry among the expectations exactly when one of its accepted rules allows a crash, and among the unreliable exactly when it crashes on a configuration where it's unreliable. Each proposal that's given has a rule that allows a crash, and a test gets one whenever it crashes on a configuration where its accepted rules don't match what it did.
 - **Whose results they are (9).** Two configurations share stored results exactly when they're the same build, in one matrix or across any changes that are allowed once there are results. The configuration that's found for a caller has the values that they gave, and the defaults for the rest.
 - **Renames (2, 5, 6, 11, 12).**
-  - A rename to a different name is refused exactly when the old name is unknown, its version is stale, or the check for conflicts finds one between the two names' rules. A refused one changes nothing.
+  - A rename to a different name is refused exactly when the old name is unknown, its version is stale, the new name would have over 5,000 rules, or the check for conflicts finds one between the two names' rules. A refused one changes nothing.
   - The old name is left with nothing, and no third test's results or rules change.
   - The new name has just the results that it would have kept if both names' had been posted under it, even on a configuration that has left the matrix.
   - It has its own rules and then the old name's, in order, less those that it already had. So wherever a rule of either name applied, the same outcomes are still allowed.
 - **A page's size.** A page with more than one test has at most 8 MB of entries, which is half of what an acceptance may have.
 - **Stale versions (6).** Replacing the matrix, replacing a test's rules and forgetting a test each succeed only with the current version. As long as that version is current, the matrix or the rules are the ones that the maintainer read. A version says nothing about a test's results.
 
-**Proved of every route, and also checked on every change (6, 8, 9):** a stored history has a run, a test with results is among those that the lists go through, and a new history is for a configuration that exists, unless it's moved unchanged from a test that the same change removes. Once there are results, no dimension goes or changes its default, and a new one has a default. A changed matrix gets a higher version, and changed rules get one that's never been used, unless they go back to none at version 0.
+**Proved of every route, and also checked on every change (6, 8, 9, 15):** a stored history has a run, a test with results is among those that the lists go through, and a new history is for a configuration that exists, unless it's moved unchanged from a test that the same change removes. Once there are results, no dimension goes or changes its default, and a new one has a default. A changed matrix gets a higher version, and changed rules get one that's never been used, unless they go back to none at version 0. No change gives a test over 5,000 rules.
 
-**Where the proofs stop.** They're about the functions that handlers call, from the request's values and the stored data to the reply's records, and they take the store's word for how tables work. They don't promise an answer: a valid request can still run out of time or memory, as the largest renames do. Those on guesses, proposals, retractions, versions and finding a configuration start from an empty server. Data that an earlier release saved is assumed to follow the same rules, and isn't checked at startup.
+**Where the proofs stop.** They're about the functions that handlers call, from the request's values and the stored data to the reply's records, and they take the store's word for how tables work. They don't promise an answer: a valid request can still run out of time or memory, as the largest acceptances do. Those on guesses, proposals, retractions, versions and finding a configuration start from an empty server. Data that an earlier release saved is assumed to follow the same rules, apart from the limit of 5,000, and isn't checked at startup.
 
 **Checked on every call:**
 - A proposal's rules allow exactly the outcomes that they're handed, and don't conflict (1). The check is proved, but the search that finds the rules isn't, so a bug there could give a 500 or a needlessly long rule, but never a proposal that contradicts those outcomes.

@@ -1291,7 +1291,7 @@ test "a rename that would leave over 5,000 rules changes nothing" with scenarios
 
     // Nothing conflicts here.
     _ = accept("z.js", 0, [numbered_rule(5_000)])
-    expect rename("z.js", "big.js", 6).status() == 409
+    expect rename("z.js", "big.js", 6).text_at("error") == "too_many_rules"
   })
 }
 

@@ -4,7 +4,7 @@ import json { Json }
 import server/http { Request, Response }
 import server/verbs { Verbs }
 import ./access { Maintainer }
-import ./state { database, stale_rules, State, TestName }
+import ./state { database, max_rules, stale_rules, State, TestName }
 
 pub fn add_routes(edit router: http.Router<Text>) {
   // Each of the two names may have as many rules as an acceptance can hold.
@@ -33,6 +33,9 @@ fn move_test(edit state: State, from: Str, to: TestName, seen: Int) -> Int {
   require from != to
   claim succeeds
     == ((old state).tests.row(from)?.version == seen
+      and (old state).accepted(to).set.rules.size
+          + (old state).accepted(to).set.gains((old state).accepted(from).set).size
+        <= 5_000
       and (old state).accepted(to).set.can_gain((old state).accepted(from).set))
   claim if fails { identical(state, old state) }
   claim state.differs_only_in(old state, from, to)
@@ -50,7 +53,16 @@ fn move_test(edit state: State, from: Str, to: TestName, seen: Int) -> Int {
 
   moved = error.found(state.tests.get(from))
   if seen != moved.version { fail stale_rules("version") }
-  set = state.accepted(to).set.followed_by(moved.set) else fail error.conflict(
+
+  own = state.accepted(to).set
+  if own.rules.size + own.missing_rules(moved.set).size > max_rules {
+    fail error.conflict(
+      "this would leave the new name with over {max_rules} rules",
+      code: "too_many_rules",
+    )
+  }
+
+  set = own.followed_by(moved.set) else fail error.conflict(
     "this could give one configuration two rules that allow different outcomes",
     code: "conflicting_rules",
   )

@@ -117,7 +117,7 @@ pub spec fn RuleSet.gains(self, other: RuleSet) -> [Rule] {
 }
 
 // The same, without comparing every pair.
-fn RuleSet.missing_rules(self, other: RuleSet) -> List<Rule> {
+pub fn RuleSet.missing_rules(self, other: RuleSet) -> List<Rule> {
   claim identical(result, @gains(other))
 
   known = Set.of(@rules.map(rule => (rule.outcomes, sorted_conditions(rule.when))))
