@@ -103,6 +103,30 @@ test "a developer reads the matrix, and the configurations that exist" with scen
   })
 }
 
+fn configuration_count() -> Int {
+  developer().get("/configurations").int_at("configurations.size")
+}
+
+test "a new server's matrix has every combination once its dimensions are filled in"
+    with scenarios {
+  with_server(() => {
+    blank = developer().get("/matrix").body
+    expect blank == `{"version":0,"dimensions":[],"combinations":[{}],"excluded":[]}`
+    expect configuration_count() == 0 and post(1, "", "a.js", "failed").status() == 400
+
+    filled = maintainer().put("/matrix", blank.replace(`"dimensions":[]`, "\"dimensions\":[{os}]"))
+    expect filled.int_at("version") == 1 and configuration_count() == 2
+
+    expect maintainer().put("/matrix", filled.body.replace(`[{}]`, "[]")).int_at("version") == 2
+    for _ in 0..2 {
+      expect configuration_count() == 0
+        and developer().get("/matrix").json_at("combinations") == "[]"
+      kill()
+      start([])
+    }
+  })
+}
+
 // `on` is written as "os=linux mode=debug".
 fn post(revision: Int, on: Str, name: Str, outcome: Str) -> Reply {
   builder().post("/results", results_json(revision, on, name, outcome))
