@@ -127,6 +127,47 @@ test "a new server's matrix has every combination once its dimensions are filled
   })
 }
 
+// A list that's none is sent back as it was shown.
+data MatrixEdit { has_mode: Bool, listed: Selection?, unlisted: Selection? }
+type Selection = nothing | everything | macs
+
+table selectors(selection: Selection) -> Str {
+  :nothing    => "[]"
+  :everything => `[{}]`
+  :macs       => `[{"os":["mac"]}]`
+}
+
+fn is_selected(selection: Selection, system: Str) -> Bool {
+  selection is :everything or (selection is :macs and system == "mac")
+}
+
+type MatrixEdits = List<MatrixEdit> where it.size <= 3
+
+test "editing the matrix that's shown leaves out only what a maintainer chose to" (
+  edits: MatrixEdits,
+) with scenarios {
+  with_server(() => {
+    var combinations = Selection.everything, excluded = Selection.nothing
+    for MatrixEdit { has_mode, listed, unlisted } in edits {
+      shown = developer().get("/matrix")
+      body = [
+        "\"version\":{shown.int_at("version")}",
+        "\"dimensions\":[{if has_mode { "{os},{mode}" } else { os }}]",
+        "\"combinations\":{listed.map(each => Text(selectors(each))) else shown.json_at("combinations")}",
+        "\"excluded\":{unlisted.map(each => Text(selectors(each))) else shown.json_at("excluded")}",
+      ]
+
+      expect maintainer().put("/matrix", "\{{body.join(",")}}").status() == 200
+      combinations = listed else combinations
+      excluded = unlisted else excluded
+      systems = ["linux", "mac"].count(
+        each => is_selected(combinations, each) and not is_selected(excluded, each)
+      )
+      expect configuration_count() == systems * if has_mode { 2 } else { 1 }
+    }
+  })
+}
+
 // `on` is written as "os=linux mode=debug".
 fn post(revision: Int, on: Str, name: Str, outcome: Str) -> Reply {
   builder().post("/results", results_json(revision, on, name, outcome))
