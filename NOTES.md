@@ -46,6 +46,6 @@
 - A caller may leave out a dimension that has a default, and then means the default.
 - Earlier results stand for a new dimension's default. Its other values were never run, so the rules extend to them as guesses, and a change is proposed as soon as a result disagrees.
 - Once there are results, a dimension can't be removed, and its default can't change. The default value can only be excluded, and callers then have to name the dimension. Other values, and combinations, can go: their results stop counting, and count again if they come back.
-- A matrix may have no dimensions, and then has one configuration. An empty `combinations` means that none exists, and a new server shows that, so leave it out of a first definition.
+- A matrix may have no dimensions, and then has one configuration. An empty `combinations` means that none exists. A new server has none either, but shows `[{}]`, so filling in its `dimensions` gives every combination.
 - A name of a dimension or a value has 1 to 64 letters, digits, or any of `_ - . +`, and case matters.
 - A matrix has at most 256 exclusions, and 65,536 combinations before them. An acceptance has at most 1,000 tests, 5,000 rules for each, and 15,000 in all, in 16 MB.

@@ -23,6 +23,9 @@ data Definition is Json {
 }
 
 fn current_definition(state: State) -> Definition {
+  // A new server has no configurations, but shows the defaults, for a maintainer to start from.
+  if state.matrix_version() == 0 { return Definition { version: 0, dimensions: [] } }
+
   current = state.matrix()
   Definition {
     version: state.matrix_version(),
