@@ -429,6 +429,41 @@ test "failures become a proposed rule, which says where it's a guess" with scena
   })
 }
 
+test "a proposed rule doesn't name a dimension that nothing calls for" with scenarios {
+  with_server(() => {
+    cpu = `{"name":"cpu","values":["arm","x64"]}`
+    gc = `{"name":"gc","values":["normal","stress"]}`
+    expect define(0, [cpu, gc, mode, os]).status() == 200
+    for (on, outcome) in [
+      ("cpu=arm gc=normal {linux_release}", "failed"),
+      ("cpu=x64 gc=stress {mac_debug}", "failed"),
+      ("cpu=arm gc=normal {mac_debug}", "crashed"),
+      ("cpu=arm gc=stress {mac_release}", "crashed"),
+      ("cpu=x64 gc=normal {mac_debug}", "crashed"),
+      ("cpu=x64 gc=stress {mac_release}", "crashed"),
+    ] {
+      expect post(1, on, "t.js", outcome).status() == 200
+    }
+
+    shown = report("t.js")
+    texts = List.filled_by(
+      shown.int_at("proposal.rules.size"),
+      i => shown.text_at("proposal.rules.{i}.text"),
+    )
+    expect texts.sorted() == [
+      "crashes where gc is normal and os is mac",
+      "crashes where mode is release and os is mac",
+      "fails where gc is stress and mode is debug",
+      "fails where os is linux",
+    ]
+
+    expect shown.json_at("configurations.5.configuration")
+      == json.encode(configuration_of("cpu=arm gc=stress mode=debug os=mac"))
+    expect shown.text_at("configurations.5.proposed") == "failing"
+    expect shown.json_at("configurations.5.is_guess") == "true"
+  })
+}
+
 test "a team with one build and no dimensions gets a proposal" with scenarios {
   with_server(() => {
     expect define(0, []).status() == 200
