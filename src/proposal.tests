@@ -1,3 +1,4 @@
+import random
 import ./outcomes { only_pass, Outcomes }
 import ./samples {
   allowing, configuration_of, failing, matrix_of, outcomes_of, rule_set, unreliable,
@@ -225,4 +226,69 @@ test "a rule doesn't sprawl over failures that a shorter one explains" {
 
   expect words(propose(matrix, seen, RuleSet.empty()))
     == ["fails where cpu is x64", "fails where os is win"]
+}
+
+// Two rules conflict unless they allow the same outcomes, or name different values of a dimension.
+fn conflict(a: Rule, b: Rule) -> Bool {
+  a.outcomes != b.outcomes
+    and a.when.all(
+      (name, ours) => b.when.get(name).map(theirs => ours.any(each => theirs.has(each))) != false
+    )
+}
+
+// Each condition of a new rule that could go, without contradicting a result or another rule.
+fn needless_conditions(proposed: [Rule], accepted: [Rule], seen: [Observation]) -> List<Text> {
+  var needless = List<Text>()
+  for rule in proposed.filter(each => not accepted.has(each)) {
+    for name, _ in rule.when {
+      wider = Rule { ..rule, when: rule.when.filter((other, _) => other != name) }
+      fits = seen.all(
+        each => said_by([wider], each.configuration.value).all(said => said == each.outcomes)
+      )
+      if fits and not proposed.any(other => conflict(wider, other)) {
+        needless.push("{name}, in \"{rule.describe()}\"")
+      }
+    }
+  }
+
+  needless
+}
+
+// The test has run on some of the configurations, and done two to four different things there.
+fn draw_observations(edit rng: random.Rng, matrix: Matrix) -> List<Observation> {
+  kinds = ["failed", "crashed", "passed", "passed timed_out"][..2 + rng.below(3)].map(
+    each => outcomes_of(each)
+  )
+  rarity = 2 + rng.below(4)
+  behaviors = List.filled_by(matrix.configurations.size, _ => {
+    if rng.below(rarity) == 0 { some(kinds[rng.below(kinds.size)]) } else { none }
+  })
+
+  observations_from(matrix, behaviors)
+}
+
+// A search may get this wrong for one test in thousands, so this draws more than a test's
+// parameters would.
+test "a new rule needs each of its conditions, whatever the other rules are" {
+  set_time_limit(5m)
+  matrix = matrix_of(
+    each(
+      "a=x|y b=x|y c=x|y d=x|y",
+      "a=x|y|z b=x|y c=x|y|z d=x|y",
+      "a=x|y b=x|y c=x|y d=x|y e=x|y f=x|y",
+    )
+  )
+
+  var rng = random.new(1)
+  for _ in 0..2_000 {
+    // Half of the results come after the rules for the others have been accepted.
+    var seen = draw_observations(edit rng, matrix)
+    rng.shuffle(edit seen)
+    for earlier in [seen[..0], seen[..seen.size / 2]] {
+      accepted = propose(matrix, earlier, RuleSet.empty())
+      proposed = propose(matrix, seen, accepted).rules
+      expect is_exact(proposed, seen)
+      expect needless_conditions(proposed, accepted.rules, seen) == []
+    }
+  }
 }
