@@ -29,7 +29,7 @@
 - One lucky pass doesn't clear an unreliable test. It stays so on a configuration until ten newer revisions have run there, each with one outcome.
 - Results are judged by the accepted rules alone. A proposal changes nothing until a maintainer accepts it, and a maintainer may accept rules that the results contradict.
 - An accepted rule stays, even if a shorter one would do, until a result contradicts it, it applies to no configuration, or a new rule takes it in. It's contradicted where it allows more or fewer outcomes than the test has. A value that has left the matrix is proposed for removal from it.
-- A new rule leaves out the conditions that no result or other rule calls for, so a test that has only ever failed is guessed to fail everywhere.
+- A new rule has no condition that could be left out without contradicting a result, or conflicting with another of the proposal's rules. So a test that has only ever failed is guessed to fail everywhere.
 - Two rules conflict unless they allow the same outcomes, or name different values of some dimension, even if no configuration meets both today.
 - A rule's text begins "fails", "crashes", "times out", or as in "is unreliable (passes or times out)". One that allows just a pass and a failure begins "is unreliable", with no brackets.
 - A rule's `outcomes` that's null counts as left out. A list's `outcome` that's empty gets 400.

@@ -90,7 +90,7 @@ The numbers are those of the rules in NOTES.md.
 - Each change is checked against the caller's role, as well as each route (6, 7). Only a maintainer's can alter the matrix or the accepted rules, or remove or rewrite a result. A builder's can lose one only to ten newer revisions.
 
 **Only tested:**
-- That the search succeeds and its rules are short. It's greedy, so they aren't always the shortest, and now and then one keeps a condition that it doesn't need (REVIEWS.md).
+- That the search succeeds, and that a new rule needs each of its conditions. It's greedy, so the rules aren't always the fewest or the shortest.
 - Which combinations exist, that each of them is found, and that a valid matrix or acceptance is taken.
 - That the check for conflicts refuses no more than it should, and which status a refused rename gets.
 - That handlers pass the request's values on to the proved functions, and send their answers. That includes storing the rules that were sent.

@@ -195,9 +195,12 @@ fn ruled_sets(seen: [Point]) -> List<Outcomes> {
   sets.sorted_by(set => (set.list().size, set.list().map(outcome => Int(outcome))))
 }
 
-fn tidy(axes: [Axis], seen: [Point], ruled: [Outcomes], edit drafts: List<Draft>) {
+// Returns true if it removed a rule, which may have been all that called for another's condition.
+fn tidy(axes: [Axis], seen: [Point], ruled: [Outcomes], edit drafts: List<Draft>) -> Bool {
   for outcomes in ruled { shorten(axes, seen, outcomes, edit drafts) }
+  count = drafts.size
   prune(seen, edit drafts)
+  drafts.size < count
 }
 
 // Each observation has to be of a different configuration of these dimensions. The rules in `kept`
@@ -221,14 +224,17 @@ pub fn find_rules(
 
   ruled = ruled_sets(seen)
   for outcomes in ruled { cover(axes, seen, outcomes, edit drafts) }
-  tidy(axes, seen, ruled, edit drafts)
+  var may_shorten = tidy(axes, seen, ruled, edit drafts)
   while drafts.size <= max_regrouped {
     var other = copy drafts
     for outcomes in ruled { regroup(axes, seen, outcomes, edit other) }
-    tidy(axes, seen, ruled, edit other)
+    other_may_shorten = tidy(axes, seen, ruled, edit other)
     if other.sum(draft => length(axes, draft)) >= drafts.sum(draft => length(axes, draft)) { break }
     drafts = other
+    may_shorten = other_may_shorten
   }
+
+  while may_shorten { may_shorten = tidy(axes, seen, ruled, edit drafts) }
 
   drafts.map(draft => match draft.origin {
     :kept(rule) => rule
