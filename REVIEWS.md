@@ -1,5 +1,7 @@
 # Reviews
 
+The three bugs below have since been fixed, and so have the first review's points 4 and 5. The owner has chosen to leave the other points as they are.
+
 ## 2027-01-07, after "Rename a test" (809ce22)
 
 One small bug, in how short a proposed rule is. None was found in renames, and none that loses data or gives a wrong expectation.
