@@ -9,9 +9,10 @@ import server/scenarios {
 import ./outcomes { Outcome }
 import ./rules { Rule }
 import ./samples { allowing, configuration_of, failing, selector_of, unreliable }
+import ./scenes/requests {
+  builder, client, developer, maintainer, posting, question, report, sent_by, token, with_key,
+}
 import ./selector { Name }
-
-fn token(name: Str) -> Text { "{name}-0123456789abcdef" }
 
 fn with_server(scene: fn()) { with_files([], scene) }
 
@@ -26,14 +27,6 @@ fn tokens() -> List<Text> {
 fn with_files(files: [(Str, [u8])], scene: fn()) {
   scenarios.run(main, settings: tokens().map(each => each[..]), files: files, scene)
 }
-
-fn client(name: Str) -> TestClient {
-  as_user(name).with_header("authorization", "Bearer {token(name)}")
-}
-
-fn maintainer() -> TestClient { client("mia") }
-fn builder() -> TestClient { client("bot") }
-fn developer() -> TestClient { client("dev") }
 
 const os = `{"name":"os","values":["linux","mac"]}`
 const mode = `{"name":"mode","values":["debug","release"]}`
@@ -112,7 +105,7 @@ test "a new server's matrix has every combination once its dimensions are filled
   with_server(() => {
     blank = developer().get("/matrix").body
     expect blank == `{"version":0,"dimensions":[],"combinations":[{}],"excluded":[]}`
-    expect configuration_count() == 0 and post(1, "", "a.js", "failed").status() == 400
+    expect configuration_count() == 0 and posting(1, "", ["a.js"], "failed").send().status() == 400
 
     filled = maintainer().put("/matrix", blank.replace(`"dimensions":[]`, "\"dimensions\":[{os}]"))
     expect filled.int_at("version") == 1 and configuration_count() == 2
@@ -168,19 +161,6 @@ test "editing the matrix that's shown leaves out only what a maintainer chose to
   })
 }
 
-// `on` is written as "os=linux mode=debug".
-fn post(revision: Int, on: Str, name: Str, outcome: Str) -> Reply {
-  builder().post("/results", results_json(revision, on, name, outcome))
-}
-
-fn results_json(revision: Int, on: Str, name: Str, outcome: Str) -> Text {
-  result = json.object().put("test", name).put("outcome", outcome).finish()
-  configuration = json.encode(configuration_of(on))
-  "\{\"revision\":{revision},\"configuration\":{configuration},\"results\":[{result}]}"
-}
-
-fn report(name: Str) -> Reply { developer().get("/test?name={name.percent_encode()}") }
-
 // The configurations are in the order of these constants.
 const linux_debug = "os=linux mode=debug"
 const linux_release = "os=linux mode=release"
@@ -198,8 +178,8 @@ test "a test's report has what it did, and calls the configurations that never r
     with scenarios {
   with_matrix(() => {
     expect report("es6/a b.js").status() == 404
-    expect post(7, linux_debug, "es6/a b.js", "failed").int_at("recorded") == 1
-    expect post(6, linux_debug, "es6/a b.js", "passed").int_at("recorded") == 1
+    expect posting(7, linux_debug, ["es6/a b.js"], "failed").send().int_at("recorded") == 1
+    expect posting(6, linux_debug, ["es6/a b.js"], "passed").send().int_at("recorded") == 1
 
     shown = report("es6/a b.js")
     expect shown.text_at("configurations.0.observed") == "failing"
@@ -212,48 +192,51 @@ test "a test's report has what it did, and calls the configurations that never r
 test "a result is refused from a developer, or for a configuration that doesn't exist"
     with scenarios {
   with_matrix(() => {
-    expect developer().post("/results", results_json(1, mac_debug, "a.js", "failed")).status()
-      == 403
-    expect post(1, "os=mac", "a.js", "failed").text_at("field") == "configuration.mode"
-    expect post(1, "os=win mode=debug", "a.js", "failed").text_at("field") == "configuration.os"
-    expect post(-1, mac_debug, "a.js", "failed").status() == 400
-    expect post(1, mac_debug, "a.js", "skipped").status() == 400
-    expect post(1, mac_debug, "a.js", "timeout").status() == 400
+    expect sent_by(developer(), posting(1, mac_debug, ["a.js"], "failed")).send().status() == 403
+    expect posting(1, "os=mac", ["a.js"], "failed").send().text_at("field") == "configuration.mode"
+    expect posting(1, "os=win mode=debug", ["a.js"], "failed").send().text_at("field")
+      == "configuration.os"
+    expect posting(-1, mac_debug, ["a.js"], "failed").send().status() == 400
+    expect posting(1, mac_debug, ["a.js"], "skipped").send().status() == 400
+    expect posting(1, mac_debug, ["a.js"], "timeout").send().status() == 400
 
     body = "\{\"version\":1,\"dimensions\":[{os},{mode}],\"combinations\":[\{\"os\":[\"linux\"]}]}"
     expect maintainer().put("/matrix", body).status() == 200
-    expect post(1, mac_debug, "a.js", "failed").text_at("field") == "configuration"
+    expect posting(1, mac_debug, ["a.js"], "failed").send().text_at("field") == "configuration"
     expect report("a.js").status() == 404
   })
 }
 
 test "a result from before the ten newest revisions is reported as too old" with scenarios {
   with_matrix(() => {
-    for revision in 2..=11 { _ = post(revision, mac_debug, "a.js", "passed") }
+    for revision in 2..=11 { _ = posting(revision, mac_debug, ["a.js"], "passed").send() }
     before = report("a.js").body
     for outcome in ["failed", "passed"] {
-      expect post(1, mac_debug, "a.js", outcome).body == `{"recorded":0,"too_old":1}`
+      expect posting(1, mac_debug, ["a.js"], outcome).send().body == `{"recorded":0,"too_old":1}`
     }
 
     expect report("a.js").body == before
 
     // The tenth newest still counts, and so does that old revision on another configuration.
-    expect post(2, mac_debug, "a.js", "failed").body == `{"recorded":1,"too_old":0}`
+    expect posting(2, mac_debug, ["a.js"], "failed").send().body == `{"recorded":1,"too_old":0}`
     expect report("a.js").text_at("configurations.2.observed") == "unreliable"
-    expect post(1, linux_debug, "a.js", "failed").body == `{"recorded":1,"too_old":0}`
+    expect posting(1, linux_debug, ["a.js"], "failed").send().body == `{"recorded":1,"too_old":0}`
   })
 }
 
 test "two machines that disagree at the same moment make a test unreliable" with scenarios {
   with_matrix(() => {
-    _ = post(1, linux_debug, "a.js", "passed")
-    _ = post(2, linux_debug, "a.js", "failed")
-    _ = post(2, mac_release, "a.js", "passed")
+    _ = posting(1, linux_debug, ["a.js"], "passed").send()
+    _ = posting(2, linux_debug, ["a.js"], "failed").send()
+    _ = posting(2, mac_release, ["a.js"], "passed").send()
     expect report("a.js").json_at("is_unreliable") == "false"
 
     _ = simulate(
       only: [],
-      () => tasks.map(["passed", "failed"], outcome => post(2, mac_debug, "a.js", outcome)),
+      () => tasks.map(
+        ["passed", "failed"],
+        outcome => posting(2, mac_debug, ["a.js"], outcome).send(),
+      ),
     )
     expect report("a.js").json_at("is_unreliable") == "true"
     expect report("a.js").text_at("configurations.2.observed") == "unreliable"
@@ -263,10 +246,11 @@ test "two machines that disagree at the same moment make a test unreliable" with
 test "whatever fails, an acknowledged result is kept, and posting it again changes nothing"
     with scenarios {
   with_matrix(() => {
-    replies = simulate(() => tasks.map_index(2, i => post(1, linux_debug, "{i}.js", "failed")))
+    replies =
+      simulate(() => tasks.map_index(2, i => posting(1, linux_debug, ["{i}.js"], "failed").send()))
     for i, reply in replies {
       if reply.end is :status(200) { expect report("{i}.js").status() == 200 }
-      expect post(1, linux_debug, "{i}.js", "failed").status() == 200
+      expect posting(1, linux_debug, ["{i}.js"], "failed").send().status() == 200
       expect report("{i}.js").json_at("configurations.0.runs")
         == `[{"revision":1,"passed":false,"failed":true,"crashed":false,"timed_out":false}]`
     }
@@ -278,7 +262,7 @@ const asan = `{"name":"asan","values":["off","on"],"default":"off"}`
 test "earlier results stand for a new dimension's default, and its other values are guesses"
     with scenarios {
   with_matrix(() => {
-    _ = post(1, linux_debug, "a.js", "failed")
+    _ = posting(1, linux_debug, ["a.js"], "failed").send()
     expect define(1, [os, mode, `{"name":"asan","values":["off","on"]}`]).text_at("error")
       == "has_results"
     expect define(1, [os, mode, asan]).status() == 200
@@ -296,7 +280,7 @@ test "a first result that races with a new default is never taken for another bu
   with_server(() => {
     _ = define(0, [os, mode, asan])
     statuses = simulate(only: [], () => tasks.map_index(2, i => if i == 0 {
-      post(1, "{linux_debug} asan=off", "a.js", "failed").status()
+      posting(1, "{linux_debug} asan=off", ["a.js"], "failed").send().status()
     } else {
       define(1, [os, mode, asan.replace(`"default":"off"`, `"default":"on"`)]).status()
     }))
@@ -362,10 +346,6 @@ test "of two maintainers who replace the same rules, one is refused" with scenar
   })
 }
 
-fn ask(on: Str, name: Str, outcome: Str) -> Reply {
-  developer().post("/checks", results_json(0, on, name, outcome).replace(`"revision":0,`, ""))
-}
-
 test "a result is a surprise if the accepted rules don't allow it" with scenarios {
   with_matrix(() => {
     _ = accept("a.js", 0, [failing("os=linux"), unreliable("os=mac mode=debug")])
@@ -374,26 +354,27 @@ test "a result is a surprise if the accepted rules don't allow it" with scenario
       (mac_debug, 0, 0),
       (mac_release, 0, 1),
     ] {
-      expect ask(on, "a.js", "passed").int_at("surprises") == if_passed
-      expect ask(on, "a.js", "failed").int_at("surprises") == if_failed
+      expect question(on, ["a.js"], "passed").send().int_at("surprises") == if_passed
+      expect question(on, ["a.js"], "failed").send().int_at("surprises") == if_failed
     }
 
-    expect ask("os=win mode=debug", "a.js", "failed").status() == 400
+    expect question("os=win mode=debug", ["a.js"], "failed").send().status() == 400
   })
 }
 
 test "an answer is a guess until the test has run on that configuration, and asking isn't a run"
     with scenarios {
   with_matrix(() => {
-    expect ask(mac_debug, "new.js", "failed").json_at("results.0")
+    expect question(mac_debug, ["new.js"], "failed").send().json_at("results.0")
       == `{"test":"new.js","outcome":"failed","is_surprise":true,"expected":"passing","expected_outcomes":["passed"],"is_guess":true,"observed":null,"observed_outcomes":null,"rule":null}`
     expect report("new.js").status() == 404
 
-    _ = post(1, mac_debug, "new.js", "failed")
+    _ = posting(1, mac_debug, ["new.js"], "failed").send()
     _ = accept("new.js", 0, [failing("os=mac")])
-    expect ask(mac_debug, "new.js", "failed").json_at("results.0")
+    expect question(mac_debug, ["new.js"], "failed").send().json_at("results.0")
       == `{"test":"new.js","outcome":"failed","is_surprise":false,"expected":"failing","expected_outcomes":["failed"],"is_guess":false,"observed":"failing","observed_outcomes":["failed"],"rule":"fails where os is mac"}`
-    expect ask(mac_release, "new.js", "failed").json_at("results.0.is_guess") == "true"
+    expect question(mac_release, ["new.js"], "failed").send().json_at("results.0.is_guess")
+      == "true"
   })
 }
 
@@ -401,7 +382,9 @@ test "an answer is a guess until the test has run on that configuration, and ask
 fn run_all(revision: Int, outcomes: Str, name: Str = "a.js") {
   for i, on in [linux_debug, linux_release, mac_debug, mac_release] {
     outcome = outcomes.words().list()[i]
-    if outcome != "-" { expect post(revision, on, name, outcome).status() == 200 }
+    if outcome != "-" {
+      expect posting(revision, on, [name], outcome).send().status() == 200
+    }
   }
 }
 
@@ -425,7 +408,7 @@ test "failures become a proposed rule, which says where it's a guess" with scena
 
     accept_proposal("a.js")
     expect report("a.js").json_at("rules") == shown.json_at("proposal.rules")
-    expect ask(linux_debug, "a.js", "failed").int_at("surprises") == 0
+    expect question(linux_debug, ["a.js"], "failed").send().int_at("surprises") == 0
   })
 }
 
@@ -442,7 +425,7 @@ test "a proposed rule doesn't name a dimension that nothing calls for" with scen
       ("cpu=x64 gc=normal {mac_debug}", "crashed"),
       ("cpu=x64 gc=stress {mac_release}", "crashed"),
     ] {
-      expect post(1, on, "t.js", outcome).status() == 200
+      expect posting(1, on, ["t.js"], outcome).send().status() == 200
     }
 
     shown = report("t.js")
@@ -467,7 +450,7 @@ test "a proposed rule doesn't name a dimension that nothing calls for" with scen
 test "a team with one build and no dimensions gets a proposal" with scenarios {
   with_server(() => {
     expect define(0, []).status() == 200
-    expect post(1, "", "a.js", "failed").status() == 200
+    expect posting(1, "", ["a.js"], "failed").send().status() == 200
     expect developer().get("/proposals").json_at("tests.0.added") == `["fails everywhere"]`
     accept_proposal("a.js")
   })
@@ -499,7 +482,7 @@ test "a rule extends to a new dimension as a guess, until a result disagrees" wi
     expect report("a.js").int_at("rules.0.guesses") == 2
     expect report("a.js").json_at("proposal") == "null"
 
-    _ = post(2, "{linux_debug} asan=on", "a.js", "passed")
+    _ = posting(2, "{linux_debug} asan=on", ["a.js"], "passed").send()
     expect report("a.js").json_at("proposal.added")
       == `["fails where mode is debug and asan is off"]`
   })
@@ -520,8 +503,8 @@ test "a retired configuration's results don't count, until it comes back" with s
 
 test "a page of proposals is accepted by sending it back" with scenarios {
   with_matrix(() => {
-    for name in ["a.js", "c.js", "d.js"] { _ = post(1, mac_debug, name, "failed") }
-    _ = post(1, mac_debug, "b.js", "passed")
+    for name in ["a.js", "c.js", "d.js"] { _ = posting(1, mac_debug, [name], "failed").send() }
+    _ = posting(1, mac_debug, ["b.js"], "passed").send()
 
     first = developer().get("/proposals?limit=2")
     expect first.text_at("tests.0.test") == "a.js" and first.text_at("tests.1.test") == "c.js"
@@ -583,7 +566,7 @@ test "unreliable tests are listed with where, and get a rule that allows both ou
     run_all(1, "passed passed passed passed")
     run_all(1, "- - failed -")
     run_all(2, "passed passed passed passed")
-    _ = post(2, mac_debug, "b.js", "failed")
+    _ = posting(2, mac_debug, ["b.js"], "failed").send()
     expect developer().get("/unreliable").json_at("tests")
       == `[{"test":"a.js","configurations":[{"os":"mac","mode":"debug"}]}]`
     expect report("a.js").json_at("proposal.added")
@@ -599,7 +582,7 @@ test "a maintainer takes back a revision that was posted by mistake" with scenar
   with_matrix(() => {
     run_all(9_999_999, "failed failed - -")
     run_all(5, "passed passed - -")
-    _ = post(9_999_999, linux_debug, "b.js", "failed")
+    _ = posting(9_999_999, linux_debug, ["b.js"], "failed").send()
 
     body = retraction(9_999_999, linux_debug)
     expect builder().post("/retractions", body).status() == 403
@@ -624,16 +607,6 @@ fn send_overlapping(calls: [Call]) -> List<Reply> {
   replies
 }
 
-fn posting_call(revision: Int, on: Str, names: [Text], outcome: Str) -> Call {
-  results = names.map(name => json.object().put("test", name).put("outcome", outcome).finish())
-  configuration = json.encode(configuration_of(on))
-  builder().new_request(
-    "POST",
-    "/results",
-    "\{\"revision\":{revision},\"configuration\":{configuration},\"results\":[{results.join(",")}]}",
-  )
-}
-
 fn retraction_call(revision: Int, on: Str) -> Call {
   maintainer().new_request("POST", "/retractions", retraction(revision, on))
 }
@@ -642,9 +615,9 @@ fn first_runs(name: Str) -> Text { report(name).json_at("configurations.0.runs")
 
 test "a retraction takes all of a posting that it overlaps, or none" with scenarios {
   with_matrix(() => {
-    _ = post(1, linux_debug, "a.js", "failed")
+    _ = posting(1, linux_debug, ["a.js"], "failed").send()
     replies = send_overlapping([
-      posting_call(1, linux_debug, ["a.js", "b.js"], "passed"),
+      posting(1, linux_debug, ["a.js", "b.js"], "passed"),
       retraction_call(1, linux_debug),
     ])
 
@@ -656,8 +629,8 @@ test "a retraction takes all of a posting that it overlaps, or none" with scenar
 // Fails 10,001 tests at revision 1, which is more than one change may take back.
 fn fail_large_suite() {
   names = List.filled_by(10_000, i => "suite/{i}.js")
-  expect posting_call(1, linux_debug, names, "failed").send().status() == 200
-  expect post(1, linux_debug, "a.js", "failed").status() == 200
+  expect posting(1, linux_debug, names, "failed").send().status() == 200
+  expect posting(1, linux_debug, ["a.js"], "failed").send().status() == 200
 }
 
 test "a retraction in batches takes all of a posting that it overlaps, or none" with scenarios {
@@ -665,7 +638,7 @@ test "a retraction in batches takes all of a posting that it overlaps, or none" 
     fail_large_suite()
     replies = send_overlapping([
       retraction_call(1, linux_debug),
-      posting_call(1, linux_debug, ["a.js", "b.js"], "passed"),
+      posting(1, linux_debug, ["a.js", "b.js"], "passed"),
     ])
 
     expect replies.all(reply => reply.status() == 200)
@@ -677,12 +650,12 @@ test "a retraction in batches takes all of a posting that it overlaps, or none" 
 test "a retraction that overlaps a new default never takes another build's results" with scenarios {
   with_server(() => {
     _ = define(0, [asan])
-    _ = post(1, "asan=off", "a.js", "failed")
+    _ = posting(1, "asan=off", ["a.js"], "failed").send()
     new_default = matrix_json(1, [asan.replace(`"default":"off"`, `"default":"on"`)])
     replies = send_overlapping([
       maintainer().new_request("DELETE", "/test?name=a.js", ""),
       maintainer().new_request("PUT", "/matrix", new_default),
-      posting_call(1, "asan=on", ["a.js"], "failed"),
+      posting(1, "asan=on", ["a.js"], "failed"),
       retraction_call(1, "asan=off"),
     ])
 
@@ -691,19 +664,20 @@ test "a retraction that overlaps a new default never takes another build's resul
   })
 }
 
-fn with_key(call: Call, key: Text = "0123456789abcdef") -> Call {
-  Call { ..call, headers: call.headers + [("idempotency-key", key)] }
-}
-
 test "a retraction that's repeated under its key leaves the results that were posted since"
     with scenarios {
   count = each(1, 10_001)
   with_matrix(() => {
-    if count == 1 { _ = post(1, linux_debug, "a.js", "failed") } else { fail_large_suite() }
+    if count == 1 {
+      _ = posting(1, linux_debug, ["a.js"], "failed").send()
+    } else {
+      fail_large_suite()
+    }
+
     call = with_key(retraction_call(1, linux_debug))
     expect call.send().int_at("retracted") == count
 
-    _ = post(1, linux_debug, "a.js", "passed")
+    _ = posting(1, linux_debug, ["a.js"], "passed").send()
     repeat = call.send()
     expect first_runs("a.js")
       == `[{"revision":1,"passed":true,"failed":false,"crashed":false,"timed_out":false}]`
@@ -718,7 +692,7 @@ test "a retraction that's repeated while it runs gives both requests the whole c
   set_time_limit(5m)
   with_matrix(() => {
     for names in List.filled_by(30_000, i => "t{i.zero_pad(6)}.js").chunks(10_000) {
-      expect posting_call(1, linux_debug, names, "failed").send().status() == 200
+      expect posting(1, linux_debug, names, "failed").send().status() == 200
     }
 
     call = retraction_call(1, linux_debug)
@@ -754,11 +728,11 @@ test "however its repeats overlap it, a retraction counts each test once and spa
   set_time_limit(5m)
   with_small_batches(() => {
     names = List.filled_by(size, i => "{i}.js")
-    _ = posting_call(1, linux_debug, names, "failed").send()
+    _ = posting(1, linux_debug, names, "failed").send()
     replies = simulate(only: [], () => tasks.map_index(3, i => {
       wait(1ms * delays[i])
       reply = with_key(retraction_call(1, linux_debug)).send()
-      later = posting_call(1, linux_debug, names, ["passed", "crashed", "timed_out"][i]).send()
+      later = posting(1, linux_debug, names, ["passed", "crashed", "timed_out"][i]).send()
       expect later.int_at("recorded") == size
       reply
     }))
@@ -774,7 +748,7 @@ test "however its repeats overlap it, a retraction counts each test once and spa
 
 test "a repeat that waits too long for the first is told to try again" with scenarios {
   with_matrix(() => {
-    _ = post(1, linux_debug, "a.js", "failed")
+    _ = posting(1, linux_debug, ["a.js"], "failed").send()
     call = with_key(retraction_call(1, linux_debug))
     set_disk_fault(:slow(12s))
     replies = tasks.map_index(2, i => {
@@ -791,7 +765,7 @@ test "a repeat that waits too long for the first is told to try again" with scen
 test "whatever fails, a retraction and its repeat can be finished under their key" with scenarios {
   set_time_limit(5m)
   with_small_batches(() => {
-    _ = posting_call(1, linux_debug, ["a.js", "b.js", "c.js"], "failed").send()
+    _ = posting(1, linux_debug, ["a.js", "b.js", "c.js"], "failed").send()
     call = with_key(retraction_call(1, linux_debug))
     _ = simulate(() => tasks.map_index(2, _ => call.send()))
     expect call.send().status() == 200
@@ -812,12 +786,12 @@ test "a retraction in batches that's cut short is finished by its repeat" with s
 
 test "a forgotten test loses its results and rules, and no other test does" with scenarios {
   with_matrix(() => {
-    for name in ["a.js", "a.json"] { _ = post(1, mac_debug, name, "failed") }
+    for name in ["a.js", "a.json"] { _ = posting(1, mac_debug, [name], "failed").send() }
     accept_proposal("a.js")
     expect builder().delete("/test?name=a.js&version=1").status() == 403
     expect maintainer().delete("/test?name=a.js&version=1").status() == 204
     expect maintainer().delete("/test?name=a.js&version=1").status() == 404
-    expect ask(mac_debug, "a.js", "failed").json_at("results.0.is_guess") == "true"
+    expect question(mac_debug, ["a.js"], "failed").send().json_at("results.0.is_guess") == "true"
     expect report("a.json").text_at("configurations.2.observed") == "failing"
 
     // Its earlier version isn't given to its new rules.
@@ -830,7 +804,7 @@ test "a forgotten test loses its results and rules, and no other test does" with
 
 test "forgetting a test doesn't remove rules that were accepted unseen" with scenarios {
   with_matrix(() => {
-    _ = post(1, mac_debug, "a.js", "failed")
+    _ = posting(1, mac_debug, ["a.js"], "failed").send()
     expect report("a.js").int_at("version") == 0
     expect accept("a.js", 0, [failing("os=mac")]).int_at("version") == 1
     expect maintainer().delete("/test?name=a.js").status() == 409
@@ -1022,7 +996,9 @@ const all_outcomes: [Str; 4] = ["passed", "failed", "crashed", "timed_out"]
 
 // The outcomes that would be a surprise, with spaces between.
 fn surprises(on: Str, name: Str) -> Text {
-  all_outcomes.filter(outcome => ask(on, name, outcome).int_at("surprises") == 1).join(" ")
+  all_outcomes
+    .filter(outcome => question(on, [name], outcome).send().int_at("surprises") == 1)
+    .join(" ")
 }
 
 fn names_in(path: Str) -> Text {
@@ -1037,12 +1013,7 @@ test "a crash is a surprise where a failure is expected, until it has a rule of 
     expect report("a.js").json_at("proposal.added") == `["fails where mode is debug"]`
     accept_proposal("a.js")
 
-    results = all_outcomes[1..].map(
-      outcome => json.object().put("test", "a.js").put("outcome", outcome).finish()
-    )
-    configuration = json.encode(configuration_of(linux_debug))
-    checked = developer()
-      .post("/checks", "\{\"configuration\":{configuration},\"results\":[{results.join(",")}]}")
+    checked = question(linux_debug, ["a.js"], "failed crashed timed_out").send()
     expect checked.int_at("surprises") == 2
     for i in 0..3 {
       expect checked.json_at("results.{i}.is_surprise") == "{i > 0}"
@@ -1107,7 +1078,7 @@ test "an unreliable test has the outcomes of the revisions that disagreed, and o
 
 test "a test that never passes can be unreliable, and then a pass is a surprise" with scenarios {
   with_matrix(() => {
-    for outcome in ["crashed", "failed"] { _ = post(100, linux_debug, "c.js", outcome) }
+    for outcome in ["crashed", "failed"] { _ = posting(100, linux_debug, ["c.js"], outcome).send() }
     expect first_runs("c.js")
       == `[{"revision":100,"passed":false,"failed":true,"crashed":true,"timed_out":false}]`
     shown = report("c.js")
@@ -1116,7 +1087,7 @@ test "a test that never passes can be unreliable, and then a pass is a surprise"
     expect shown.int_at("proposal.guesses") == 3
 
     accept_proposal("c.js")
-    expect ask(mac_release, "c.js", "passed").json_at("results.0")
+    expect question(mac_release, ["c.js"], "passed").send().json_at("results.0")
       == `{"test":"c.js","outcome":"passed","is_surprise":true,"expected":"unreliable","expected_outcomes":["failed","crashed"],"is_guess":true,"observed":null,"observed_outcomes":null,"rule":"is unreliable (fails or crashes) everywhere"}`
   })
 }
@@ -1194,10 +1165,10 @@ test "data from before crashes and timeouts opens with its results, rules and ve
       expect first_runs("f.js")
         == `[{"revision":100,"passed":false,"failed":true,"crashed":false,"timed_out":false}]`
 
-      expect ask(linux_debug, "e.js", "crashed").int_at("surprises") == 1
+      expect question(linux_debug, ["e.js"], "crashed").send().int_at("surprises") == 1
 
       // The second time around, new rows have been saved beside the old.
-      expect post(101, mac_debug, "g.js", "crashed").status() == 200
+      expect posting(101, mac_debug, ["g.js"], "crashed").send().status() == 200
       kill()
       start([])
     }
@@ -1242,7 +1213,7 @@ fn move_to_an_unknown_name() {
 
 fn start_the_old_name_afresh() {
   for (name, is_unknown) in [("new/a.js", "false"), ("a.js", "true")] {
-    checked = ask(linux_debug, name, "failed")
+    checked = question(linux_debug, [name], "failed").send()
     expect checked.json_at("results.0.is_surprise") == is_unknown
     expect checked.json_at("results.0.is_guess") == is_unknown
   }
@@ -1257,8 +1228,8 @@ fn start_the_old_name_afresh() {
 }
 
 fn merge_results() {
-  for outcome in ["passed", "timed_out"] { _ = post(100, mac_debug, "b.js", outcome) }
-  _ = post(101, mac_debug, "new/b.js", "passed")
+  for outcome in ["passed", "timed_out"] { _ = posting(100, mac_debug, ["b.js"], outcome).send() }
+  _ = posting(101, mac_debug, ["new/b.js"], "passed").send()
   expect rename("b.js", "new/b.js", 0).body == `{"version":3}`
 
   shown = report("new/b.js")
@@ -1406,13 +1377,13 @@ test "a rename brings a retired configuration's results and rules along" with sc
     expect define(2, [os, mode]).status() == 200
     expect rule_texts("b.js") == ["fails where os is mac"]
     expect report("b.js").json_at("configurations") == before
-    expect ask(mac_debug, "a.js", "failed").json_at("results.0.is_guess") == "true"
+    expect question(mac_debug, ["a.js"], "failed").send().json_at("results.0.is_guess") == "true"
   })
 }
 
 test "a rename makes the new name's version stale, even if it brings no rules" with scenarios {
   with_matrix(() => {
-    _ = post(0, linux_debug, "a.js", "timed_out")
+    _ = posting(0, linux_debug, ["a.js"], "timed_out").send()
     expect rename("a.js", "b.js", 0).int_at("version") == 1
     expect accept("b.js", 0, []).text_at("error") == "stale"
     expect maintainer().delete("/test?name=b.js").text_at("error") == "stale"
@@ -1524,7 +1495,7 @@ test "the server agrees with a plain list of results" (actions: Actions) with sc
     for action in actions {
       match action {
         :run(build, revision, outcome) => {
-          reply = post(revision, build_name(build), "a.js", outcome.name)
+          reply = posting(revision, build_name(build), ["a.js"], outcome.name).send()
           expect reply.status() == if build < builds { 200 } else { 400 }
           if build < builds { posted.push(Posted { build, revision, outcome }) }
         }
@@ -1602,7 +1573,7 @@ fn model_record(edit kept: List<Posted>, new: Posted) -> Bool {
 }
 
 fn post_to_both(edit kept: List<Posted>, name: Str, new: Posted, machines: Int) {
-  reply = post(new.revision, build_name(new.build), name, new.outcome.name)
+  reply = posting(new.revision, build_name(new.build), [name], new.outcome.name).send()
   if new.build >= machines {
     expect reply.status() == 400
   } else {
@@ -1727,7 +1698,7 @@ type Write =
 
 fn Write.call(self) -> Call {
   match self {
-    :post_both => posting_call(1, linux_debug, ["a.js", "b.js"], "passed")
+    :post_both => posting(1, linux_debug, ["a.js", "b.js"], "passed")
     :retract_first => retraction_call(1, linux_debug)
     :forget_first => maintainer().new_request("DELETE", "/test?name=a.js", "")
     :accept_first => maintainer().new_request("POST", "/expectations", acceptance([
@@ -1746,8 +1717,8 @@ fn Write.call(self) -> Call {
 fn effects_of(send: fn() -> List<Reply>) -> List<Text> {
   var effects = List<Text>()
   with_matrix(() => {
-    _ = post(1, linux_debug, "a.js", "failed")
-    _ = post(1, linux_debug, "c.js", "crashed")
+    _ = posting(1, linux_debug, ["a.js"], "failed").send()
+    _ = posting(1, linux_debug, ["c.js"], "crashed").send()
     replies = send() + [developer().get("/matrix"), report("a.js"), report("b.js"), report("c.js")]
     effects = replies.map(reply => "{reply.status()} {reply.body}")
   })
@@ -1783,15 +1754,15 @@ test "a write that overlaps its repeat is done once, and both get its reply" wit
 // the same people.
 fn set_up_team(name: Str) -> Customer {
   _ = define(developer().get("/matrix").int_at("version"), [os, mode, asan])
-  for outcome in all_outcomes { _ = post(1, mac_debug, "{name}.js", outcome) }
-  _ = post(1, linux_debug, "{name}.js", "failed")
+  for outcome in all_outcomes { _ = posting(1, mac_debug, ["{name}.js"], outcome).send() }
+  _ = posting(1, linux_debug, ["{name}.js"], "failed").send()
   accept_proposal("{name}.js")
-  _ = post(2, linux_debug, "{name}.js", "passed")
-  _ = ask(mac_debug, "{name}.js", "failed")
-  _ = post(3, mac_release, "{name}-old.js", "failed")
+  _ = posting(2, linux_debug, ["{name}.js"], "passed").send()
+  _ = question(mac_debug, ["{name}.js"], "failed").send()
+  _ = posting(3, mac_release, ["{name}-old.js"], "failed").send()
   _ = maintainer().post("/retractions", retraction(3, mac_release))
   _ = maintainer().delete("/test?name={name}-old.js&version=0")
-  _ = post(1, linux_debug, "{name}-from.js", "failed")
+  _ = posting(1, linux_debug, ["{name}-from.js"], "failed").send()
   _ = rename("{name}-from.js", "{name}-to.js", 0)
 
   Customer {

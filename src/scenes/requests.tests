@@ -1,0 +1,47 @@
+// The callers in a scene, and the one way to make each request. A write is returned unsent, so that
+// a test can change it, repeat it or overlap it with another.
+import json
+import server/scenarios { Call, Reply, TestClient, as_user }
+import ../samples { configuration_of }
+
+pub fn token(name: Str) -> Text { "{name}-0123456789abcdef" }
+
+pub fn client(name: Str) -> TestClient {
+  as_user(name).with_header("authorization", "Bearer {token(name)}")
+}
+
+pub fn maintainer() -> TestClient { client("mia") }
+pub fn builder() -> TestClient { client("bot") }
+pub fn developer() -> TestClient { client("dev") }
+
+// A request comes from the lowest role that may make it, unless it's passed through this.
+pub fn sent_by(caller: TestClient, call: Call) -> Call {
+  caller.new_request(call.method, call.path, call.body)
+}
+
+pub fn with_key(call: Call, key: Text = "0123456789abcdef") -> Call {
+  Call { ..call, headers: call.headers + [("idempotency-key", key)] }
+}
+
+// `on` is written as "os=linux mode=debug". Each test has each of the `outcomes`, which are written
+// as "passed failed".
+pub fn posting(revision: Int, on: Str, names: [Text], outcomes: Str) -> Call {
+  body = "\{\"revision\":{revision},{result_fields(on, names, outcomes)}}"
+  builder().new_request("POST", "/results", body)
+}
+
+// Asks whether these results would be surprises.
+pub fn question(on: Str, names: [Text], outcomes: Str) -> Call {
+  developer().new_request("POST", "/checks", "\{{result_fields(on, names, outcomes)}}")
+}
+
+fn result_fields(on: Str, names: [Text], outcomes: Str) -> Text {
+  results = names.flat_map(name => {
+    outcomes.words()
+      .map(outcome => json.object().put("test", name).put("outcome", outcome).finish())
+  })
+
+  "\"configuration\":{json.encode(configuration_of(on))},\"results\":[{results.join(",")}]"
+}
+
+pub fn report(name: Str) -> Reply { developer().get("/test?name={name.percent_encode()}") }
