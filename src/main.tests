@@ -8,9 +8,10 @@ import server/scenarios {
 }
 import ./outcomes { Outcome }
 import ./rules { Rule }
-import ./samples { allowing, configuration_of, failing, selector_of, unreliable }
+import ./samples { configuration_of, selector_of }
 import ./scenes/requests {
-  builder, client, developer, maintainer, posting, question, report, sent_by, token, with_key,
+  acceptance, entry, rule, sent_back, with_body, builder, client, developer, maintainer, posting,
+  question, report, sent_by, token, with_key,
 }
 import ./selector { Name }
 
@@ -293,23 +294,14 @@ test "a first result that races with a new default is never taken for another bu
   })
 }
 
-fn replacement(name: Str, version: Int, rules: List<Rule>) -> Text {
-  written = rules.map(rule => rule.written())
-  json.object().put("test", name).put("version", version).put("rules", written).finish()
-}
-
-fn acceptance(replacements: [Text]) -> Text { "\{\"tests\":[{replacements.join(",")}]}" }
-
-fn accept(name: Str, version: Int, rules: List<Rule>) -> Reply {
-  maintainer().post("/expectations", acceptance([replacement(name, version, rules)]))
-}
-
 test "accepted rules say what's expected on each configuration" with scenarios {
   with_matrix(() => {
-    rules: List<Rule> = [failing("os=linux"), unreliable("os=mac mode=debug")]
-    expect builder().post("/expectations", acceptance([replacement("a.js", 0, rules)])).status()
-      == 403
-    expect accept("a.js", 0, rules).int_at("version") == 1
+    rules = [
+      rule("failing", "os=linux"),
+      rule("unreliable", "os=mac mode=debug", `["passed","failed"]`),
+    ]
+    expect sent_by(builder(), acceptance([entry("a.js", 0, rules)])).send().status() == 403
+    expect acceptance([entry("a.js", 0, rules)]).send().int_at("version") == 1
 
     kill()
     start([])
@@ -324,13 +316,19 @@ test "rules that conflict, are stale or name an unknown value are refused, with 
     with scenarios {
   with_matrix(() => {
     for (bad, field) in [
-      (replacement("b.js", 0, [failing("os=mac"), unreliable("mode=debug")]), "tests[1].rules"),
-      (replacement("b.js", 0, [failing("os=win")]), "tests[1].rules[0].when.os"),
-      (replacement("b.js", 3, []), "tests[1].version"),
-      (replacement("a.js", 0, []), "tests[1].version"),
+      (
+        entry("b.js", 0, [
+          rule("failing", "os=mac"),
+          rule("unreliable", "mode=debug", `["passed","failed"]`),
+        ]),
+        "tests[1].rules",
+      ),
+      (entry("b.js", 0, [rule("failing", "os=win")]), "tests[1].rules[0].when.os"),
+      (entry("b.js", 3, []), "tests[1].version"),
+      (entry("a.js", 0, []), "tests[1].version"),
     ] {
-      body = acceptance([replacement("a.js", 0, [failing("")]), bad])
-      expect maintainer().post("/expectations", body).text_at("field") == field
+      expect acceptance([entry("a.js", 0, [rule("failing", "")]), bad]).send().text_at("field")
+        == field
       expect report("a.js").status() == 404
     }
   })
@@ -340,7 +338,10 @@ test "of two maintainers who replace the same rules, one is refused" with scenar
   with_matrix(() => {
     statuses = simulate(
       only: [],
-      () => tasks.map(["os=mac", "os=linux"], when => accept("a.js", 0, [failing(when)]).status()),
+      () => tasks.map(
+        ["os=mac", "os=linux"],
+        when => acceptance([entry("a.js", 0, [rule("failing", when)])]).send().status(),
+      ),
     )
     expect statuses.sorted() == [200, 409]
   })
@@ -348,7 +349,12 @@ test "of two maintainers who replace the same rules, one is refused" with scenar
 
 test "a result is a surprise if the accepted rules don't allow it" with scenarios {
   with_matrix(() => {
-    _ = accept("a.js", 0, [failing("os=linux"), unreliable("os=mac mode=debug")])
+    _ = acceptance([
+      entry("a.js", 0, [
+        rule("failing", "os=linux"),
+        rule("unreliable", "os=mac mode=debug", `["passed","failed"]`),
+      ]),
+    ]).send()
     for (on, if_passed, if_failed) in [
       (linux_debug, 1, 0),
       (mac_debug, 0, 0),
@@ -370,7 +376,7 @@ test "an answer is a guess until the test has run on that configuration, and ask
     expect report("new.js").status() == 404
 
     _ = posting(1, mac_debug, ["new.js"], "failed").send()
-    _ = accept("new.js", 0, [failing("os=mac")])
+    _ = acceptance([entry("new.js", 0, [rule("failing", "os=mac")])]).send()
     expect question(mac_debug, ["new.js"], "failed").send().json_at("results.0")
       == `{"test":"new.js","outcome":"failed","is_surprise":false,"expected":"failing","expected_outcomes":["failed"],"is_guess":false,"observed":"failing","observed_outcomes":["failed"],"rule":"fails where os is mac"}`
     expect question(mac_release, ["new.js"], "failed").send().json_at("results.0.is_guess")
@@ -389,8 +395,7 @@ fn run_all(revision: Int, outcomes: Str, name: Str = "a.js") {
 }
 
 fn accept_proposal(name: Str) {
-  expect maintainer().post("/expectations", acceptance([report(name).json_at("proposal")])).status()
-    == 200
+  expect acceptance([report(name).json_at("proposal")]).send().status() == 200
   expect report(name).json_at("proposal") == "null"
 }
 
@@ -513,7 +518,7 @@ test "a page of proposals is accepted by sending it back" with scenarios {
     expect second.int_at("tests.size") == 1 and second.json_at("next") == "null"
     expect developer().get("/proposals?from=zz").text_at("field") == "from"
 
-    expect maintainer().post("/expectations", first.body).status() == 200
+    expect sent_back(first).send().status() == 200
     expect developer().get("/proposals").body == second.body
 
     accepted = developer().get("/expectations")
@@ -526,15 +531,15 @@ test "a page of proposals is accepted by sending it back" with scenarios {
 fn define_wide(version: Int, values: List<Text>) -> Reply {
   dimensions =
     List.filled_by(32, i => json.object().put("name", "d{i}").put("values", values).finish())
-  only = json.encode(wide_rule(values[..1]).when)
+  only = json.encode(selector_of(wide_condition(values[..1])))
   maintainer().put(
     "/matrix",
     "\{\"version\":{version},\"dimensions\":[{dimensions.join(",")}],\"combinations\":[{only}]}",
   )
 }
 
-fn wide_rule(values: [Text]) -> Rule {
-  failing(List.filled_by(32, i => "d{i}={values.join("|")}").join(" "))
+fn wide_condition(values: [Text]) -> Text {
+  List.filled_by(32, i => "d{i}={values.join("|")}").join(" ")
 }
 
 test "pages of long proposals are accepted by sending them back" with scenarios {
@@ -542,15 +547,15 @@ test "pages of long proposals are accepted by sending them back" with scenarios 
   with_server(() => {
     values = List.filled_by(64, i => i.zero_pad(64))
     expect define_wide(0, values).status() == 200
-    replacements = List.filled_by(40, i => replacement("{i}.js", 0, [wide_rule(values)]))
-    expect maintainer().post("/expectations", acceptance(replacements)).status() == 200
+    entries = List.filled_by(40, i => entry("{i}.js", 0, [rule("failing", wide_condition(values))]))
+    expect acceptance(entries).send().status() == 200
 
     // Retiring a value changes every rule, and each proposal takes half a megabyte.
     expect define_wide(1, copy values[..63]).status() == 200
     var from = "", count = 0
     loop {
       page = developer().get("/proposals?from={from}")
-      expect maintainer().post("/expectations", page.body).status() == 200
+      expect sent_back(page).send().status() == 200
       count += page.int_at("tests.size")
       if page.json_at("next") == "null" { break }
       from = page.text_at("next")
@@ -795,7 +800,7 @@ test "a forgotten test loses its results and rules, and no other test does" with
     expect report("a.json").text_at("configurations.2.observed") == "failing"
 
     // Its earlier version isn't given to its new rules.
-    expect accept("a.js", 0, []).int_at("version") == 2
+    expect acceptance([entry("a.js", 0, [])]).send().int_at("version") == 2
 
     // A test that has never had rules needs no version.
     expect maintainer().delete("/test?name=a.json").status() == 204
@@ -806,10 +811,10 @@ test "forgetting a test doesn't remove rules that were accepted unseen" with sce
   with_matrix(() => {
     _ = posting(1, mac_debug, ["a.js"], "failed").send()
     expect report("a.js").int_at("version") == 0
-    expect accept("a.js", 0, [failing("os=mac")]).int_at("version") == 1
+    expect acceptance([entry("a.js", 0, [rule("failing", "os=mac")])]).send().int_at("version") == 1
     expect maintainer().delete("/test?name=a.js").status() == 409
 
-    expect accept("a.js", 1, [failing("")]).int_at("version") == 2
+    expect acceptance([entry("a.js", 1, [rule("failing", "")])]).send().int_at("version") == 2
     expect maintainer().delete("/test?name=a.js&version=1").text_at("error") == "stale"
     expect report("a.js").text_at("configurations.2.observed") == "failing"
     expect maintainer().delete("/test?name=a.js&version=2").status() == 204
@@ -819,35 +824,25 @@ test "forgetting a test doesn't remove rules that were accepted unseen" with sce
 test "of a maintainer who forgets a test and one who replaces its rules, one is refused"
     with scenarios {
   with_matrix(() => {
-    _ = accept("a.js", 0, [failing("os=mac")])
+    _ = acceptance([entry("a.js", 0, [rule("failing", "os=mac")])]).send()
     statuses = simulate(only: [], () => tasks.map_index(2, i => if i == 0 {
       maintainer().delete("/test?name=a.js&version=1").status()
     } else {
-      accept("a.js", 1, [failing("")]).status()
+      acceptance([entry("a.js", 1, [rule("failing", "")])]).send().status()
     }))
 
     expect statuses == if report("a.js").status() == 404 { [204, 409] } else { [409, 200] }
   })
 }
 
-// Accepts rules for d.js. `outcomes` is JSON, and is left out if it's empty.
-fn accept_by_hand(rules: [(Str, Str, Str)]) -> Reply {
-  written = rules.map(((behavior, outcomes, when)) => {
-    listed = if outcomes.is_empty() { "" } else { "\"outcomes\":{outcomes}," }
-    "\{\"expect\":\"{behavior}\",{listed}\"when\":{json.encode(selector_of(when))}}"
-  })
-
-  entry = "\{\"test\":\"d.js\",\"version\":0,\"rules\":[{written.join(",")}]}"
-  maintainer().post("/expectations", acceptance([entry]))
-}
-
 test "an unreliable rule's outcomes may be in any order, or left out" with scenarios {
   left_out = each("", "null")
   with_matrix(() => {
-    expect accept_by_hand([
-      ("unreliable", `["failed","passed"]`, "os=mac"),
-      ("unreliable", left_out, "mode=debug"),
-    ]).status() == 200
+    rules = [
+      rule("unreliable", "os=mac", `["failed","passed"]`),
+      rule("unreliable", "mode=debug", left_out),
+    ]
+    expect acceptance([entry("d.js", 0, rules)]).send().status() == 200
 
     shown = report("d.js")
     for i, text in ["is unreliable where os is mac", "is unreliable where mode is debug"] {
@@ -872,7 +867,7 @@ test "a bad list of outcomes is refused, and so is one on another kind of rule" 
       ("failing", `[]`),
       ("passing", ""),
     ] {
-      expect accept_by_hand([(behavior, outcomes, "")]).status() == 400
+      expect acceptance([entry("d.js", 0, [rule(behavior, "", outcomes)])]).send().status() == 400
       expect report("d.js").status() == 404
     }
   })
@@ -881,27 +876,18 @@ test "a bad list of outcomes is refused, and so is one on another kind of rule" 
 test "rules conflict unless they allow the same outcomes" with scenarios {
   with_matrix(() => {
     for (first, second) in [
-      (("crashing", "", "os=mac"), ("failing", "", "mode=debug")),
-      (("unreliable", `["passed","timed_out"]`, "os=mac"), ("unreliable", "", "mode=debug")),
+      (rule("crashing", "os=mac"), rule("failing", "mode=debug")),
+      (rule("unreliable", "os=mac", `["passed","timed_out"]`), rule("unreliable", "mode=debug")),
     ] {
-      reply = accept_by_hand([first, second])
+      reply = acceptance([entry("d.js", 0, [first, second])]).send()
       expect reply.status() == 400 and reply.text_at("error") == "conflicting_rules"
     }
 
-    expect accept_by_hand([("crashing", "", "os=mac"), ("timing_out", "", "os=linux")]).status()
-      == 200
+    apart = [rule("crashing", "os=mac"), rule("timing_out", "os=linux")]
+    expect acceptance([entry("d.js", 0, apart)]).send().status() == 200
     expect surprises(mac_debug, "d.js") == "passed failed timed_out"
     expect surprises(linux_debug, "d.js") == "passed failed crashed"
   })
-}
-
-// `rules` are JSON.
-fn entry_of(name: Str, rules: [Str]) -> Text {
-  "\{\"test\":\"{name}\",\"version\":0,\"rules\":[{rules.join(",")}]}"
-}
-
-fn accept_entries(entries: [Text]) -> Reply {
-  maintainer().post("/expectations", acceptance(entries))
 }
 
 fn refusal(reply: Reply) -> Text {
@@ -911,15 +897,15 @@ fn refusal(reply: Reply) -> Text {
 test "a rule with an unknown field is refused, with the rest of its request" with scenarios {
   with_matrix(() => {
     unless = `{"expect":"failing","when":{"os":["mac"]},"unless":{"mode":["debug"]}}`
-    both = [replacement("a.js", 0, [failing("os=linux")]), entry_of("b.js", [unless])]
-    expect refusal(accept_entries(both)) == "400 unknown_name tests[1].rules[0].unless"
+    both = [entry("a.js", 0, [rule("failing", "os=linux")]), entry("b.js", 0, [unless])]
+    expect refusal(acceptance(both).send()) == "400 unknown_name tests[1].rules[0].unless"
 
     misspelt =
-      entry_of("c.js", [`{"expect":"unreliable","outcome":["passed","timed_out"],"when":{}}`])
-    expect refusal(accept_entries([misspelt])) == "400 unknown_name tests[0].rules[0].outcome"
+      entry("c.js", 0, [`{"expect":"unreliable","outcome":["passed","timed_out"],"when":{}}`])
+    expect refusal(acceptance([misspelt]).send()) == "400 unknown_name tests[0].rules[0].outcome"
     for name in ["a.js", "b.js", "c.js"] { expect report(name).status() == 404 }
 
-    expect accept_entries([misspelt.replace("outcome", "outcomes")]).body == `{"version":1}`
+    expect acceptance([misspelt.replace("outcome", "outcomes")]).send().body == `{"version":1}`
     expect rule_texts("c.js") == ["is unreliable (passes or times out) everywhere"]
   })
 }
@@ -940,31 +926,30 @@ table own_fields(level: Level) -> Str {
 }
 
 // The second rule of b.js, its entry or the whole request has `member` too.
-fn acceptance_with(member: Str, level: Level, rule: Rule) -> Text {
+fn acceptance_with(member: Str, level: Level, sent: Rule) -> Call {
   [in_request, in_entry, in_rule] = Level.all.map(each => if each == level {
     ",{member}}"
   } else {
     "}"
   }) else panic("there are three levels")
 
-  written = json.encode(rule.written())
-  entry = entry_of("b.js", [written, written[..written.size - 1] + in_rule])
-  body = acceptance([entry_of("a.js", []), entry[..entry.size - 1] + in_entry])
-  body[..body.size - 1] + in_request
+  written = json.encode(sent.written())
+  second = entry("b.js", 0, [written, written[..written.size - 1] + in_rule])
+  call = acceptance([entry("a.js", 0, []), second[..second.size - 1] + in_entry])
+  with_body(call, call.body[..call.body.size - 1] + in_request)
 }
 
 test "no field of a rule is ignored but its text and guesses, and any other field is" (
-  rule: Rule,
-  drawn: Name,
+  drawn_rule: Rule,
+  drawn_field: Name,
   value: json.Sample,
 ) with scenarios {
   set_time_limit(5m)
-  (level, sent) = (each(Level.all), Rule { ..rule, when: selector_of("os=mac") })
+  (level, sent) = (each(Level.all), Rule { ..drawn_rule, when: selector_of("os=mac") })
   with_matrix(() => {
-    for field in likely_fields + [drawn] {
+    for field in likely_fields + [drawn_field] {
       if own_fields(level).words().has(field) { continue }
-      body = acceptance_with("\"{field}\":{json.encode(value.tree())}", level, sent)
-      reply = maintainer().post("/expectations", body)
+      reply = acceptance_with("\"{field}\":{json.encode(value.tree())}", level, sent).send()
       if level is :in_rule and field != "text" and field != "guesses" {
         expect reply.status() == 400
         expect refusal(reply) == "400 unknown_name tests[1].rules[1].{field}"
@@ -984,8 +969,7 @@ test "a page of proposals or of accepted rules is taken whole" with scenarios {
   with_matrix(() => {
     run_all(1, "failed - passed -")
     for i, path in ["/proposals", "/expectations"] {
-      expect maintainer().post("/expectations", developer().get(path).body).body
-        == "\{\"version\":{i + 1}}"
+      expect sent_back(developer().get(path)).send().body == "\{\"version\":{i + 1}}"
     }
 
     expect rule_texts("a.js") == ["fails where os is linux"]
@@ -1033,7 +1017,7 @@ test "a crash is a surprise where a failure is expected, until it has a rule of 
     expect names_in("/proposals?outcome=timed_out") == ""
     expect names_in("/expectations?outcome=crashed") == ""
 
-    expect maintainer().post("/expectations", page.body).status() == 200
+    expect sent_back(page).send().status() == 200
     expect names_in("/expectations?outcome=crashed") == "a.js"
     expect surprises(mac_debug, "a.js") == "passed failed timed_out"
   })
@@ -1125,7 +1109,8 @@ test "a list for one outcome has whole entries, and its pages skip the other tes
 test "a proposal is found by the rules that it keeps, and not by those that it removes"
     with scenarios {
   with_matrix(() => {
-    _ = accept("a.js", 0, [allowing("crashed", "os=mac"), allowing("timed_out", "os=linux")])
+    _ = acceptance([entry("a.js", 0, [rule("crashing", "os=mac"), rule("timing_out", "os=linux")])])
+      .send()
     expect names_in("/proposals?outcome=crashed") == ""
 
     run_all(1, "passed passed - -")
@@ -1173,7 +1158,7 @@ test "data from before crashes and timeouts opens with its results, rules and ve
       start([])
     }
 
-    expect accept("e.js", 1, []).int_at("version") == 3
+    expect acceptance([entry("e.js", 1, [])]).send().int_at("version") == 3
   })
 }
 
@@ -1197,8 +1182,7 @@ fn reports(names: [Str]) -> List<Text> { names.map(name => report(name).body) }
 // The next six functions run in order, on one server.
 fn move_to_an_unknown_name() {
   for name in ["a.js", "other.js"] { run_all(100, "failed passed failed -", name) }
-  expect maintainer().post("/expectations", developer().get("/proposals").body).int_at("version")
-    == 1
+  expect sent_back(developer().get("/proposals")).send().int_at("version") == 1
   expect rule_texts("a.js") == ["fails where mode is debug"]
   (moved, other) = (report("a.js").body, report("other.js").body)
 
@@ -1248,15 +1232,15 @@ const merged_rules: List<Text> = [
 ]
 
 fn merge_rules() {
-  body = acceptance([
-    replacement("c.js", 0, [failing(linux_debug), allowing("crashed", mac_debug)]),
-    replacement("new/c.js", 0, [
-      allowing("timed_out", "mode=release"),
-      failing("mode=debug os=linux"),
+  both = acceptance([
+    entry("c.js", 0, [rule("failing", linux_debug), rule("crashing", mac_debug)]),
+    entry("new/c.js", 0, [
+      rule("timing_out", "mode=release"),
+      rule("failing", "mode=debug os=linux"),
     ]),
   ])
 
-  expect maintainer().post("/expectations", body).int_at("version") == 4
+  expect both.send().int_at("version") == 4
   expect rename("c.js", "new/c.js", 4).body == `{"version":5}`
   expect rule_texts("new/c.js") == merged_rules
 }
@@ -1317,8 +1301,8 @@ test "a malformed rename gets 400, whether or not its test is known" with scenar
 test "a rename whose rules would conflict changes nothing" with scenarios {
   with_matrix(() => {
     run_all(1, "- - failed failed")
-    _ = accept("a.js", 0, [failing("os=mac")])
-    _ = accept("b.js", 0, [allowing("crashed", "mode=debug")])
+    _ = acceptance([entry("a.js", 0, [rule("failing", "os=mac")])]).send()
+    _ = acceptance([entry("b.js", 0, [rule("crashing", "mode=debug")])]).send()
     before = reports(["a.js", "b.js"])
 
     expect rename("a.js", "b.js", 2).text_at("error") == "stale"
@@ -1326,15 +1310,16 @@ test "a rename whose rules would conflict changes nothing" with scenarios {
     expect reply.status() == 409 and reply.text_at("error") == "conflicting_rules"
     expect reports(["a.js", "b.js"]) == before
 
-    expect accept("b.js", 2, [allowing("crashed", linux_debug)]).int_at("version") == 3
+    expect acceptance([entry("b.js", 2, [rule("crashing", linux_debug)])]).send().int_at("version")
+      == 3
     expect rename("a.js", "b.js", 1).int_at("version") == 4
   })
 }
 
 // Each is different, if `a` and `b` have 64 values.
-fn numbered_rule(number: Int) -> Rule {
+fn numbered_rule(number: Int) -> Text {
   (a, b) = (number % 64, number / 64)
-  failing(if b < 64 { "a={a} b={b}" } else { "a={a} b=0|{b - 63}" })
+  rule("failing", if b < 64 { "a={a} b={b}" } else { "a={a} b=0|{b - 63}" })
 }
 
 test "a rename that would leave over 5,000 rules changes nothing" with scenarios {
@@ -1345,9 +1330,9 @@ test "a rename that would leave over 5,000 rules changes nothing" with scenarios
       ["a", "b"].map(name => json.object().put("name", name).put("values", values).finish())
     expect define(0, [dimensions[0], dimensions[1]]).status() == 200
     rules = List.filled_by(5_000, numbered_rule)
-    expect accept("big.js", 0, copy rules[..4_999]).int_at("version") == 1
-    expect accept("x.js", 0, copy rules[4_998..]).int_at("version") == 2
-    expect accept("y.js", 0, [allowing("crashed", "")]).int_at("version") == 3
+    expect acceptance([entry("big.js", 0, rules[..4_999])]).send().int_at("version") == 1
+    expect acceptance([entry("x.js", 0, rules[4_998..])]).send().int_at("version") == 2
+    expect acceptance([entry("y.js", 0, [rule("crashing", "")])]).send().int_at("version") == 3
     expect rename("x.js", "big.js", 2).body == `{"version":4}`
 
     (big, small) = (report("big.js"), report("y.js"))
@@ -1358,10 +1343,10 @@ test "a rename that would leave over 5,000 rules changes nothing" with scenarios
     }
 
     expect reports(["big.js", "y.js"]) == [big.body, small.body]
-    expect maintainer().post("/expectations", acceptance([big.body])).body == `{"version":5}`
+    expect acceptance([big.body]).send().body == `{"version":5}`
 
     // Nothing conflicts here.
-    _ = accept("z.js", 0, [numbered_rule(5_000)])
+    _ = acceptance([entry("z.js", 0, [numbered_rule(5_000)])]).send()
     expect rename("z.js", "big.js", 6).text_at("error") == "too_many_rules"
   })
 }
@@ -1385,7 +1370,7 @@ test "a rename makes the new name's version stale, even if it brings no rules" w
   with_matrix(() => {
     _ = posting(0, linux_debug, ["a.js"], "timed_out").send()
     expect rename("a.js", "b.js", 0).int_at("version") == 1
-    expect accept("b.js", 0, []).text_at("error") == "stale"
+    expect acceptance([entry("b.js", 0, [])]).send().text_at("error") == "stale"
     expect maintainer().delete("/test?name=b.js").text_at("error") == "stale"
     expect maintainer().delete("/test?name=b.js&version=1").status() == 204
   })
@@ -1394,11 +1379,10 @@ test "a rename makes the new name's version stale, even if it brings no rules" w
 test "a rename goes by the rules that were accepted while it waited" with scenarios {
   changed = each("a.js", "b.js")
   with_matrix(() => {
-    both = ["a.js", "b.js"].map(name => replacement(name, 0, [failing("os=mac")]))
-    expect maintainer().post("/expectations", acceptance(both)).int_at("version") == 1
-    body = acceptance([replacement(changed, 1, [failing("os=linux")])])
+    both = ["a.js", "b.js"].map(name => entry(name, 0, [rule("failing", "os=mac")]))
+    expect acceptance(both).send().int_at("version") == 1
     replies = send_overlapping([
-      maintainer().new_request("POST", "/expectations", body),
+      acceptance([entry(changed, 1, [rule("failing", "os=linux")])]),
       with_key(rename_call("a.js", "b.js", if changed == "a.js" { 2 } else { 1 })),
     ])
 
@@ -1412,8 +1396,8 @@ fn with_both_names(scene: fn()) {
   with_matrix(() => {
     run_all(1, "failed failed passed -")
     run_all(1, "- passed crashed crashed", "b.js")
-    _ = accept("a.js", 0, [failing("os=linux")])
-    _ = accept("b.js", 0, [allowing("crashed", "os=mac")])
+    _ = acceptance([entry("a.js", 0, [rule("failing", "os=linux")])]).send()
+    _ = acceptance([entry("b.js", 0, [rule("crashing", "os=mac")])]).send()
     scene()
   })
 }
@@ -1490,7 +1474,7 @@ fn build_name(build: Int) -> Text {
 test "the server agrees with a plain list of results" (actions: Actions) with scenarios {
   set_time_limit(5m)
   with_matrix(() => {
-    _ = accept("a.js", 0, [])
+    _ = acceptance([entry("a.js", 0, [])]).send()
     var posted = List<Posted>(), builds = 4
     for action in actions {
       match action {
@@ -1701,9 +1685,7 @@ fn Write.call(self) -> Call {
     :post_both => posting(1, linux_debug, ["a.js", "b.js"], "passed")
     :retract_first => retraction_call(1, linux_debug)
     :forget_first => maintainer().new_request("DELETE", "/test?name=a.js", "")
-    :accept_first => maintainer().new_request("POST", "/expectations", acceptance([
-      replacement("a.js", 0, [failing("os=linux")]),
-    ]))
+    :accept_first => acceptance([entry("a.js", 0, [rule("failing", "os=linux")])])
     :rename_first => rename_call("a.js", "b.js", 0)
     :rename_onto_first => rename_call("c.js", "a.js", 0)
     :retire_linux => maintainer()

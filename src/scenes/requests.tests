@@ -2,7 +2,7 @@
 // a test can change it, repeat it or overlap it with another.
 import json
 import server/scenarios { Call, Reply, TestClient, as_user }
-import ../samples { configuration_of }
+import ../samples { configuration_of, selector_of }
 
 pub fn token(name: Str) -> Text { "{name}-0123456789abcdef" }
 
@@ -18,6 +18,8 @@ pub fn developer() -> TestClient { client("dev") }
 pub fn sent_by(caller: TestClient, call: Call) -> Call {
   caller.new_request(call.method, call.path, call.body)
 }
+
+pub fn with_body(call: Call, body: Str) -> Call { Call { ..call, body } }
 
 pub fn with_key(call: Call, key: Text = "0123456789abcdef") -> Call {
   Call { ..call, headers: call.headers + [("idempotency-key", key)] }
@@ -43,5 +45,24 @@ fn result_fields(on: Str, names: [Text], outcomes: Str) -> Text {
 
   "\"configuration\":{json.encode(configuration_of(on))},\"results\":[{results.join(",")}]"
 }
+
+// A rule's JSON. `when` is written as "os=linux|mac mode=debug". `outcomes` is JSON, and is left
+// out if it's empty.
+pub fn rule(behavior: Str, when: Str, outcomes: Str = "") -> Text {
+  listed = if outcomes.is_empty() { "" } else { "\"outcomes\":{outcomes}," }
+  "\{\"expect\":\"{behavior}\",{listed}\"when\":{json.encode(selector_of(when))}}"
+}
+
+// One test's part of an acceptance.
+pub fn entry(name: Str, version: Int, rules: [Text]) -> Text {
+  "\{\"test\":{json.quote(name)},\"version\":{version},\"rules\":[{rules.join(",")}]}"
+}
+
+pub fn acceptance(entries: [Text]) -> Call {
+  maintainer().new_request("POST", "/expectations", "\{\"tests\":[{entries.join(",")}]}")
+}
+
+// Accepts a page of a list, just as it came.
+pub fn sent_back(page: Reply) -> Call { with_body(acceptance([]), page.body) }
 
 pub fn report(name: Str) -> Reply { developer().get("/test?name={name.percent_encode()}") }
