@@ -10,8 +10,9 @@ import ./outcomes { Outcome }
 import ./rules { Rule }
 import ./samples { configuration_of, selector_of }
 import ./scenes/requests {
-  acceptance, entry, rule, sent_back, with_body, builder, client, developer, maintainer, posting,
-  question, report, sent_by, token, with_key,
+  acceptance, builder, client, definition, developer, dimension, entry, forgetting, maintainer,
+  posting, question, renaming, report, retraction, rule, sent_back, sent_by, token, with_body,
+  with_key,
 }
 import ./selector { Name }
 
@@ -32,27 +33,19 @@ fn with_files(files: [(Str, [u8])], scene: fn()) {
 const os = `{"name":"os","values":["linux","mac"]}`
 const mode = `{"name":"mode","values":["debug","release"]}`
 
-fn matrix_json(version: Int, dimensions: [Str]) -> Text {
-  "\{\"version\":{version},\"dimensions\":[{dimensions.join(",")}]}"
-}
-
-fn define(version: Int, dimensions: [Str]) -> Reply {
-  maintainer().put("/matrix", matrix_json(version, dimensions))
-}
-
 test "only a maintainer defines the matrix, and it survives a crash" with scenarios {
   with_server(() => {
-    body = matrix_json(0, [os, mode])
-    expect anonymous().put("/matrix", body).status() == 401
-    expect client("stranger").put("/matrix", body).status() == 401
-    expect developer().put("/matrix", body).status() == 403
-    expect builder().put("/matrix", body).status() == 403
-    expect maintainer().put("/matrix", body).int_at("version") == 1
+    call = definition(0, [os, mode])
+    expect sent_by(anonymous(), call).send().status() == 401
+    expect sent_by(client("stranger"), call).send().status() == 401
+    expect sent_by(developer(), call).send().status() == 403
+    expect sent_by(builder(), call).send().status() == 403
+    expect call.send().int_at("version") == 1
 
     kill()
     start([])
-    expect define(0, [os]).text_at("error") == "stale"
-    expect define(1, [os]).int_at("version") == 2
+    expect definition(0, [os]).send().text_at("error") == "stale"
+    expect definition(1, [os]).send().int_at("version") == 2
   })
 }
 
@@ -66,14 +59,15 @@ test "a malformed dimension is refused" with scenarios {
       `{"name":"jit","values":["on","on"]}`,
       `{"name":"jit","values":["on"],"default":"off"}`,
     ] {
-      expect define(0, [os, bad]).status() == 400
+      expect definition(0, [os, bad]).send().status() == 400
     }
   })
 }
 
 test "of two maintainers who edit the same matrix, one is refused" with scenarios {
   with_server(() => {
-    statuses = simulate(only: [], () => tasks.map_index(2, _ => define(0, [os]).status()))
+    statuses =
+      simulate(only: [], () => tasks.map_index(2, _ => definition(0, [os]).send().status()))
     expect statuses.sorted() == [200, 409]
   })
 }
@@ -81,8 +75,8 @@ test "of two maintainers who edit the same matrix, one is refused" with scenario
 test "a developer reads the matrix, and the configurations that exist" with scenarios {
   with_server(() => {
     excluded = `[{"os":["mac"],"mode":["debug"]}]`
-    body = "\{\"version\":0,\"dimensions\":[{os},{mode}],\"excluded\":{excluded}}"
-    expect maintainer().put("/matrix", body).status() == 200
+    call = definition(0, [os, mode], excluded: excluded)
+    expect call.send().status() == 200
 
     listed = developer().get("/configurations")
     expect listed.int_at("configurations.size") == 3
@@ -91,8 +85,10 @@ test "a developer reads the matrix, and the configurations that exist" with scen
     // What's read can be edited and sent back.
     shown = developer().get("/matrix")
     expect shown.json_at("excluded") == excluded
-    expect maintainer().put("/matrix", shown.body).int_at("version") == 2
-    expect maintainer().put("/matrix", body.replace(`["mac"]`, `["win"]`)).text_at("field")
+    expect with_body(call, shown.body).send().int_at("version") == 2
+    expect definition(0, [os, mode], excluded: `[{"os":["win"],"mode":["debug"]}]`)
+        .send()
+        .text_at("field")
       == "excluded[0].os"
   })
 }
@@ -108,10 +104,12 @@ test "a new server's matrix has every combination once its dimensions are filled
     expect blank == `{"version":0,"dimensions":[],"combinations":[{}],"excluded":[]}`
     expect configuration_count() == 0 and posting(1, "", ["a.js"], "failed").send().status() == 400
 
-    filled = maintainer().put("/matrix", blank.replace(`"dimensions":[]`, "\"dimensions\":[{os}]"))
+    filled =
+      with_body(definition(0, []), blank.replace(`"dimensions":[]`, "\"dimensions\":[{os}]")).send()
     expect filled.int_at("version") == 1 and configuration_count() == 2
 
-    expect maintainer().put("/matrix", filled.body.replace(`[{}]`, "[]")).int_at("version") == 2
+    expect with_body(definition(1, []), filled.body.replace(`[{}]`, "[]")).send().int_at("version")
+      == 2
     for _ in 0..2 {
       expect configuration_count() == 0
         and developer().get("/matrix").json_at("combinations") == "[]"
@@ -144,14 +142,14 @@ test "editing the matrix that's shown leaves out only what a maintainer chose to
     var combinations = Selection.everything, excluded = Selection.nothing
     for MatrixEdit { has_mode, listed, unlisted } in edits {
       shown = developer().get("/matrix")
-      body = [
-        "\"version\":{shown.int_at("version")}",
-        "\"dimensions\":[{if has_mode { "{os},{mode}" } else { os }}]",
-        "\"combinations\":{listed.map(each => Text(selectors(each))) else shown.json_at("combinations")}",
-        "\"excluded\":{unlisted.map(each => Text(selectors(each))) else shown.json_at("excluded")}",
-      ]
+      call = definition(
+        shown.int_at("version"),
+        if has_mode { [os, mode] } else { [os] },
+        listed.map(each => Text(selectors(each))) else shown.json_at("combinations"),
+        unlisted.map(each => Text(selectors(each))) else shown.json_at("excluded"),
+      )
 
-      expect maintainer().put("/matrix", "\{{body.join(",")}}").status() == 200
+      expect call.send().status() == 200
       combinations = listed else combinations
       excluded = unlisted else excluded
       systems = ["linux", "mac"].count(
@@ -170,7 +168,7 @@ const mac_release = "os=mac mode=release"
 
 fn with_matrix(scene: fn()) {
   with_server(() => {
-    expect define(0, [os, mode]).status() == 200
+    expect definition(0, [os, mode]).send().status() == 200
     scene()
   })
 }
@@ -201,8 +199,7 @@ test "a result is refused from a developer, or for a configuration that doesn't 
     expect posting(1, mac_debug, ["a.js"], "skipped").send().status() == 400
     expect posting(1, mac_debug, ["a.js"], "timeout").send().status() == 400
 
-    body = "\{\"version\":1,\"dimensions\":[{os},{mode}],\"combinations\":[\{\"os\":[\"linux\"]}]}"
-    expect maintainer().put("/matrix", body).status() == 200
+    expect definition(1, [os, mode], combinations: `[{"os":["linux"]}]`).send().status() == 200
     expect posting(1, mac_debug, ["a.js"], "failed").send().text_at("field") == "configuration"
     expect report("a.js").status() == 404
   })
@@ -264,9 +261,11 @@ test "earlier results stand for a new dimension's default, and its other values 
     with scenarios {
   with_matrix(() => {
     _ = posting(1, linux_debug, ["a.js"], "failed").send()
-    expect define(1, [os, mode, `{"name":"asan","values":["off","on"]}`]).text_at("error")
+    expect definition(1, [os, mode, `{"name":"asan","values":["off","on"]}`])
+        .send()
+        .text_at("error")
       == "has_results"
-    expect define(1, [os, mode, asan]).status() == 200
+    expect definition(1, [os, mode, asan]).send().status() == 200
 
     shown = report("a.js")
     expect shown.text_at("configurations.0.configuration.asan") == "off"
@@ -279,11 +278,11 @@ test "earlier results stand for a new dimension's default, and its other values 
 test "a first result that races with a new default is never taken for another build"
     with scenarios {
   with_server(() => {
-    _ = define(0, [os, mode, asan])
+    _ = definition(0, [os, mode, asan]).send()
     statuses = simulate(only: [], () => tasks.map_index(2, i => if i == 0 {
       posting(1, "{linux_debug} asan=off", ["a.js"], "failed").send().status()
     } else {
-      define(1, [os, mode, asan.replace(`"default":"off"`, `"default":"on"`)]).status()
+      definition(1, [os, mode, asan.replace(`"default":"off"`, `"default":"on"`)]).send().status()
     }))
 
     expect statuses == [200, 200] or statuses == [200, 409]
@@ -421,7 +420,7 @@ test "a proposed rule doesn't name a dimension that nothing calls for" with scen
   with_server(() => {
     cpu = `{"name":"cpu","values":["arm","x64"]}`
     gc = `{"name":"gc","values":["normal","stress"]}`
-    expect define(0, [cpu, gc, mode, os]).status() == 200
+    expect definition(0, [cpu, gc, mode, os]).send().status() == 200
     for (on, outcome) in [
       ("cpu=arm gc=normal {linux_release}", "failed"),
       ("cpu=x64 gc=stress {mac_debug}", "failed"),
@@ -454,7 +453,7 @@ test "a proposed rule doesn't name a dimension that nothing calls for" with scen
 
 test "a team with one build and no dimensions gets a proposal" with scenarios {
   with_server(() => {
-    expect define(0, []).status() == 200
+    expect definition(0, []).send().status() == 200
     expect posting(1, "", ["a.js"], "failed").send().status() == 200
     expect developer().get("/proposals").json_at("tests.0.added") == `["fails everywhere"]`
     accept_proposal("a.js")
@@ -483,7 +482,7 @@ test "a rule extends to a new dimension as a guess, until a result disagrees" wi
   with_matrix(() => {
     run_all(1, "failed passed failed passed")
     accept_proposal("a.js")
-    _ = define(1, [os, mode, asan])
+    _ = definition(1, [os, mode, asan]).send()
     expect report("a.js").int_at("rules.0.guesses") == 2
     expect report("a.js").json_at("proposal") == "null"
 
@@ -497,11 +496,11 @@ test "a retired configuration's results don't count, until it comes back" with s
   with_matrix(() => {
     run_all(1, "passed passed failed failed")
     accept_proposal("a.js")
-    _ = define(1, [`{"name":"os","values":["linux"]}`, mode])
+    _ = definition(1, [`{"name":"os","values":["linux"]}`, mode]).send()
     expect report("a.js").json_at("proposal.removed") == `["fails where os is mac"]`
     accept_proposal("a.js")
 
-    _ = define(2, [mode, os])
+    _ = definition(2, [mode, os]).send()
     expect report("a.js").json_at("proposal.added") == `["fails where os is mac"]`
   })
 }
@@ -527,15 +526,10 @@ test "a page of proposals is accepted by sending it back" with scenarios {
   })
 }
 
-// Defines 32 dimensions with these values, and one configuration.
-fn define_wide(version: Int, values: List<Text>) -> Reply {
-  dimensions =
-    List.filled_by(32, i => json.object().put("name", "d{i}").put("values", values).finish())
+// It has 32 dimensions with these values, and one configuration.
+fn wide_definition(version: Int, values: List<Text>) -> Call {
   only = json.encode(selector_of(wide_condition(values[..1])))
-  maintainer().put(
-    "/matrix",
-    "\{\"version\":{version},\"dimensions\":[{dimensions.join(",")}],\"combinations\":[{only}]}",
-  )
+  definition(version, List.filled_by(32, i => dimension("d{i}", values)), combinations: "[{only}]")
 }
 
 fn wide_condition(values: [Text]) -> Text {
@@ -546,12 +540,12 @@ test "pages of long proposals are accepted by sending them back" with scenarios 
   set_time_limit(5m)
   with_server(() => {
     values = List.filled_by(64, i => i.zero_pad(64))
-    expect define_wide(0, values).status() == 200
+    expect wide_definition(0, values).send().status() == 200
     entries = List.filled_by(40, i => entry("{i}.js", 0, [rule("failing", wide_condition(values))]))
     expect acceptance(entries).send().status() == 200
 
     // Retiring a value changes every rule, and each proposal takes half a megabyte.
-    expect define_wide(1, copy values[..63]).status() == 200
+    expect wide_definition(1, copy values[..63]).send().status() == 200
     var from = "", count = 0
     loop {
       page = developer().get("/proposals?from={from}")
@@ -579,20 +573,16 @@ test "unreliable tests are listed with where, and get a rule that allows both ou
   })
 }
 
-fn retraction(revision: Int, on: Str) -> Text {
-  json.object().put("revision", revision).put("configuration", configuration_of(on)).finish()
-}
-
 test "a maintainer takes back a revision that was posted by mistake" with scenarios {
   with_matrix(() => {
     run_all(9_999_999, "failed failed - -")
     run_all(5, "passed passed - -")
     _ = posting(9_999_999, linux_debug, ["b.js"], "failed").send()
 
-    body = retraction(9_999_999, linux_debug)
-    expect builder().post("/retractions", body).status() == 403
-    expect maintainer().post("/retractions", body).int_at("retracted") == 2
-    expect maintainer().post("/retractions", body).int_at("retracted") == 0
+    call = retraction(9_999_999, linux_debug)
+    expect sent_by(builder(), call).send().status() == 403
+    expect call.send().int_at("retracted") == 2
+    expect call.send().int_at("retracted") == 0
     expect report("a.js").text_at("configurations.0.observed") == "passing"
     expect report("a.js").text_at("configurations.1.observed") == "failing"
     expect report("b.js").json_at("configurations.0.is_guess") == "true"
@@ -612,10 +602,6 @@ fn send_overlapping(calls: [Call]) -> List<Reply> {
   replies
 }
 
-fn retraction_call(revision: Int, on: Str) -> Call {
-  maintainer().new_request("POST", "/retractions", retraction(revision, on))
-}
-
 fn first_runs(name: Str) -> Text { report(name).json_at("configurations.0.runs") }
 
 test "a retraction takes all of a posting that it overlaps, or none" with scenarios {
@@ -623,7 +609,7 @@ test "a retraction takes all of a posting that it overlaps, or none" with scenar
     _ = posting(1, linux_debug, ["a.js"], "failed").send()
     replies = send_overlapping([
       posting(1, linux_debug, ["a.js", "b.js"], "passed"),
-      retraction_call(1, linux_debug),
+      retraction(1, linux_debug),
     ])
 
     expect replies.all(reply => reply.status() == 200)
@@ -642,7 +628,7 @@ test "a retraction in batches takes all of a posting that it overlaps, or none" 
   with_matrix(() => {
     fail_large_suite()
     replies = send_overlapping([
-      retraction_call(1, linux_debug),
+      retraction(1, linux_debug),
       posting(1, linux_debug, ["a.js", "b.js"], "passed"),
     ])
 
@@ -654,14 +640,14 @@ test "a retraction in batches takes all of a posting that it overlaps, or none" 
 
 test "a retraction that overlaps a new default never takes another build's results" with scenarios {
   with_server(() => {
-    _ = define(0, [asan])
+    _ = definition(0, [asan]).send()
     _ = posting(1, "asan=off", ["a.js"], "failed").send()
-    new_default = matrix_json(1, [asan.replace(`"default":"off"`, `"default":"on"`)])
+    new_default = definition(1, [asan.replace(`"default":"off"`, `"default":"on"`)])
     replies = send_overlapping([
-      maintainer().new_request("DELETE", "/test?name=a.js", ""),
-      maintainer().new_request("PUT", "/matrix", new_default),
+      forgetting("a.js"),
+      new_default,
       posting(1, "asan=on", ["a.js"], "failed"),
-      retraction_call(1, "asan=off"),
+      retraction(1, "asan=off"),
     ])
 
     expect replies.map(reply => reply.status()) == [204, 200, 200, 200]
@@ -679,7 +665,7 @@ test "a retraction that's repeated under its key leaves the results that were po
       fail_large_suite()
     }
 
-    call = with_key(retraction_call(1, linux_debug))
+    call = with_key(retraction(1, linux_debug))
     expect call.send().int_at("retracted") == count
 
     _ = posting(1, linux_debug, ["a.js"], "passed").send()
@@ -687,8 +673,8 @@ test "a retraction that's repeated under its key leaves the results that were po
     expect first_runs("a.js")
       == `[{"revision":1,"passed":true,"failed":false,"crashed":false,"timed_out":false}]`
     expect repeat.int_at("retracted") == count
-    expect with_key(retraction_call(2, linux_debug)).send().text_at("error") == "key_reused"
-    expect with_key(retraction_call(1, linux_debug), " ").send().text_at("error") == "odd_key"
+    expect with_key(retraction(2, linux_debug)).send().text_at("error") == "key_reused"
+    expect with_key(retraction(1, linux_debug), " ").send().text_at("error") == "odd_key"
   })
 }
 
@@ -700,7 +686,7 @@ test "a retraction that's repeated while it runs gives both requests the whole c
       expect posting(1, linux_debug, names, "failed").send().status() == 200
     }
 
-    call = retraction_call(1, linux_debug)
+    call = retraction(1, linux_debug)
     for reply in simulate(only: [], () => tasks.map_index(2, _ => with_key(call).send())) {
       expect reply.body == `{"retracted":30000}`
     }
@@ -717,7 +703,7 @@ fn main_with_small_batches() -> u8 {
 
 fn with_small_batches(scene: fn()) {
   scenarios.run(main_with_small_batches, settings: tokens().map(each => each[..]), () => {
-    expect define(0, [os, mode]).status() == 200
+    expect definition(0, [os, mode]).send().status() == 200
     scene()
   })
 }
@@ -736,7 +722,7 @@ test "however its repeats overlap it, a retraction counts each test once and spa
     _ = posting(1, linux_debug, names, "failed").send()
     replies = simulate(only: [], () => tasks.map_index(3, i => {
       wait(1ms * delays[i])
-      reply = with_key(retraction_call(1, linux_debug)).send()
+      reply = with_key(retraction(1, linux_debug)).send()
       later = posting(1, linux_debug, names, ["passed", "crashed", "timed_out"][i]).send()
       expect later.int_at("recorded") == size
       reply
@@ -754,7 +740,7 @@ test "however its repeats overlap it, a retraction counts each test once and spa
 test "a repeat that waits too long for the first is told to try again" with scenarios {
   with_matrix(() => {
     _ = posting(1, linux_debug, ["a.js"], "failed").send()
-    call = with_key(retraction_call(1, linux_debug))
+    call = with_key(retraction(1, linux_debug))
     set_disk_fault(:slow(12s))
     replies = tasks.map_index(2, i => {
       wait(100ms * i)
@@ -771,10 +757,10 @@ test "whatever fails, a retraction and its repeat can be finished under their ke
   set_time_limit(5m)
   with_small_batches(() => {
     _ = posting(1, linux_debug, ["a.js", "b.js", "c.js"], "failed").send()
-    call = with_key(retraction_call(1, linux_debug))
+    call = with_key(retraction(1, linux_debug))
     _ = simulate(() => tasks.map_index(2, _ => call.send()))
     expect call.send().status() == 200
-    expect retraction_call(1, linux_debug).send().int_at("retracted") == 0
+    expect retraction(1, linux_debug).send().int_at("retracted") == 0
   })
 }
 
@@ -782,10 +768,10 @@ test "a retraction in batches that's cut short is finished by its repeat" with s
   set_time_limit(5m)
   with_matrix(() => {
     fail_large_suite()
-    call = with_key(retraction_call(1, linux_debug))
+    call = with_key(retraction(1, linux_debug))
     _ = simulate(only: [:crash], () => call.send())
     expect call.send().status() == 200
-    expect retraction_call(1, linux_debug).send().int_at("retracted") == 0
+    expect retraction(1, linux_debug).send().int_at("retracted") == 0
   })
 }
 
@@ -793,9 +779,9 @@ test "a forgotten test loses its results and rules, and no other test does" with
   with_matrix(() => {
     for name in ["a.js", "a.json"] { _ = posting(1, mac_debug, [name], "failed").send() }
     accept_proposal("a.js")
-    expect builder().delete("/test?name=a.js&version=1").status() == 403
-    expect maintainer().delete("/test?name=a.js&version=1").status() == 204
-    expect maintainer().delete("/test?name=a.js&version=1").status() == 404
+    expect sent_by(builder(), forgetting("a.js", 1)).send().status() == 403
+    expect forgetting("a.js", 1).send().status() == 204
+    expect forgetting("a.js", 1).send().status() == 404
     expect question(mac_debug, ["a.js"], "failed").send().json_at("results.0.is_guess") == "true"
     expect report("a.json").text_at("configurations.2.observed") == "failing"
 
@@ -803,7 +789,7 @@ test "a forgotten test loses its results and rules, and no other test does" with
     expect acceptance([entry("a.js", 0, [])]).send().int_at("version") == 2
 
     // A test that has never had rules needs no version.
-    expect maintainer().delete("/test?name=a.json").status() == 204
+    expect forgetting("a.json").send().status() == 204
   })
 }
 
@@ -812,12 +798,12 @@ test "forgetting a test doesn't remove rules that were accepted unseen" with sce
     _ = posting(1, mac_debug, ["a.js"], "failed").send()
     expect report("a.js").int_at("version") == 0
     expect acceptance([entry("a.js", 0, [rule("failing", "os=mac")])]).send().int_at("version") == 1
-    expect maintainer().delete("/test?name=a.js").status() == 409
+    expect forgetting("a.js").send().status() == 409
 
     expect acceptance([entry("a.js", 1, [rule("failing", "")])]).send().int_at("version") == 2
-    expect maintainer().delete("/test?name=a.js&version=1").text_at("error") == "stale"
+    expect forgetting("a.js", 1).send().text_at("error") == "stale"
     expect report("a.js").text_at("configurations.2.observed") == "failing"
-    expect maintainer().delete("/test?name=a.js&version=2").status() == 204
+    expect forgetting("a.js", 2).send().status() == 204
   })
 }
 
@@ -826,7 +812,7 @@ test "of a maintainer who forgets a test and one who replaces its rules, one is 
   with_matrix(() => {
     _ = acceptance([entry("a.js", 0, [rule("failing", "os=mac")])]).send()
     statuses = simulate(only: [], () => tasks.map_index(2, i => if i == 0 {
-      maintainer().delete("/test?name=a.js&version=1").status()
+      forgetting("a.js", 1).send().status()
     } else {
       acceptance([entry("a.js", 1, [rule("failing", "")])]).send().status()
     }))
@@ -957,8 +943,7 @@ test "no field of a rule is ignored but its text and guesses, and any other fiel
       } else {
         expect rule_texts("b.js") == List.filled(2, sent.describe())
         for name in ["a.js", "b.js"] {
-          expect maintainer().delete("/test?name={name}&version={reply.int_at("version")}").status()
-            == 204
+          expect forgetting(name, reply.int_at("version")).send().status() == 204
         }
       }
     }
@@ -1052,7 +1037,7 @@ test "an unreliable test has the outcomes of the revisions that disagreed, and o
     expect observed_on_mac() == `unreliable ["passed","timed_out"]`
     expect report("b.js").json_at("proposal") == "null"
 
-    expect retraction_call(100, mac_debug).send().int_at("retracted") == 1
+    expect retraction(100, mac_debug).send().int_at("retracted") == 1
     expect observed_on_mac() == `passing ["passed"]`
     expect report("b.js").int_at("proposal.rules.size") == 1
     expect report("b.js").text_at("proposal.rules.0.text")
@@ -1162,16 +1147,6 @@ test "data from before crashes and timeouts opens with its results, rules and ve
   })
 }
 
-fn renaming(from: Str, to: Str, version: Int) -> Text {
-  json.object().put("from", from).put("to", to).put("version", version).finish()
-}
-
-fn rename_call(from: Str, to: Str, version: Int) -> Call {
-  maintainer().new_request("POST", "/renames", renaming(from, to, version))
-}
-
-fn rename(from: Str, to: Str, version: Int) -> Reply { rename_call(from, to, version).send() }
-
 fn rule_texts(name: Str) -> List<Text> {
   shown = report(name)
   List.filled_by(shown.int_at("rules.size"), i => shown.text_at("rules.{i}.text"))
@@ -1186,7 +1161,7 @@ fn move_to_an_unknown_name() {
   expect rule_texts("a.js") == ["fails where mode is debug"]
   (moved, other) = (report("a.js").body, report("other.js").body)
 
-  reply = rename("a.js", "new/a.js", 1)
+  reply = renaming("a.js", "new/a.js", 1).send()
   expect reply.status() == 200 and reply.body == `{"version":2}`
   expect report("new/a.js").body
     == moved.replace(`"test":"a.js","version":1`, `"test":"new/a.js","version":2`)
@@ -1214,7 +1189,7 @@ fn start_the_old_name_afresh() {
 fn merge_results() {
   for outcome in ["passed", "timed_out"] { _ = posting(100, mac_debug, ["b.js"], outcome).send() }
   _ = posting(101, mac_debug, ["new/b.js"], "passed").send()
-  expect rename("b.js", "new/b.js", 0).body == `{"version":3}`
+  expect renaming("b.js", "new/b.js", 0).send().body == `{"version":3}`
 
   shown = report("new/b.js")
   expect shown.int_at("configurations.2.runs.size") == 2
@@ -1241,7 +1216,7 @@ fn merge_rules() {
   ])
 
   expect both.send().int_at("version") == 4
-  expect rename("c.js", "new/c.js", 4).body == `{"version":5}`
+  expect renaming("c.js", "new/c.js", 4).send().body == `{"version":5}`
   expect rule_texts("new/c.js") == merged_rules
 }
 
@@ -1249,18 +1224,27 @@ fn refuse_bad_renames() {
   names = ["a.js", "b.js", "new/a.js", "new/b.js", "new/c.js", "other.js", "x.js"]
   before = reports(names)
 
-  stale = rename("new/a.js", "x.js", 1)
+  stale = renaming("new/a.js", "x.js", 1).send()
   expect stale.status() == 409 and stale.text_at("error") == "stale"
-  expect maintainer().post("/renames", `{"from":"new/a.js","to":"x.js"}`).status() == 400
-  expect builder().post("/renames", renaming("new/a.js", "x.js", 2)).status() == 403
-  for to in ["new/a.js", "", "x".repeat(501)] { expect rename("new/a.js", to, 2).status() == 400 }
-  for version in [0, 7] { expect rename("b.js", "x.js", version).status() == 404 }
+  expect with_body(renaming("new/a.js", "x.js", 2), `{"from":"new/a.js","to":"x.js"}`)
+      .send()
+      .status()
+    == 400
+  expect sent_by(builder(), renaming("new/a.js", "x.js", 2)).send().status() == 403
+  for to in ["new/a.js", "", "x".repeat(501)] {
+    expect renaming("new/a.js", to, 2).send().status() == 400
+  }
+
+  for version in [0, 7] {
+    expect renaming("b.js", "x.js", version).send().status() == 404
+  }
+
   expect reports(names) == before
 }
 
 fn rename_back_and_restart() {
   before = reports(["new/a.js", "new/b.js"])
-  expect rename("new/c.js", "c.js", 5).body == `{"version":6}`
+  expect renaming("new/c.js", "c.js", 5).send().body == `{"version":6}`
 
   send_sigterm()
   start([])
@@ -1293,7 +1277,7 @@ test "a malformed rename gets 400, whether or not its test is known" with scenar
       `{"from":"","to":"b.js","version":0}`,
       `{"from":"a.js","to":"a.js","version":7}`,
     ] {
-      expect maintainer().post("/renames", bad).status() == 400
+      expect with_body(renaming("a.js", "b.js", 0), bad).send().status() == 400
     }
   })
 }
@@ -1305,14 +1289,14 @@ test "a rename whose rules would conflict changes nothing" with scenarios {
     _ = acceptance([entry("b.js", 0, [rule("crashing", "mode=debug")])]).send()
     before = reports(["a.js", "b.js"])
 
-    expect rename("a.js", "b.js", 2).text_at("error") == "stale"
-    reply = rename("a.js", "b.js", 1)
+    expect renaming("a.js", "b.js", 2).send().text_at("error") == "stale"
+    reply = renaming("a.js", "b.js", 1).send()
     expect reply.status() == 409 and reply.text_at("error") == "conflicting_rules"
     expect reports(["a.js", "b.js"]) == before
 
     expect acceptance([entry("b.js", 2, [rule("crashing", linux_debug)])]).send().int_at("version")
       == 3
-    expect rename("a.js", "b.js", 1).int_at("version") == 4
+    expect renaming("a.js", "b.js", 1).send().int_at("version") == 4
   })
 }
 
@@ -1326,19 +1310,17 @@ test "a rename that would leave over 5,000 rules changes nothing" with scenarios
   set_time_limit(5m)
   with_server(() => {
     values = List.filled_by(64, i => "{i}")
-    dimensions =
-      ["a", "b"].map(name => json.object().put("name", name).put("values", values).finish())
-    expect define(0, [dimensions[0], dimensions[1]]).status() == 200
+    expect definition(0, [dimension("a", values), dimension("b", values)]).send().status() == 200
     rules = List.filled_by(5_000, numbered_rule)
     expect acceptance([entry("big.js", 0, rules[..4_999])]).send().int_at("version") == 1
     expect acceptance([entry("x.js", 0, rules[4_998..])]).send().int_at("version") == 2
     expect acceptance([entry("y.js", 0, [rule("crashing", "")])]).send().int_at("version") == 3
-    expect rename("x.js", "big.js", 2).body == `{"version":4}`
+    expect renaming("x.js", "big.js", 2).send().body == `{"version":4}`
 
     (big, small) = (report("big.js"), report("y.js"))
     expect big.int_at("rules.size") == 5_000
     for (version, code) in [(0, "stale"), (3, "too_many_rules")] {
-      reply = rename("y.js", "big.js", version)
+      reply = renaming("y.js", "big.js", version).send()
       expect reply.status() == 409 and reply.text_at("error") == code
     }
 
@@ -1347,7 +1329,7 @@ test "a rename that would leave over 5,000 rules changes nothing" with scenarios
 
     // Nothing conflicts here.
     _ = acceptance([entry("z.js", 0, [numbered_rule(5_000)])]).send()
-    expect rename("z.js", "big.js", 6).text_at("error") == "too_many_rules"
+    expect renaming("z.js", "big.js", 6).send().text_at("error") == "too_many_rules"
   })
 }
 
@@ -1356,10 +1338,10 @@ test "a rename brings a retired configuration's results and rules along" with sc
     run_all(1, "passed passed failed failed")
     accept_proposal("a.js")
     before = report("a.js").json_at("configurations")
-    expect define(1, [`{"name":"os","values":["linux"]}`, mode]).status() == 200
-    expect rename("a.js", "b.js", 1).status() == 200
+    expect definition(1, [`{"name":"os","values":["linux"]}`, mode]).send().status() == 200
+    expect renaming("a.js", "b.js", 1).send().status() == 200
 
-    expect define(2, [os, mode]).status() == 200
+    expect definition(2, [os, mode]).send().status() == 200
     expect rule_texts("b.js") == ["fails where os is mac"]
     expect report("b.js").json_at("configurations") == before
     expect question(mac_debug, ["a.js"], "failed").send().json_at("results.0.is_guess") == "true"
@@ -1369,10 +1351,10 @@ test "a rename brings a retired configuration's results and rules along" with sc
 test "a rename makes the new name's version stale, even if it brings no rules" with scenarios {
   with_matrix(() => {
     _ = posting(0, linux_debug, ["a.js"], "timed_out").send()
-    expect rename("a.js", "b.js", 0).int_at("version") == 1
+    expect renaming("a.js", "b.js", 0).send().int_at("version") == 1
     expect acceptance([entry("b.js", 0, [])]).send().text_at("error") == "stale"
-    expect maintainer().delete("/test?name=b.js").text_at("error") == "stale"
-    expect maintainer().delete("/test?name=b.js&version=1").status() == 204
+    expect forgetting("b.js").send().text_at("error") == "stale"
+    expect forgetting("b.js", 1).send().status() == 204
   })
 }
 
@@ -1383,7 +1365,7 @@ test "a rename goes by the rules that were accepted while it waited" with scenar
     expect acceptance(both).send().int_at("version") == 1
     replies = send_overlapping([
       acceptance([entry(changed, 1, [rule("failing", "os=linux")])]),
-      with_key(rename_call("a.js", "b.js", if changed == "a.js" { 2 } else { 1 })),
+      with_key(renaming("a.js", "b.js", if changed == "a.js" { 2 } else { 1 })),
     ])
 
     expect replies.map(reply => reply.int_at("version")) == [2, 3]
@@ -1407,13 +1389,13 @@ test "whatever fails, a rename happens whole or not at all" with scenarios {
   names = ["a.js", "b.js"]
   var whole = List<Text>()
   with_both_names(() => {
-    expect rename("a.js", "b.js", 1).status() == 200
+    expect renaming("a.js", "b.js", 1).send().status() == 200
     whole = reports(names)
   })
 
   with_both_names(() => {
     before = reports(names)
-    call = with_key(rename_call("a.js", "b.js", 1))
+    call = with_key(renaming("a.js", "b.js", 1))
     reply = simulate(() => call.send())
     after = reports(names)
     expect after == whole or (after == before and reply.end is not :status(200))
@@ -1484,11 +1466,11 @@ test "the server agrees with a plain list of results" (actions: Actions) with sc
           if build < builds { posted.push(Posted { build, revision, outcome }) }
         }
         :take_back(build, revision) => {
-          _ = maintainer().post("/retractions", retraction(revision, build_name(build)))
+          _ = retraction(revision, build_name(build)).send()
           posted.retain(each => each.build != build or each.revision != revision)
         }
         :add_asan => if builds == 4 {
-          expect define(1, [asan, os, mode]).status() == 200
+          expect definition(1, [asan, os, mode]).send().status() == 200
           builds = 8
         }
         :approve => if report("a.js").json_at("proposal") != "null" {
@@ -1635,22 +1617,19 @@ test "the lists agree with a plain model, as revisions age and configurations co
         :retract_run(build, revision) => if build < machines {
           count =
             kept.count(own => own.any(each => each.build == build and each.revision == revision))
-          expect maintainer()
-              .post("/retractions", retraction(revision, build_name(build)))
-              .int_at("retracted")
-            == count
+          expect retraction(revision, build_name(build)).send().int_at("retracted") == count
           for edit own in kept {
             own.retain(each => each.build != build or each.revision != revision)
           }
         }
         :forget_test(member) => {
           name = suite[member]
-          _ = maintainer().delete("/test?name={name.percent_encode()}&version={version_of(name)}")
+          _ = forgetting(name, version_of(name)).send()
           kept[member].clear()
         }
         :rename_test(from, to) => {
           shown = report(suite[from])
-          expect rename(suite[from], suite[to], version_of(suite[from])).status()
+          expect renaming(suite[from], suite[to], version_of(suite[from])).send().status()
             == if from == to { 400 } else { shown.status() }
           if from != to {
             for moved in replace(edit kept[from], []) { _ = model_record(edit kept[to], moved) }
@@ -1659,7 +1638,7 @@ test "the lists agree with a plain model, as revisions age and configurations co
         :toggle_mac => {
           machines = 6 - machines
           systems = if machines == 4 { os } else { `{"name":"os","values":["linux"]}` }
-          version = define(version, [mode, systems]).int_at("version")
+          version = definition(version, [mode, systems]).send().int_at("version")
         }
       }
 
@@ -1683,14 +1662,13 @@ type Write =
 fn Write.call(self) -> Call {
   match self {
     :post_both => posting(1, linux_debug, ["a.js", "b.js"], "passed")
-    :retract_first => retraction_call(1, linux_debug)
-    :forget_first => maintainer().new_request("DELETE", "/test?name=a.js", "")
+    :retract_first => retraction(1, linux_debug)
+    :forget_first => forgetting("a.js")
     :accept_first => acceptance([entry("a.js", 0, [rule("failing", "os=linux")])])
-    :rename_first => rename_call("a.js", "b.js", 0)
-    :rename_onto_first => rename_call("c.js", "a.js", 0)
-    :retire_linux => maintainer()
-      .new_request("PUT", "/matrix", matrix_json(1, [`{"name":"os","values":["mac"]}`, mode]))
-    :grow_matrix => maintainer().new_request("PUT", "/matrix", matrix_json(1, [os, mode, asan]))
+    :rename_first => renaming("a.js", "b.js", 0)
+    :rename_onto_first => renaming("c.js", "a.js", 0)
+    :retire_linux => definition(1, [`{"name":"os","values":["mac"]}`, mode])
+    :grow_matrix => definition(1, [os, mode, asan])
   }
 }
 
@@ -1735,17 +1713,17 @@ test "a write that overlaps its repeat is done once, and both get its reply" wit
 // Gives the next two tests a working request for each route. There's one team, so every name gets
 // the same people.
 fn set_up_team(name: Str) -> Customer {
-  _ = define(developer().get("/matrix").int_at("version"), [os, mode, asan])
+  _ = definition(developer().get("/matrix").int_at("version"), [os, mode, asan]).send()
   for outcome in all_outcomes { _ = posting(1, mac_debug, ["{name}.js"], outcome).send() }
   _ = posting(1, linux_debug, ["{name}.js"], "failed").send()
   accept_proposal("{name}.js")
   _ = posting(2, linux_debug, ["{name}.js"], "passed").send()
   _ = question(mac_debug, ["{name}.js"], "failed").send()
   _ = posting(3, mac_release, ["{name}-old.js"], "failed").send()
-  _ = maintainer().post("/retractions", retraction(3, mac_release))
-  _ = maintainer().delete("/test?name={name}-old.js&version=0")
+  _ = retraction(3, mac_release).send()
+  _ = forgetting("{name}-old.js", 0).send()
   _ = posting(1, linux_debug, ["{name}-from.js"], "failed").send()
-  _ = rename("{name}-from.js", "{name}-to.js", 0)
+  _ = renaming("{name}-from.js", "{name}-to.js", 0).send()
 
   Customer {
     people: [maintainer(), builder(), developer()],

@@ -25,6 +25,23 @@ pub fn with_key(call: Call, key: Text = "0123456789abcdef") -> Call {
   Call { ..call, headers: call.headers + [("idempotency-key", key)] }
 }
 
+pub fn dimension(name: Str, values: List<Text>) -> Text {
+  json.object().put("name", name).put("values", values).finish()
+}
+
+// The dimensions and both lists of selectors are JSON. A list that's empty text is left out.
+pub fn definition(
+  version: Int,
+  dimensions: [Text],
+  combinations: Str = "",
+  excluded: Str = "",
+) -> Call {
+  var fields = "\"version\":{version},\"dimensions\":[{dimensions.join(",")}]"
+  if not combinations.is_empty() { fields.add(",\"combinations\":{combinations}") }
+  if not excluded.is_empty() { fields.add(",\"excluded\":{excluded}") }
+  maintainer().new_request("PUT", "/matrix", "\{{fields}}")
+}
+
 // `on` is written as "os=linux mode=debug". Each test has each of the `outcomes`, which are written
 // as "passed failed".
 pub fn posting(revision: Int, on: Str, names: [Text], outcomes: Str) -> Call {
@@ -46,6 +63,11 @@ fn result_fields(on: Str, names: [Text], outcomes: Str) -> Text {
   "\"configuration\":{json.encode(configuration_of(on))},\"results\":[{results.join(",")}]"
 }
 
+pub fn retraction(revision: Int, on: Str) -> Call {
+  body = json.object().put("revision", revision).put("configuration", configuration_of(on)).finish()
+  maintainer().new_request("POST", "/retractions", body)
+}
+
 // A rule's JSON. `when` is written as "os=linux|mac mode=debug". `outcomes` is JSON, and is left
 // out if it's empty.
 pub fn rule(behavior: Str, when: Str, outcomes: Str = "") -> Text {
@@ -64,5 +86,15 @@ pub fn acceptance(entries: [Text]) -> Call {
 
 // Accepts a page of a list, just as it came.
 pub fn sent_back(page: Reply) -> Call { with_body(acceptance([]), page.body) }
+
+pub fn renaming(from: Str, to: Str, version: Int) -> Call {
+  body = json.object().put("from", from).put("to", to).put("version", version).finish()
+  maintainer().new_request("POST", "/renames", body)
+}
+
+pub fn forgetting(name: Str, version: Int? = none) -> Call {
+  seen = version.map(number => "&version={number}") else ""
+  maintainer().new_request("DELETE", "/test?name={name.percent_encode()}{seen}", "")
+}
 
 pub fn report(name: Str) -> Reply { developer().get("/test?name={name.percent_encode()}") }
