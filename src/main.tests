@@ -1154,113 +1154,128 @@ fn rule_texts(name: Str) -> List<Text> {
 
 fn reports(names: [Str]) -> List<Text> { names.map(name => report(name).body) }
 
-// The next six functions run in order, on one server.
-fn move_to_an_unknown_name() {
-  for name in ["a.js", "other.js"] { run_all(100, "failed passed failed -", name) }
-  expect sent_back(developer().get("/proposals")).send().int_at("version") == 1
-  expect rule_texts("a.js") == ["fails where mode is debug"]
-  (moved, other) = (report("a.js").body, report("other.js").body)
-
-  reply = renaming("a.js", "new/a.js", 1).send()
-  expect reply.status() == 200 and reply.body == `{"version":2}`
-  expect report("new/a.js").body
-    == moved.replace(`"test":"a.js","version":1`, `"test":"new/a.js","version":2`)
-  expect report("a.js").status() == 404
-  expect report("other.js").body == other
-  expect names_in("/expectations") == "new/a.js other.js"
+// a.js and other.js have the same results, and the same rule at version 1.
+fn with_twin_tests(scene: fn()) {
+  with_matrix(() => {
+    for name in ["a.js", "other.js"] { run_all(100, "failed passed failed -", name) }
+    expect sent_back(developer().get("/proposals")).send().int_at("version") == 1
+    expect rule_texts("a.js") == ["fails where mode is debug"]
+    scene()
+  })
 }
 
-fn start_the_old_name_afresh() {
-  for (name, is_unknown) in [("new/a.js", "false"), ("a.js", "true")] {
-    checked = question(linux_debug, [name], "failed").send()
-    expect checked.json_at("results.0.is_surprise") == is_unknown
-    expect checked.json_at("results.0.is_guess") == is_unknown
-  }
-
-  moved = report("new/a.js").body
-  run_all(101, "- passed - -")
-  shown = report("a.js")
-  expect shown.int_at("version") == 0 and shown.json_at("rules") == "[]"
-  expect [0, 1, 2, 3].map(i => shown.int_at("configurations.{i}.runs.size")) == [0, 1, 0, 0]
-  expect shown.int_at("configurations.1.runs.0.revision") == 101
-  expect report("new/a.js").body == moved
-}
-
-fn merge_results() {
-  for outcome in ["passed", "timed_out"] { _ = posting(100, mac_debug, ["b.js"], outcome).send() }
-  _ = posting(101, mac_debug, ["new/b.js"], "passed").send()
-  expect renaming("b.js", "new/b.js", 0).send().body == `{"version":3}`
-
-  shown = report("new/b.js")
-  expect shown.int_at("configurations.2.runs.size") == 2
-  expect [0, 1].map(i => shown.int_at("configurations.2.runs.{i}.revision")) == [101, 100]
-  expect shown.text_at("configurations.2.observed") == "unreliable"
-  expect shown.json_at("configurations.2.observed_outcomes") == `["passed","timed_out"]`
-  expect shown.int_at("version") == 3 and shown.json_at("rules") == "[]"
-  expect names_in("/unreliable") == "new/b.js"
-}
-
-const merged_rules: List<Text> = [
-  "times out where mode is release",
-  "fails where mode is debug and os is linux",
-  "crashes where os is mac and mode is debug",
-]
-
-fn merge_rules() {
-  both = acceptance([
-    entry("c.js", 0, [rule("failing", linux_debug), rule("crashing", mac_debug)]),
-    entry("new/c.js", 0, [
-      rule("timing_out", "mode=release"),
-      rule("failing", "mode=debug os=linux"),
-    ]),
-  ])
-
-  expect both.send().int_at("version") == 4
-  expect renaming("c.js", "new/c.js", 4).send().body == `{"version":5}`
-  expect rule_texts("new/c.js") == merged_rules
-}
-
-fn refuse_bad_renames() {
-  names = ["a.js", "b.js", "new/a.js", "new/b.js", "new/c.js", "other.js", "x.js"]
+fn expect_restart_to_keep(names: [Str]) {
   before = reports(names)
-
-  stale = renaming("new/a.js", "x.js", 1).send()
-  expect stale.status() == 409 and stale.text_at("error") == "stale"
-  expect with_body(renaming("new/a.js", "x.js", 2), `{"from":"new/a.js","to":"x.js"}`)
-      .send()
-      .status()
-    == 400
-  expect sent_by(builder(), renaming("new/a.js", "x.js", 2)).send().status() == 403
-  for to in ["new/a.js", "", "x".repeat(501)] {
-    expect renaming("new/a.js", to, 2).send().status() == 400
-  }
-
-  for version in [0, 7] {
-    expect renaming("b.js", "x.js", version).send().status() == 404
-  }
-
+  send_sigterm()
+  start([])
   expect reports(names) == before
 }
 
-fn rename_back_and_restart() {
-  before = reports(["new/a.js", "new/b.js"])
-  expect renaming("new/c.js", "c.js", 5).send().body == `{"version":6}`
-
-  send_sigterm()
-  start([])
-  expect rule_texts("c.js") == merged_rules and report("c.js").int_at("version") == 6
-  expect report("new/c.js").status() == 404
-  expect reports(["new/a.js", "new/b.js"]) == before
+test "a renamed test takes its results and rules along" with scenarios {
+  with_twin_tests(() => {
+    (moved, other) = (report("a.js").body, report("other.js").body)
+    reply = renaming("a.js", "new/a.js", 1).send()
+    expect reply.status() == 200 and reply.body == `{"version":2}`
+    expect report("new/a.js").body
+      == moved.replace(`"test":"a.js","version":1`, `"test":"new/a.js","version":2`)
+    expect report("a.js").status() == 404
+    expect report("other.js").body == other
+    expect names_in("/expectations") == "new/a.js other.js"
+    expect_restart_to_keep(["a.js", "new/a.js"])
+  })
 }
 
-test "a renamed test takes its results and rules along" with scenarios {
-  with_matrix(() => {
-    move_to_an_unknown_name()
-    start_the_old_name_afresh()
-    merge_results()
-    merge_rules()
-    refuse_bad_renames()
-    rename_back_and_restart()
+test "a rename's old name starts afresh" with scenarios {
+  with_twin_tests(() => {
+    expect renaming("a.js", "new/a.js", 1).send().status() == 200
+    for (name, is_unknown) in [("new/a.js", "false"), ("a.js", "true")] {
+      checked = question(linux_debug, [name], "failed").send()
+      expect checked.json_at("results.0.is_surprise") == is_unknown
+      expect checked.json_at("results.0.is_guess") == is_unknown
+    }
+
+    moved = report("new/a.js").body
+    run_all(101, "- passed - -")
+    shown = report("a.js")
+    expect shown.int_at("version") == 0 and shown.json_at("rules") == "[]"
+    expect [0, 1, 2, 3].map(i => shown.int_at("configurations.{i}.runs.size")) == [0, 1, 0, 0]
+    expect shown.int_at("configurations.1.runs.0.revision") == 101
+    expect report("new/a.js").body == moved
+    expect_restart_to_keep(["a.js", "new/a.js"])
+  })
+}
+
+test "a rename to a known name joins the two names' results" with scenarios {
+  with_twin_tests(() => {
+    for outcome in ["passed", "timed_out"] { _ = posting(100, mac_debug, ["b.js"], outcome).send() }
+    _ = posting(101, mac_debug, ["new/b.js"], "passed").send()
+    expect renaming("b.js", "new/b.js", 0).send().body == `{"version":2}`
+
+    shown = report("new/b.js")
+    expect shown.int_at("configurations.2.runs.size") == 2
+    expect [0, 1].map(i => shown.int_at("configurations.2.runs.{i}.revision")) == [101, 100]
+    expect shown.text_at("configurations.2.observed") == "unreliable"
+    expect shown.json_at("configurations.2.observed_outcomes") == `["passed","timed_out"]`
+    expect shown.int_at("version") == 2 and shown.json_at("rules") == "[]"
+    expect names_in("/unreliable") == "new/b.js"
+    expect_restart_to_keep(["b.js", "new/b.js"])
+  })
+}
+
+test "a rename to a known name joins the two names' rules, and they can be moved back"
+    with scenarios {
+  joined: List<Text> = [
+    "times out where mode is release",
+    "fails where mode is debug and os is linux",
+    "crashes where os is mac and mode is debug",
+  ]
+
+  with_twin_tests(() => {
+    both = acceptance([
+      entry("c.js", 0, [rule("failing", linux_debug), rule("crashing", mac_debug)]),
+      entry("new/c.js", 0, [
+        rule("timing_out", "mode=release"),
+        rule("failing", "mode=debug os=linux"),
+      ]),
+    ])
+
+    expect both.send().int_at("version") == 2
+    expect renaming("c.js", "new/c.js", 2).send().body == `{"version":3}`
+    expect rule_texts("new/c.js") == joined
+
+    others = reports(["a.js", "other.js"])
+    expect renaming("new/c.js", "c.js", 3).send().body == `{"version":4}`
+    expect_restart_to_keep(["c.js", "new/c.js"])
+    expect rule_texts("c.js") == joined and report("c.js").int_at("version") == 4
+    expect report("new/c.js").status() == 404
+    expect reports(["a.js", "other.js"]) == others
+  })
+}
+
+test "a rename that's stale, malformed, a builder's or of an unknown name changes nothing"
+    with scenarios {
+  with_twin_tests(() => {
+    expect renaming("a.js", "new/a.js", 1).send().status() == 200
+    names = ["a.js", "new/a.js", "other.js", "x.js"]
+    before = reports(names)
+
+    stale = renaming("new/a.js", "x.js", 1).send()
+    expect stale.status() == 409 and stale.text_at("error") == "stale"
+    valid = renaming("new/a.js", "x.js", 2)
+    expect with_body(valid, `{"from":"new/a.js","to":"x.js"}`).send().status() == 400
+    expect sent_by(builder(), valid).send().status() == 403
+    for to in ["new/a.js", "", "x".repeat(501)] {
+      expect renaming("new/a.js", to, 2).send().status() == 400
+    }
+
+    for version in [0, 1, 7] {
+      expect renaming("a.js", "x.js", version).send().status() == 404
+    }
+
+    expect reports(names) == before
+
+    // None of them has used up a version.
+    expect valid.send().body == `{"version":3}`
   })
 }
 
