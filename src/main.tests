@@ -3,35 +3,20 @@ import json
 import tasks
 import server/access_test { Customer }
 import server/request_search
-import server/scenarios {
-  Call, Reply, TestClient, anonymous, as_user, kill, send_sigterm, set_disk_fault, start, wait,
-}
+import server/scenarios { anonymous, Call, kill, Reply, send_sigterm, set_disk_fault, start, wait }
 import ./outcomes { Outcome }
 import ./rules { Rule }
 import ./samples { configuration_of, selector_of }
+import ./selector { Name }
 import ./scenes/requests {
   acceptance, builder, client, definition, developer, dimension, entry, forgetting, maintainer,
-  posting, question, renaming, report, retraction, rule, sent_back, sent_by, token, with_body,
-  with_key,
+  posting, question, renaming, report, retraction, rule, sent_back, sent_by, with_body, with_key,
 }
-import ./selector { Name }
-
-fn with_server(scene: fn()) { with_files([], scene) }
-
-fn tokens() -> List<Text> {
-  [
-    "MAINTAINER_TOKENS=mia:{token("mia")}",
-    "BUILDER_TOKENS=bot:{token("bot")}",
-    "DEVELOPER_TOKENS=dev:{token("dev")}",
-  ]
+import ./scenes/steps {
+  accept_proposal, all_outcomes, asan, first_runs, linux_debug, linux_release, mac_debug,
+  mac_release, mode, names_in, observed, os, refusal, reports, rule_texts, run_all,
+  send_overlapping, surprises, tokens, with_files, with_matrix, with_server,
 }
-
-fn with_files(files: [(Str, [u8])], scene: fn()) {
-  scenarios.run(main, settings: tokens().map(each => each[..]), files: files, scene)
-}
-
-const os = `{"name":"os","values":["linux","mac"]}`
-const mode = `{"name":"mode","values":["debug","release"]}`
 
 test "only a maintainer defines the matrix, and it survives a crash" with scenarios {
   with_server(() => {
@@ -160,19 +145,6 @@ test "editing the matrix that's shown leaves out only what a maintainer chose to
   })
 }
 
-// The configurations are in the order of these constants.
-const linux_debug = "os=linux mode=debug"
-const linux_release = "os=linux mode=release"
-const mac_debug = "os=mac mode=debug"
-const mac_release = "os=mac mode=release"
-
-fn with_matrix(scene: fn()) {
-  with_server(() => {
-    expect definition(0, [os, mode]).send().status() == 200
-    scene()
-  })
-}
-
 test "a test's report has what it did, and calls the configurations that never ran guesses"
     with scenarios {
   with_matrix(() => {
@@ -254,8 +226,6 @@ test "whatever fails, an acknowledged result is kept, and posting it again chang
     }
   })
 }
-
-const asan = `{"name":"asan","values":["off","on"],"default":"off"}`
 
 test "earlier results stand for a new dimension's default, and its other values are guesses"
     with scenarios {
@@ -383,21 +353,6 @@ test "an answer is a guess until the test has run on that configuration, and ask
   })
 }
 
-// Posts a test's outcomes on the four configurations, where "-" leaves one out.
-fn run_all(revision: Int, outcomes: Str, name: Str = "a.js") {
-  for i, on in [linux_debug, linux_release, mac_debug, mac_release] {
-    outcome = outcomes.words().list()[i]
-    if outcome != "-" {
-      expect posting(revision, on, [name], outcome).send().status() == 200
-    }
-  }
-}
-
-fn accept_proposal(name: Str) {
-  expect acceptance([report(name).json_at("proposal")]).send().status() == 200
-  expect report(name).json_at("proposal") == "null"
-}
-
 test "failures become a proposed rule, which says where it's a guess" with scenarios {
   with_matrix(() => {
     run_all(1, "failed passed - passed")
@@ -496,7 +451,7 @@ test "a retired configuration's results don't count, until it comes back" with s
   with_matrix(() => {
     run_all(1, "passed passed failed failed")
     accept_proposal("a.js")
-    _ = definition(1, [`{"name":"os","values":["linux"]}`, mode]).send()
+    _ = definition(1, [dimension("os", ["linux"]), mode]).send()
     expect report("a.js").json_at("proposal.removed") == `["fails where os is mac"]`
     accept_proposal("a.js")
 
@@ -589,20 +544,6 @@ test "a maintainer takes back a revision that was posted by mistake" with scenar
     expect report("b.js").json_at("proposal") == "null"
   })
 }
-
-// Sends each write a moment after the one before, while the disk is too slow to have saved any.
-fn send_overlapping(calls: [Call]) -> List<Reply> {
-  set_disk_fault(:slow(2s), optional: true)
-  replies = tasks.map_index(calls.size, i => {
-    wait(100ms * i)
-    calls[i].send()
-  })
-
-  set_disk_fault(:ok)
-  replies
-}
-
-fn first_runs(name: Str) -> Text { report(name).json_at("configurations.0.runs") }
 
 test "a retraction takes all of a posting that it overlaps, or none" with scenarios {
   with_matrix(() => {
@@ -876,10 +817,6 @@ test "rules conflict unless they allow the same outcomes" with scenarios {
   })
 }
 
-fn refusal(reply: Reply) -> Text {
-  "{reply.status()} {reply.text_at("error")} {reply.text_at("field")}"
-}
-
 test "a rule with an unknown field is refused, with the rest of its request" with scenarios {
   with_matrix(() => {
     unless = `{"expect":"failing","when":{"os":["mac"]},"unless":{"mode":["debug"]}}`
@@ -961,20 +898,6 @@ test "a page of proposals or of accepted rules is taken whole" with scenarios {
   })
 }
 
-const all_outcomes: [Str; 4] = ["passed", "failed", "crashed", "timed_out"]
-
-// The outcomes that would be a surprise, with spaces between.
-fn surprises(on: Str, name: Str) -> Text {
-  all_outcomes
-    .filter(outcome => question(on, [name], outcome).send().int_at("surprises") == 1)
-    .join(" ")
-}
-
-fn names_in(path: Str) -> Text {
-  page = developer().get(path)
-  List.filled_by(page.int_at("tests.size"), i => page.text_at("tests.{i}.test")).join(" ")
-}
-
 test "a crash is a surprise where a failure is expected, until it has a rule of its own"
     with scenarios {
   with_matrix(() => {
@@ -1008,12 +931,6 @@ test "a crash is a surprise where a failure is expected, until it has a rule of 
   })
 }
 
-// What b.js is said to do on mac debug.
-fn observed_on_mac() -> Text {
-  shown = report("b.js")
-  "{shown.text_at("configurations.2.observed")} {shown.json_at("configurations.2.observed_outcomes")}"
-}
-
 test "an unreliable test has the outcomes of the revisions that disagreed, and of the newest"
     with scenarios {
   with_matrix(() => {
@@ -1030,15 +947,15 @@ test "an unreliable test has the outcomes of the revisions that disagreed, and o
     expect names_in("/unreliable?outcome=failed") == ""
 
     run_all(101, "- - crashed -", "b.js")
-    expect observed_on_mac() == `unreliable ["passed","crashed","timed_out"]`
+    expect observed("b.js", 2) == `unreliable ["passed","crashed","timed_out"]`
     expect report("b.js").json_at("proposal") != "null"
 
     run_all(102, "- - passed -", "b.js")
-    expect observed_on_mac() == `unreliable ["passed","timed_out"]`
+    expect observed("b.js", 2) == `unreliable ["passed","timed_out"]`
     expect report("b.js").json_at("proposal") == "null"
 
     expect retraction(100, mac_debug).send().int_at("retracted") == 1
-    expect observed_on_mac() == `passing ["passed"]`
+    expect observed("b.js", 2) == `passing ["passed"]`
     expect report("b.js").int_at("proposal.rules.size") == 1
     expect report("b.js").text_at("proposal.rules.0.text")
       == "is unreliable (passes or times out) where os is mac and mode is release"
@@ -1146,13 +1063,6 @@ test "data from before crashes and timeouts opens with its results, rules and ve
     expect acceptance([entry("e.js", 1, [])]).send().int_at("version") == 3
   })
 }
-
-fn rule_texts(name: Str) -> List<Text> {
-  shown = report(name)
-  List.filled_by(shown.int_at("rules.size"), i => shown.text_at("rules.{i}.text"))
-}
-
-fn reports(names: [Str]) -> List<Text> { names.map(name => report(name).body) }
 
 // a.js and other.js have the same results, and the same rule at version 1.
 fn with_twin_tests(scene: fn()) {
@@ -1353,7 +1263,7 @@ test "a rename brings a retired configuration's results and rules along" with sc
     run_all(1, "passed passed failed failed")
     accept_proposal("a.js")
     before = report("a.js").json_at("configurations")
-    expect definition(1, [`{"name":"os","values":["linux"]}`, mode]).send().status() == 200
+    expect definition(1, [dimension("os", ["linux"]), mode]).send().status() == 200
     expect renaming("a.js", "b.js", 1).send().status() == 200
 
     expect definition(2, [os, mode]).send().status() == 200
@@ -1652,7 +1562,7 @@ test "the lists agree with a plain model, as revisions age and configurations co
         }
         :toggle_mac => {
           machines = 6 - machines
-          systems = if machines == 4 { os } else { `{"name":"os","values":["linux"]}` }
+          systems = if machines == 4 { os } else { dimension("os", ["linux"]) }
           version = definition(version, [mode, systems]).send().int_at("version")
         }
       }
@@ -1682,7 +1592,7 @@ fn Write.call(self) -> Call {
     :accept_first => acceptance([entry("a.js", 0, [rule("failing", "os=linux")])])
     :rename_first => renaming("a.js", "b.js", 0)
     :rename_onto_first => renaming("c.js", "a.js", 0)
-    :retire_linux => definition(1, [`{"name":"os","values":["mac"]}`, mode])
+    :retire_linux => definition(1, [dimension("os", ["mac"]), mode])
     :grow_matrix => definition(1, [os, mode, asan])
   }
 }
