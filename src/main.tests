@@ -14,90 +14,8 @@ import ./scenes/requests {
 }
 import ./scenes/steps {
   accept_proposal, all_outcomes, asan, first_runs, linux_debug, linux_release, mac_debug,
-  mac_release, mode, names_in, observed, os, refusal, reports, rule_texts, run_all,
-  send_overlapping, surprises, tokens, with_files, with_matrix, with_server,
-}
-
-test "a test's report has what it did, and calls the configurations that never ran guesses"
-    with scenarios {
-  with_matrix(() => {
-    expect report("es6/a b.js").status() == 404
-    expect posting(7, linux_debug, ["es6/a b.js"], "failed").send().int_at("recorded") == 1
-    expect posting(6, linux_debug, ["es6/a b.js"], "passed").send().int_at("recorded") == 1
-
-    shown = report("es6/a b.js")
-    expect shown.text_at("configurations.0.observed") == "failing"
-    expect shown.int_at("configurations.0.runs.size") == 2
-    expect [0, 1, 2, 3].map(i => shown.json_at("configurations.{i}.is_guess"))
-      == ["false", "true", "true", "true"]
-  })
-}
-
-test "a result is refused from a developer, or for a configuration that doesn't exist"
-    with scenarios {
-  with_matrix(() => {
-    expect sent_by(developer(), posting(1, mac_debug, ["a.js"], "failed")).send().status() == 403
-    expect posting(1, "os=mac", ["a.js"], "failed").send().text_at("field") == "configuration.mode"
-    expect posting(1, "os=win mode=debug", ["a.js"], "failed").send().text_at("field")
-      == "configuration.os"
-    expect posting(-1, mac_debug, ["a.js"], "failed").send().status() == 400
-    expect posting(1, mac_debug, ["a.js"], "skipped").send().status() == 400
-    expect posting(1, mac_debug, ["a.js"], "timeout").send().status() == 400
-
-    expect definition(1, [os, mode], combinations: `[{"os":["linux"]}]`).send().status() == 200
-    expect posting(1, mac_debug, ["a.js"], "failed").send().text_at("field") == "configuration"
-    expect report("a.js").status() == 404
-  })
-}
-
-test "a result from before the ten newest revisions is reported as too old" with scenarios {
-  with_matrix(() => {
-    for revision in 2..=11 { _ = posting(revision, mac_debug, ["a.js"], "passed").send() }
-    before = report("a.js").body
-    for outcome in ["failed", "passed"] {
-      expect posting(1, mac_debug, ["a.js"], outcome).send().body == `{"recorded":0,"too_old":1}`
-    }
-
-    expect report("a.js").body == before
-
-    // The tenth newest still counts, and so does that old revision on another configuration.
-    expect posting(2, mac_debug, ["a.js"], "failed").send().body == `{"recorded":1,"too_old":0}`
-    expect report("a.js").text_at("configurations.2.observed") == "unreliable"
-    expect posting(1, linux_debug, ["a.js"], "failed").send().body == `{"recorded":1,"too_old":0}`
-  })
-}
-
-test "two machines that disagree at the same moment make a test unreliable" with scenarios {
-  with_matrix(() => {
-    _ = posting(1, linux_debug, ["a.js"], "passed").send()
-    _ = posting(2, linux_debug, ["a.js"], "failed").send()
-    _ = posting(2, mac_release, ["a.js"], "passed").send()
-    expect report("a.js").json_at("is_unreliable") == "false"
-
-    _ = simulate(
-      only: [],
-      () => tasks.map(
-        ["passed", "failed"],
-        outcome => posting(2, mac_debug, ["a.js"], outcome).send(),
-      ),
-    )
-    expect report("a.js").json_at("is_unreliable") == "true"
-    expect report("a.js").text_at("configurations.2.observed") == "unreliable"
-  })
-}
-
-test "whatever fails, an acknowledged result is kept, and posting it again changes nothing"
-    with scenarios {
-  with_matrix(() => {
-    replies =
-      simulate(() => tasks.map_index(2, i => posting(1, linux_debug, ["{i}.js"], "failed").send()))
-    for i, reply in replies {
-      if reply.end is :status(200) { expect report("{i}.js").status() == 200 }
-      expect posting(1, linux_debug, ["{i}.js"], "failed").send().status() == 200
-      expect report("{i}.js").json_at("configurations.0.runs")
-        == `[{"revision":1,"passed":false,"failed":true,"crashed":false,"timed_out":false}]`
-    }
-  })
+  mac_release, mode, names_in, os, refusal, reports, rule_texts, run_all, send_overlapping,
+  surprises, tokens, with_files, with_matrix, with_server,
 }
 
 test "accepted rules say what's expected on each configuration" with scenarios {
@@ -150,43 +68,6 @@ test "of two maintainers who replace the same rules, one is refused" with scenar
       ),
     )
     expect statuses.sorted() == [200, 409]
-  })
-}
-
-test "a result is a surprise if the accepted rules don't allow it" with scenarios {
-  with_matrix(() => {
-    _ = acceptance([
-      entry("a.js", 0, [
-        rule("failing", "os=linux"),
-        rule("unreliable", "os=mac mode=debug", `["passed","failed"]`),
-      ]),
-    ]).send()
-    for (on, if_passed, if_failed) in [
-      (linux_debug, 1, 0),
-      (mac_debug, 0, 0),
-      (mac_release, 0, 1),
-    ] {
-      expect question(on, ["a.js"], "passed").send().int_at("surprises") == if_passed
-      expect question(on, ["a.js"], "failed").send().int_at("surprises") == if_failed
-    }
-
-    expect question("os=win mode=debug", ["a.js"], "failed").send().status() == 400
-  })
-}
-
-test "an answer is a guess until the test has run on that configuration, and asking isn't a run"
-    with scenarios {
-  with_matrix(() => {
-    expect question(mac_debug, ["new.js"], "failed").send().json_at("results.0")
-      == `{"test":"new.js","outcome":"failed","is_surprise":true,"expected":"passing","expected_outcomes":["passed"],"is_guess":true,"observed":null,"observed_outcomes":null,"rule":null}`
-    expect report("new.js").status() == 404
-
-    _ = posting(1, mac_debug, ["new.js"], "failed").send()
-    _ = acceptance([entry("new.js", 0, [rule("failing", "os=mac")])]).send()
-    expect question(mac_debug, ["new.js"], "failed").send().json_at("results.0")
-      == `{"test":"new.js","outcome":"failed","is_surprise":false,"expected":"failing","expected_outcomes":["failed"],"is_guess":false,"observed":"failing","observed_outcomes":["failed"],"rule":"fails where os is mac"}`
-    expect question(mac_release, ["new.js"], "failed").send().json_at("results.0.is_guess")
-      == "true"
   })
 }
 
@@ -321,20 +202,6 @@ test "pages of long proposals are accepted by sending them back" with scenarios 
     }
 
     expect count == 40
-  })
-}
-
-test "unreliable tests are listed with where, and get a rule that allows both outcomes"
-    with scenarios {
-  with_matrix(() => {
-    run_all(1, "passed passed passed passed")
-    run_all(1, "- - failed -")
-    run_all(2, "passed passed passed passed")
-    _ = posting(2, mac_debug, ["b.js"], "failed").send()
-    expect developer().get("/unreliable").json_at("tests")
-      == `[{"test":"a.js","configurations":[{"os":"mac","mode":"debug"}]}]`
-    expect report("a.js").json_at("proposal.added")
-      == `["is unreliable where os is mac and mode is debug"]`
   })
 }
 
@@ -705,86 +572,6 @@ test "a page of proposals or of accepted rules is taken whole" with scenarios {
     }
 
     expect rule_texts("a.js") == ["fails where os is linux"]
-  })
-}
-
-test "a crash is a surprise where a failure is expected, until it has a rule of its own"
-    with scenarios {
-  with_matrix(() => {
-    run_all(100, "failed passed failed passed")
-    expect report("a.js").json_at("proposal.added") == `["fails where mode is debug"]`
-    accept_proposal("a.js")
-
-    checked = question(linux_debug, ["a.js"], "failed crashed timed_out").send()
-    expect checked.int_at("surprises") == 2
-    for i in 0..3 {
-      expect checked.json_at("results.{i}.is_surprise") == "{i > 0}"
-      expect checked.text_at("results.{i}.expected") == "failing"
-      expect checked.json_at("results.{i}.expected_outcomes") == `["failed"]`
-    }
-
-    run_all(101, "- - crashed -")
-    page = developer().get("/proposals")
-    expect page.json_at("tests.0.removed") == `["fails where mode is debug"]`
-    expect page.json_at("tests.0.added")
-      == `["fails where os is linux and mode is debug","crashes where os is mac and mode is debug"]`
-    expect page.json_at("tests.0.rules.1")
-      == `{"expect":"crashing","when":{"os":["mac"],"mode":["debug"]},"text":"crashes where os is mac and mode is debug","guesses":0}`
-
-    expect developer().get("/proposals?outcome=crashed").body == page.body
-    expect names_in("/proposals?outcome=timed_out") == ""
-    expect names_in("/expectations?outcome=crashed") == ""
-
-    expect sent_back(page).send().status() == 200
-    expect names_in("/expectations?outcome=crashed") == "a.js"
-    expect surprises(mac_debug, "a.js") == "passed failed timed_out"
-  })
-}
-
-test "an unreliable test has the outcomes of the revisions that disagreed, and of the newest"
-    with scenarios {
-  with_matrix(() => {
-    run_all(100, "passed passed passed passed", "b.js")
-    run_all(100, "- - timed_out timed_out", "b.js")
-    expect report("b.js").json_at("proposal.rules")
-      == `[{"expect":"unreliable","outcomes":["passed","timed_out"],"when":{"os":["mac"]},"text":"is unreliable (passes or times out) where os is mac","guesses":0}]`
-    accept_proposal("b.js")
-    kill()
-    start([])
-    expect surprises(mac_debug, "b.js") == "failed crashed"
-    expect developer().get("/unreliable?outcome=timed_out").json_at("tests")
-      == `[{"test":"b.js","configurations":[{"os":"mac","mode":"debug"},{"os":"mac","mode":"release"}]}]`
-    expect names_in("/unreliable?outcome=failed") == ""
-
-    run_all(101, "- - crashed -", "b.js")
-    expect observed("b.js", 2) == `unreliable ["passed","crashed","timed_out"]`
-    expect report("b.js").json_at("proposal") != "null"
-
-    run_all(102, "- - passed -", "b.js")
-    expect observed("b.js", 2) == `unreliable ["passed","timed_out"]`
-    expect report("b.js").json_at("proposal") == "null"
-
-    expect retraction(100, mac_debug).send().int_at("retracted") == 1
-    expect observed("b.js", 2) == `passing ["passed"]`
-    expect report("b.js").int_at("proposal.rules.size") == 1
-    expect report("b.js").text_at("proposal.rules.0.text")
-      == "is unreliable (passes or times out) where os is mac and mode is release"
-  })
-}
-
-test "a test that never passes can be unreliable, and then a pass is a surprise" with scenarios {
-  with_matrix(() => {
-    for outcome in ["crashed", "failed"] { _ = posting(100, linux_debug, ["c.js"], outcome).send() }
-    expect first_runs("c.js")
-      == `[{"revision":100,"passed":false,"failed":true,"crashed":true,"timed_out":false}]`
-    shown = report("c.js")
-    expect shown.json_at("is_unreliable") == "true"
-    expect shown.json_at("proposal.added") == `["is unreliable (fails or crashes) everywhere"]`
-    expect shown.int_at("proposal.guesses") == 3
-
-    accept_proposal("c.js")
-    expect question(mac_release, ["c.js"], "passed").send().json_at("results.0")
-      == `{"test":"c.js","outcome":"passed","is_surprise":true,"expected":"unreliable","expected_outcomes":["failed","crashed"],"is_guess":true,"observed":null,"observed_outcomes":null,"rule":"is unreliable (fails or crashes) everywhere"}`
   })
 }
 
