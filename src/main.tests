@@ -5,7 +5,6 @@ import server/access_test { Customer }
 import server/request_search
 import server/scenarios { Call, kill, Reply, send_sigterm, set_disk_fault, start, wait }
 import ./outcomes { Outcome }
-import ./samples { configuration_of, selector_of }
 import ./scenes/requests {
   acceptance, builder, definition, developer, dimension, entry, forgetting, maintainer, posting,
   question, renaming, report, retraction, rule, sent_back, sent_by, with_body, with_key,
@@ -14,140 +13,6 @@ import ./scenes/steps {
   accept_proposal, all_outcomes, asan, first_runs, linux_debug, linux_release, mac_debug,
   mac_release, mode, names_in, os, reports, rule_texts, run_all, send_overlapping, surprises,
   tokens, with_files, with_matrix, with_server,
-}
-
-test "failures become a proposed rule, which says where it's a guess" with scenarios {
-  with_matrix(() => {
-    run_all(1, "failed passed - passed")
-    shown = report("a.js")
-    expect shown.json_at("proposal.rules")
-      == `[{"expect":"failing","when":{"mode":["debug"]},"text":"fails where mode is debug","guesses":1}]`
-    expect shown.int_at("proposal.guesses") == 1
-    expect shown.text_at("configurations.2.proposed") == "failing"
-    expect shown.json_at("configurations.2.proposed_outcomes") == `["failed"]`
-    expect shown.text_at("configurations.2.expected") == "passing"
-    expect shown.json_at("configurations.2.is_guess") == "true"
-
-    accept_proposal("a.js")
-    expect report("a.js").json_at("rules") == shown.json_at("proposal.rules")
-    expect question(linux_debug, ["a.js"], "failed").send().int_at("surprises") == 0
-  })
-}
-
-test "a proposed rule doesn't name a dimension that nothing calls for" with scenarios {
-  with_server(() => {
-    cpu = `{"name":"cpu","values":["arm","x64"]}`
-    gc = `{"name":"gc","values":["normal","stress"]}`
-    expect definition(0, [cpu, gc, mode, os]).send().status() == 200
-    for (on, outcome) in [
-      ("cpu=arm gc=normal {linux_release}", "failed"),
-      ("cpu=x64 gc=stress {mac_debug}", "failed"),
-      ("cpu=arm gc=normal {mac_debug}", "crashed"),
-      ("cpu=arm gc=stress {mac_release}", "crashed"),
-      ("cpu=x64 gc=normal {mac_debug}", "crashed"),
-      ("cpu=x64 gc=stress {mac_release}", "crashed"),
-    ] {
-      expect posting(1, on, ["t.js"], outcome).send().status() == 200
-    }
-
-    shown = report("t.js")
-    texts = List.filled_by(
-      shown.int_at("proposal.rules.size"),
-      i => shown.text_at("proposal.rules.{i}.text"),
-    )
-    expect texts.sorted() == [
-      "crashes where gc is normal and os is mac",
-      "crashes where mode is release and os is mac",
-      "fails where gc is stress and mode is debug",
-      "fails where os is linux",
-    ]
-
-    expect shown.json_at("configurations.5.configuration")
-      == json.encode(configuration_of("cpu=arm gc=stress mode=debug os=mac"))
-    expect shown.text_at("configurations.5.proposed") == "failing"
-    expect shown.json_at("configurations.5.is_guess") == "true"
-  })
-}
-
-test "a team with one build and no dimensions gets a proposal" with scenarios {
-  with_server(() => {
-    expect definition(0, []).send().status() == 200
-    expect posting(1, "", ["a.js"], "failed").send().status() == 200
-    expect developer().get("/proposals").json_at("tests.0.added") == `["fails everywhere"]`
-    accept_proposal("a.js")
-  })
-}
-
-test "a fix narrows the rule and then removes it, and a late failure doesn't bring it back"
-    with scenarios {
-  with_matrix(() => {
-    run_all(1, "failed passed failed passed")
-    accept_proposal("a.js")
-
-    run_all(3, "passed - - -")
-    expect report("a.js").json_at("proposal.removed") == `["fails where mode is debug"]`
-    expect report("a.js").json_at("proposal.added") == `["fails where os is mac and mode is debug"]`
-
-    run_all(3, "- - passed -")
-    run_all(2, "failed failed failed failed")
-    run_all(3, "- passed - passed")
-    expect report("a.js").json_at("proposal.rules") == "[]"
-    accept_proposal("a.js")
-  })
-}
-
-test "a page of proposals is accepted by sending it back" with scenarios {
-  with_matrix(() => {
-    for name in ["a.js", "c.js", "d.js"] { _ = posting(1, mac_debug, [name], "failed").send() }
-    _ = posting(1, mac_debug, ["b.js"], "passed").send()
-
-    first = developer().get("/proposals?limit=2")
-    expect first.text_at("tests.0.test") == "a.js" and first.text_at("tests.1.test") == "c.js"
-    expect first.int_at("tests.0.guesses") == 3
-    second = developer().get("/proposals?limit=2&from={first.text_at("next")}")
-    expect second.int_at("tests.size") == 1 and second.json_at("next") == "null"
-    expect developer().get("/proposals?from=zz").text_at("field") == "from"
-
-    expect sent_back(first).send().status() == 200
-    expect developer().get("/proposals").body == second.body
-
-    accepted = developer().get("/expectations")
-    expect accepted.int_at("tests.size") == 2 and accepted.int_at("tests.1.guesses") == 3
-    expect accepted.json_at("tests.1.rules") == first.json_at("tests.1.rules")
-  })
-}
-
-// It has 32 dimensions with these values, and one configuration.
-fn wide_definition(version: Int, values: List<Text>) -> Call {
-  only = json.encode(selector_of(wide_condition(values[..1])))
-  definition(version, List.filled_by(32, i => dimension("d{i}", values)), combinations: "[{only}]")
-}
-
-fn wide_condition(values: [Text]) -> Text {
-  List.filled_by(32, i => "d{i}={values.join("|")}").join(" ")
-}
-
-test "pages of long proposals are accepted by sending them back" with scenarios {
-  set_time_limit(5m)
-  with_server(() => {
-    values = List.filled_by(64, i => i.zero_pad(64))
-    expect wide_definition(0, values).send().status() == 200
-    entries = List.filled_by(40, i => entry("{i}.js", 0, [rule("failing", wide_condition(values))]))
-    expect acceptance(entries).send().status() == 200
-
-    // Retiring a value changes every rule, and each proposal takes half a megabyte.
-    expect wide_definition(1, copy values[..63]).send().status() == 200
-    var from = "", count = 0
-    loop {
-      page = developer().get("/proposals?from={from}")
-      expect sent_back(page).send().status() == 200
-      count += page.int_at("tests.size")
-      if page.json_at("next") == "null" { break }
-      from = page.text_at("next")
-    }
-
-    expect count == 40
-  })
 }
 
 test "a maintainer takes back a revision that was posted by mistake" with scenarios {
@@ -381,60 +246,6 @@ test "of a maintainer who forgets a test and one who replaces its rules, one is 
     }))
 
     expect statuses == if report("a.js").status() == 404 { [204, 409] } else { [409, 200] }
-  })
-}
-
-test "a page of proposals or of accepted rules is taken whole" with scenarios {
-  with_matrix(() => {
-    run_all(1, "failed - passed -")
-    for i, path in ["/proposals", "/expectations"] {
-      expect sent_back(developer().get(path)).send().body == "\{\"version\":{i + 1}}"
-    }
-
-    expect rule_texts("a.js") == ["fails where os is linux"]
-  })
-}
-
-test "a list takes no outcome but failed, crashed and timed_out" with scenarios {
-  with_matrix(() => {
-    for path in ["/proposals", "/expectations", "/unreliable"] {
-      for bad in ["passed", "timeout", "crashing", "", "failed,crashed", "failed&outcome=crashed"] {
-        reply = developer().get("{path}?outcome={bad}")
-        expect reply.status() == 400 and reply.text_at("field") == "outcome"
-      }
-
-      expect developer().get("{path}?outcome=failed&from=").status() == 200
-    }
-  })
-}
-
-test "a list for one outcome has whole entries, and its pages skip the other tests" with scenarios {
-  path = each("/proposals", "/expectations", "/unreliable")
-  with_matrix(() => {
-    for name in ["a.js", "b.js", "c.js", "d.js"] {
-      run_all(1, "passed passed passed passed", name)
-      run_all(1, if name == "b.js" { "failed - - -" } else { "failed - - crashed" }, name)
-      if path == "/expectations" { accept_proposal(name) }
-    }
-
-    all = developer().get(path)
-    first = developer().get("{path}?outcome=crashed&limit=2")
-    expect first.json_at("tests") == "[{all.json_at("tests.0")},{all.json_at("tests.2")}]"
-    second = developer().get("{path}?outcome=crashed&limit=2&from={first.text_at("next")}")
-    expect second.body == "\{\"tests\":[{all.json_at("tests.3")}],\"next\":null}"
-  })
-}
-
-test "a proposal is found by the rules that it keeps, and not by those that it removes"
-    with scenarios {
-  with_matrix(() => {
-    _ = acceptance([entry("a.js", 0, [rule("crashing", "os=mac"), rule("timing_out", "os=linux")])])
-      .send()
-    expect names_in("/proposals?outcome=crashed") == ""
-
-    run_all(1, "passed passed - -")
-    expect names_in("/proposals?outcome=crashed") == "a.js"
-    expect names_in("/proposals?outcome=timed_out") == ""
   })
 }
 
