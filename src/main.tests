@@ -1,18 +1,36 @@
 // Tests of the server as a whole. Each subject has its own in src/scenes/.
 import server/access_test { Customer }
 import server/request_search
-import server/scenarios
+import server/scenarios { anonymous, main_host, run_command, start }
 import ./scenes/requests {
   builder, definition, developer, forgetting, maintainer, posting, question, renaming, retraction,
+  token,
 }
 import ./scenes/steps {
-  accept_proposal, all_outcomes, asan, linux_debug, mac_debug, mac_release, mode, os, with_server,
+  accept_proposal, all_outcomes, asan, linux_debug, mac_debug, mac_release, mode, os, tokens,
+  with_server,
 }
 
 // A retraction of more than one test takes several changes on this server.
 pub fn main_with_small_batches() -> u8 {
   serve(Batching { size: 1 }) catch _ { return 1 }
   0
+}
+
+// A scene's disk starts with data/, so the next test names another folder.
+fn has_data_folder() -> Bool { main_host().edit_disk(disk => disk.folders.has("new-data")) }
+
+test "the server doesn't start if two roles share a token" with scenarios {
+  (setting, owner) =
+    each(("BUILDER_TOKENS", "mia"), ("DEVELOPER_TOKENS", "mia"), ("DEVELOPER_TOKENS", "bot"))
+  scenarios.run(main, autostart: false, settings: tokens().map(each => each[..]), () => {
+    refused = run_command("DATA=new-data {setting}=eve:{token(owner)}")
+    expect refused.exit_code == 2 and refused.stderr.contains(setting)
+    expect not has_data_folder()
+
+    start(["DATA=new-data"])
+    expect has_data_folder() and anonymous().get("/healthz").status() == 200
+  })
 }
 
 // Gives the next two tests a working request for each route. There's one team, so every name gets

@@ -5,8 +5,12 @@ import server/scenarios { Call, kill, start }
 import ../rules { Rule }
 import ../samples { selector_of }
 import ../selector { Name }
-import ./requests { acceptance, builder, entry, forgetting, report, rule, sent_by, with_body }
-import ./steps { linux_debug, mac_debug, refusal, rule_texts, surprises, with_matrix }
+import ./requests {
+  acceptance, builder, developer, entry, forgetting, report, rule, sent_by, with_body,
+}
+import ./steps {
+  is_refused_for, linux_debug, mac_debug, refusal, rule_texts, surprises, with_matrix, with_os,
+}
 
 test "accepted rules say what's expected on each configuration" with scenarios {
   with_matrix(() => {
@@ -75,6 +79,33 @@ test "of two maintainers who replace the same rules, one is refused" with scenar
       ),
     )
     expect statuses.sorted() == [200, 409]
+  })
+}
+
+// Each test has that many copies of "fails everywhere".
+fn entries_with(rule_counts: [Int]) -> List<Text> {
+  List.filled_by(
+    rule_counts.size,
+    i => entry("{i}.js", 0, List.filled(rule_counts[i], rule("failing", ""))),
+  )
+}
+
+test "an acceptance has at most 1,000 tests, 5,000 rules for each, and 15,000 in all"
+    with scenarios {
+  set_time_limit(5m)
+  with_os(() => {
+    expect is_refused_for(acceptance(entries_with(List.filled(1_001, 0))).send(), "tests")
+    one_over = List.filled_by(1_000, i => if i == 0 { 16 } else { 15 })
+    expect is_refused_for(acceptance(entries_with(one_over)).send(), "tests")
+    expect is_refused_for(acceptance(entries_with([5_001])).send(), "tests[0].rules")
+    expect acceptance(entries_with(List.filled(1_000, 15))).send().body == `{"version":1}`
+
+    // They're listed 100 at a time, and a page can't have more than an acceptance can.
+    page = developer().get("/expectations")
+    expect page.int_at("tests.size") == 100 and page.json_at("next") != "null"
+    for limit in [0, 1_001] {
+      expect is_refused_for(developer().get("/expectations?limit={limit}"), "limit")
+    }
   })
 }
 

@@ -75,3 +75,24 @@ test "a crash is a surprise where a failure is expected, until it has a rule of 
     expect surprises(mac_debug, "a.js") == "passed failed timed_out"
   })
 }
+
+test "a check names the first rule that applies" with scenarios {
+  with_matrix(() => {
+    (on_debug, on_mac) = (rule("failing", "mode=debug"), rule("failing", "os=mac"))
+    for version, (rules, named) in [
+      ([on_debug, on_mac], "fails where mode is debug"),
+      ([on_mac, on_debug], "fails where os is mac"),
+    ] {
+      expect acceptance([entry("a.js", version, rules)]).send().status() == 200
+      checked = question(mac_debug, ["a.js"], "failed").send()
+      expect checked.json_at("results.0.is_surprise") == "false"
+      expect checked.json_at("results.0.is_guess") == "true"
+      expect checked.text_at("results.0.rule") == named
+
+      // Mac debug is among the guesses of both rules.
+      page = developer().get("/expectations")
+      expect [0, 1].map(i => page.int_at("tests.0.rules.{i}.guesses")) == [2, 2]
+      expect page.int_at("tests.0.guesses") == 4
+    }
+  })
+}

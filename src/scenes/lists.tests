@@ -105,8 +105,8 @@ test "a list for one outcome has whole entries, and its pages skip the other tes
 test "a proposal is found by the rules that it keeps, and not by those that it removes"
     with scenarios {
   with_matrix(() => {
-    _ = acceptance([entry("a.js", 0, [rule("crashing", "os=mac"), rule("timing_out", "os=linux")])])
-      .send()
+    rules = [rule("crashing", "os=mac"), rule("timing_out", "os=linux")]
+    _ = acceptance([entry("a.js", 0, rules)]).send()
     expect names_in("/proposals?outcome=crashed") == ""
 
     run_all(1, "passed passed - -")

@@ -1,10 +1,19 @@
 // Defining the matrix, and what becomes of results and rules as it changes.
+import json
 import tasks
-import server/scenarios { anonymous, kill, start }
+import server/scenarios { anonymous, Call, kill, start }
+import ../samples { selector_of }
 import ./requests {
-  builder, client, definition, developer, dimension, posting, report, sent_by, with_body,
+  builder, client, definition, developer, dimension, posting, question, report, sent_by, with_body,
 }
-import ./steps { accept_proposal, asan, linux_debug, mode, os, run_all, with_matrix, with_server }
+import ./steps {
+  accept_proposal, asan, is_refused_for, linux_debug, mode, os, run_all, with_matrix, with_os,
+  with_server,
+}
+
+fn configuration_count() -> Int {
+  developer().get("/configurations").int_at("configurations.size")
+}
 
 test "only a maintainer defines the matrix, and it survives a crash" with scenarios {
   with_server(() => {
@@ -37,6 +46,28 @@ test "a malformed dimension is refused" with scenarios {
   })
 }
 
+// The dimensions d0, d1 and so on each have off and on. There's an exclusion of on for each number
+// in `excluded`.
+fn switches(version: Int, count: Size, excluded: [Int]) -> Call {
+  dimensions = List.filled_by(count, i => dimension("d{i}", ["off", "on"]))
+  definition(version, dimensions, excluded: json.encode(excluded.map(i => selector_of("d{i}=on"))))
+}
+
+test "a matrix has at most 4,096 configurations, 65,536 before exclusions, and 256 exclusions"
+    with scenarios {
+  set_time_limit(5m)
+  with_server(() => {
+    for call in [switches(0, 17, [0, 1, 2, 3, 4]), switches(0, 16, [0, 1, 2])] {
+      reply = call.send()
+      expect reply.status() == 400 and reply.text_at("error") == "too_many"
+    }
+
+    expect switches(0, 16, [0, 1, 2, 3]).send().status() == 200 and configuration_count() == 4_096
+    expect is_refused_for(switches(1, 1, List.filled(257, 0)).send(), "excluded")
+    expect switches(1, 1, List.filled(256, 0)).send().int_at("version") == 2
+  })
+}
+
 test "of two maintainers who edit the same matrix, one is refused" with scenarios {
   with_server(() => {
     statuses =
@@ -59,15 +90,9 @@ test "a developer reads the matrix, and the configurations that exist" with scen
     shown = developer().get("/matrix")
     expect shown.json_at("excluded") == excluded
     expect with_body(call, shown.body).send().int_at("version") == 2
-    expect definition(0, [os, mode], excluded: `[{"os":["win"],"mode":["debug"]}]`)
-        .send()
-        .text_at("field")
-      == "excluded[0].os"
+    unknown = definition(0, [os, mode], excluded: excluded.replace("mac", "win"))
+    expect unknown.send().text_at("field") == "excluded[0].os"
   })
-}
-
-fn configuration_count() -> Int {
-  developer().get("/configurations").int_at("configurations.size")
 }
 
 test "a new server's matrix has every combination once its dimensions are filled in"
@@ -137,10 +162,8 @@ test "earlier results stand for a new dimension's default, and its other values 
     with scenarios {
   with_matrix(() => {
     _ = posting(1, linux_debug, ["a.js"], "failed").send()
-    expect definition(1, [os, mode, `{"name":"asan","values":["off","on"]}`])
-        .send()
-        .text_at("error")
-      == "has_results"
+    no_default = dimension("asan", ["off", "on"])
+    expect definition(1, [os, mode, no_default]).send().text_at("error") == "has_results"
     expect definition(1, [os, mode, asan]).send().status() == 200
 
     shown = report("a.js")
@@ -148,6 +171,21 @@ test "earlier results stand for a new dimension's default, and its other values 
     expect shown.text_at("configurations.0.observed") == "failing"
     expect shown.text_at("configurations.1.configuration.asan") == "on"
     expect shown.json_at("configurations.1.is_guess") == "true"
+  })
+}
+
+test "a default can be excluded, but not taken out of its dimension" with scenarios {
+  with_os(() => {
+    _ = posting(1, "os=linux", ["a.js"], "failed").send()
+    expect definition(1, [os, asan], excluded: `[{"asan":["off"]}]`).send().status() == 200
+    expect is_refused_for(posting(2, "os=linux", ["a.js"], "failed").send(), "configuration")
+
+    checked = question("os=linux asan=on", ["a.js"], "failed").send()
+    expect checked.json_at("results.0.is_surprise") == "true"
+    expect checked.json_at("results.0.is_guess") == "true"
+
+    only_on = `{"name":"asan","values":["on"],"default":"off"}`
+    expect is_refused_for(definition(2, [os, only_on]).send(), "dimensions[1]")
   })
 }
 

@@ -1,8 +1,8 @@
 // Posting results, and which of them are kept.
 import tasks
 import server/scenarios
-import ./requests { definition, developer, posting, report, sent_by }
-import ./steps { linux_debug, mac_debug, mode, os, with_matrix }
+import ./requests { definition, developer, posting, report, sent_by, with_body }
+import ./steps { is_refused_for, linux_debug, mac_debug, mode, os, with_matrix, with_os }
 
 test "a test's report has what it did, and calls the configurations that never ran guesses"
     with scenarios {
@@ -64,5 +64,33 @@ test "whatever fails, an acknowledged result is kept, and posting it again chang
       expect report("{i}.js").json_at("configurations.0.runs")
         == `[{"revision":1,"passed":false,"failed":true,"crashed":false,"timed_out":false}]`
     }
+  })
+}
+
+test "a posting may have no results, and its body may have 8,000,000 bytes" with scenarios {
+  with_os(() => {
+    empty = posting(1, "os=linux", [], "failed")
+    padded = with_body(empty, empty.body.pad_end(8_000_000))
+    for call in [empty, padded] { expect call.send().body == `{"recorded":0,"too_old":0}` }
+
+    reply = with_body(empty, "{padded.body} ").send()
+    expect reply.status() == 413 and reply.text_at("error") == "too_large"
+  })
+}
+
+test "a posting of over 10,000 results is refused whole" with scenarios {
+  with_os(() => {
+    names = List.filled_by(10_001, i => "{i}.js")
+    expect is_refused_for(posting(1, "os=linux", names, "failed").send(), "results")
+    expect report("0.js").status() == 404
+  })
+}
+
+test "a revision may be as high as JavaScript reads exactly" with scenarios {
+  with_os(() => {
+    expect posting(9_007_199_254_740_991, "os=linux", ["a.js"], "failed").send().int_at("recorded")
+      == 1
+    too_high = posting(9_007_199_254_740_992, "os=linux", ["a.js"], "failed")
+    expect is_refused_for(too_high.send(), "revision")
   })
 }

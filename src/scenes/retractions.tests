@@ -6,8 +6,8 @@ import ./requests {
   builder, definition, developer, forgetting, posting, report, retraction, sent_by, with_key,
 }
 import ./steps {
-  asan, first_runs, linux_debug, mode, os, run_all, send_overlapping, tokens, with_matrix,
-  with_server,
+  asan, first_runs, is_refused_for, linux_debug, mode, names_in, os, run_all, send_overlapping,
+  tokens, with_matrix, with_os, with_server,
 }
 
 // Fails 10,001 tests at revision 1, which is more than one change may take back.
@@ -38,6 +38,27 @@ test "a maintainer takes back a revision that was posted by mistake" with scenar
     expect report("a.js").text_at("configurations.1.observed") == "failing"
     expect report("b.js").json_at("configurations.0.is_guess") == "true"
     expect report("b.js").json_at("proposal") == "null"
+  })
+}
+
+test "a result can be retracted only while its configuration exists, and its test stays known"
+    with scenarios {
+  with_os(() => {
+    _ = posting(1, "os=mac", ["a.js"], "failed").send()
+    expect definition(1, [os], excluded: `[{"os":["mac"]}]`).send().status() == 200
+    expect names_in("/proposals") == ""
+    expect is_refused_for(retraction(1, "os=mac").send(), "configuration")
+
+    expect definition(2, [os]).send().status() == 200
+    expect developer().get("/proposals").json_at("tests.0.added") == `["fails everywhere"]`
+    expect retraction(1, "os=mac").send().body == `{"retracted":1}`
+
+    shown = report("a.js")
+    expect shown.int_at("version") == 0 and shown.json_at("proposal") == "null"
+    expect [0, 1].all(i => shown.json_at("configurations.{i}.is_guess") == "true")
+
+    // No result is left, so a dimension can go.
+    expect definition(3, [mode]).send().status() == 200
   })
 }
 

@@ -31,6 +31,13 @@ pub fn with_files(files: [(Str, [u8])], scene: fn()) {
 
 pub fn with_server(scene: fn()) { with_files([], scene) }
 
+pub fn with_os(scene: fn()) {
+  with_server(() => {
+    expect definition(0, [os]).send().status() == 200
+    scene()
+  })
+}
+
 pub fn with_matrix(scene: fn()) {
   with_server(() => {
     expect definition(0, [os, mode]).send().status() == 200
@@ -96,4 +103,8 @@ pub fn names_in(path: Str) -> Text {
 
 pub fn refusal(reply: Reply) -> Text {
   "{reply.status()} {reply.text_at("error")} {reply.text_at("field")}"
+}
+
+pub fn is_refused_for(reply: Reply, field: Str) -> Bool {
+  reply.status() == 400 and reply.text_at("field") == field
 }

@@ -4,7 +4,7 @@ import server/scenarios { kill, start }
 import ./requests { developer, posting, question, report, retraction }
 import ./steps {
   accept_proposal, first_runs, linux_debug, mac_debug, mac_release, names_in, observed, run_all,
-  surprises, with_matrix,
+  surprises, with_matrix, with_os,
 }
 
 test "two machines that disagree at the same moment make a test unreliable" with scenarios {
@@ -23,6 +23,15 @@ test "two machines that disagree at the same moment make a test unreliable" with
     )
     expect report("a.js").json_at("is_unreliable") == "true"
     expect report("a.js").text_at("configurations.2.observed") == "unreliable"
+  })
+}
+
+test "one posting that has two outcomes for a test makes it unreliable" with scenarios {
+  with_os(() => {
+    expect posting(1, "os=linux", ["a.js"], "passed failed").send().body
+      == `{"recorded":2,"too_old":0}`
+    expect developer().get("/unreliable").json_at("tests")
+      == `[{"test":"a.js","configurations":[{"os":"linux"}]}]`
   })
 }
 
