@@ -9,17 +9,21 @@ import server/http
 import server/saved_state
 import server/slots
 import ./access
+import ./check_routes
 import ./expectation_routes
 import ./list_routes
 import ./matrix_routes
 import ./rename_routes
-import ./result_routes { Batching }
+import ./result_routes
+import ./retraction_routes { Batching }
 import ./state { database }
 import ./test_routes
 
 fn add_routes(edit router: http.Router<Text>) {
   matrix_routes.add_routes(edit router)
   result_routes.add_routes(edit router)
+  retraction_routes.add_routes(edit router)
+  check_routes.add_routes(edit router)
   expectation_routes.add_routes(edit router)
   test_routes.add_routes(edit router)
   rename_routes.add_routes(edit router)
