@@ -15,15 +15,13 @@ import ./state { database, State }
 
 // How many tests a retraction takes in one change, which other writers wait for. Tests lower it, to
 // try many orders cheaply.
-pub data Batching { size: Size = 10_000 } where size > 0
+pub data Batching { size: BatchSize = 10_000 }
+pub type BatchSize = Size where it > 0
 
 pub fn add_routes(edit router: http.Router<Text>) { router.write("POST /retractions", retract) }
 
 data Retraction is Json { revision: Revision, configuration: Configuration }
 data Retracted is Json { retracted: Int }
-
-// The status of a write that found too much to retract at once. It's never sent.
-const needs_batches = 413
 
 // This leaves a repeat most of its 30 seconds, in case the first fails and it has to do the rest.
 const wait_for_first = 10s
@@ -33,10 +31,10 @@ const wait_for_first = 10s
 fn retract(caller: Maintainer, request: Request, retraction: Retraction) -> Response {
   // A header that can't be read is left for `database.write` to refuse, as on any other route.
   sent = request.header("idempotency-key") catch _ { none }
-  key = sent else return carry_out(caller, request, retraction)
-  slot = "retraction {caller.id} {key}"
+  idempotency_key = sent else return retract_until_done(caller, request, retraction)
+  slot = "retraction {caller.id} {idempotency_key}"
   response = slots.run_when_free(slot, () => 1, wait_for_first, () => {
-    carry_out(caller, request, retraction)
+    retract_until_done(caller, request, retraction)
   })
 
   response else fail error.conflict(
@@ -45,40 +43,71 @@ fn retract(caller: Maintainer, request: Request, retraction: Retraction) -> Resp
   )
 }
 
-// The last change looks through all the tests itself, so it takes the whole of any posting that
-// came before it. If they're too many for one change, batches of them go first. If that fails
-// partway, sending it again does the rest.
-fn carry_out(caller: Maintainer, request: Request, retraction: Retraction) -> Response {
-  (revision, limit) = (retraction.revision, settings.Given<Batching>.get().size)
+// A retraction ends with one change that looks through all the tests itself, so it takes the whole
+// of any posting that came before it. If they're too many for one change, batches of them go first.
+// If that fails partway, sending it again does the rest.
+fn retract_until_done(caller: Maintainer, request: Request, retraction: Retraction) -> Response {
+  batch_size = settings.Given<Batching>.get().size
   var retracted = 0
   loop {
-    // This is tried first, so that a repeated request stops here. A rollback leaves the request's
-    // idempotency key unused, and allows another try.
-    response = database.write(request, caller, (state, tx) => {
-      key = retraction.key_in(state)
-      rest = retract_all(edit state, key, revision, limit) else {
-        tx.rollback()
-        return http.empty(needs_batches)
-      }
-
-      http.json_of(200, Retracted { retracted: retracted + rest })
-    })
-
-    if response.status != needs_batches { return response }
-
-    names =
-      database.read(request, state => tests_that_ran(state, retraction.key_in(state), revision))
-    for batch in names.chunks(limit) {
-      retracted += database.change(caller, (state, _) => {
-        key = retraction.key_in(state)
-        retract_from(edit state, batch, key, revision)
-      })
+    // This is tried before any batch, so that a repeat of a finished request stops here.
+    if try_last_change(caller, request, retraction, batch_size, retracted) is some(response) {
+      return response
     }
+
+    retracted += retract_batches(caller, request, retraction, batch_size)
   }
 }
 
+// Takes what's left, and replies with that count added to `retracted`. Returns none, having saved
+// nothing, if more than a batch is left.
+fn try_last_change(
+  caller: Maintainer,
+  request: Request,
+  retraction: Retraction,
+  batch_size: BatchSize,
+  retracted: Int,
+) -> Response? {
+  database.write(request, caller, (state, tx) => {
+    key = retraction.configuration_key(state)
+    rest = retract_all(edit state, key, retraction.revision, batch_size) else {
+      // The store lets a request write again only after one that rolled back and was refused.
+      tx.rollback()
+      fail error.conflict(code: "over_one_batch")
+    }
+
+    http.json_of(200, Retracted { retracted: retracted + rest })
+  }) catch error.Error { code: "over_one_batch", .. } {
+    return none
+  }
+}
+
+// Takes the revision from the tests that have it now, with a change for each batch. Returns how
+// many lost it.
+fn retract_batches(
+  caller: Maintainer,
+  request: Request,
+  retraction: Retraction,
+  batch_size: BatchSize,
+) -> Int {
+  revision = retraction.revision
+  names = database.read(request, state => {
+    tests_that_ran(state, retraction.configuration_key(state), revision)
+  })
+
+  var retracted = 0
+  for batch in names.chunks(batch_size) {
+    retracted += database.change(caller, (state, _) => {
+      key = retraction.configuration_key(state)
+      retract_from(edit state, batch, key, revision)
+    })
+  }
+
+  retracted
+}
+
 // Each change asks again, since a key may mean another build once the matrix has changed.
-fn Retraction.key_in(self, state: State) -> ConfigurationKey {
+fn Retraction.configuration_key(self, state: State) -> ConfigurationKey {
   state.matrix().resolve(@configuration).0
 }
 
