@@ -29,7 +29,8 @@ pub type State {
   // A configuration that leaves the matrix keeps its rows, which count again if it comes back.
   pub readonly results: store.Table<(Text, ConfigurationKey), History> = store.Table(),
 
-  // Every test that has had results or rules.
+  // The known tests. A test's first result or rules add it, and it stays until it's forgotten or
+  // renamed, even if it has neither any more.
   pub readonly tests: store.Table<Text, Accepted> = store.Table(),
   pub readonly last_version: Int = 0,
 }
@@ -157,7 +158,7 @@ pub spec fn State.guesses(self, name: Str) -> List<Frozen<Configuration>> {
     .map(entry => entry.value)
 }
 
-// The other configurations that exist.
+// The configurations that exist, but on which the test has no kept result.
 pub fn State.never_run(self, name: Str) -> List<Frozen<Configuration>> {
   claim if @is_valid() { identical(result, @guesses(name)) }
 
@@ -312,115 +313,141 @@ pub fn stale_rules(field: Str) -> error.Error {
   error.with_field(stale, field)
 }
 
-// Returns true if a test that this change removes had just this history on that configuration. It
-// isn't a new one then, so its configuration may have left the matrix.
-fn is_moved(before: State, after: State, key: Str, recent: History?) -> Bool {
-  not after.tests.all_changes(
-    before.tests,
-    (name, _, now) => now is not none or before.results.get((name, key)) != recent,
-  )
-}
-
 pub State is saved_state.Stored {
   // This runs after every change. If a rule is broken, nothing is saved.
   fn rules(before: State, after: State, edit tx: Tx) {
-    // A new table won't compile until it's listed here.
-    State { matrices, results, tests, last_version } = after
-    is_maintainer = tx.role >= access.maintainer
-
-    tx.guard_rule(
-      "only a maintainer changes the matrix",
-      matrices.all_changes(before.matrices, (_, _, _) => is_maintainer),
-    )
-
-    tx.guard_rule(
-      "a developer can't change results",
-      tx.role >= access.builder or results.all_changes(before.results, (_, _, _) => false),
-    )
-
-    tx.guard_rule(
-      "only a maintainer removes or rewrites results",
-      is_maintainer or results.all_changes(before.results, (_, was, now) => match (was, now) {
-        (none, _) => true
-        (some(earlier), some(recent)) => recent.keeps(earlier)
-        (some(_), none) => false
-      }),
-    )
-
-    // A test's first result adds a row that has no rules.
-    tx.guard_rule(
-      "only a maintainer changes accepted rules",
-      tests.all_changes(
-        before.tests,
-        (_, was, now) => is_maintainer or (was is none and now == Accepted {}),
-      ),
-    )
-
-    // These three share one pass, since a posting changes up to 10,000 rows. The lists and
-    // retractions find tests in `tests`, and would miss any other.
-    current = after.matrix()
-    kept_histories = tx.keeps_rule(
-      "a history has a run, and a new one has a listed test and a configuration that exists",
-      results.all_changes(before.results, ((name, key), was, now) => {
-        now?.runs.is_empty() != true
-          and (was is not none
-            or (tests.has(name)
-              and (current.configurations.has(key) or is_moved(before, after, key, now))))
-      }),
-    )
-    proved require kept_histories
-
-    kept_listed = tx.keeps_rule(
-      "a test that has results stays listed",
-      tests.all_changes(
-        before.tests,
-        (name, _, now) => now is not none or results.count_under(name) == 0,
-      ),
-    )
-    proved require kept_listed
-
-    kept_meaning = tx.keeps_rule(
-      "stored results stay about the builds that ran them",
-      before.results.size() == 0
-        or matrices.all_changes(
-          before.matrices,
-          (_, _, _) => current.misreads(before.matrix()) is none,
-        ),
-    )
-    proved require kept_meaning
-
-    // A version that stayed the same, or came back, would let a stale change through.
-    kept_matrix_version = tx.keeps_rule(
-      "a changed matrix has a higher version",
-      matrices.all_changes(
-        before.matrices,
-        (_, _, _) => after.matrix_version() > before.matrix_version(),
-      ),
-    )
-    proved require kept_matrix_version
-
-    kept_versions = tx.keeps_rule(
-      "changed rules have a new version",
-      last_version >= before.last_version
-        and tests.all_changes(before.tests, (_, _, now) => match now {
-          none => true
-          some(accepted) =>
-            accepted == Accepted {} or before.last_version < accepted.version <= last_version
-        }),
-    )
-    proved require kept_versions
-
-    kept_few_rules = tx.keeps_rule(
-      "changed rules are no more than a maintainer can send back",
-      tests.all_changes(before.tests, (_, _, now) => match now {
-        none => true
-        some(accepted) => accepted.set.rules.size <= max_rules
-      }),
-    )
-    proved require kept_few_rules
+    guard_roles(before, after, edit tx)
+    keep_results_valid(before, after, edit tx)
+    keep_versions_fresh(before, after, edit tx)
+    keep_rules_few(before, after, edit tx)
 
     if not tx.skips_proof {
       proved require if before.is_valid() { after.is_valid() and after.follows(before) }
     }
   }
+}
+
+// Who may change each table. These are checked on every change, and aren't proved.
+fn guard_roles(before: State, after: State, edit tx: Tx) {
+  // A new table won't compile until it's listed here.
+  State { matrices, results, tests, last_version: _ } = after
+  is_maintainer = tx.role >= access.maintainer
+
+  tx.guard_rule(
+    "only a maintainer changes the matrix",
+    matrices.all_changes(before.matrices, (_, _, _) => is_maintainer),
+  )
+
+  tx.guard_rule(
+    "a developer can't change results",
+    tx.role >= access.builder or results.all_changes(before.results, (_, _, _) => false),
+  )
+
+  tx.guard_rule(
+    "only a maintainer removes or rewrites results",
+    is_maintainer or results.all_changes(before.results, (_, was, now) => match (was, now) {
+      (none, _) => true
+      (some(earlier), some(recent)) => recent.keeps(earlier)
+      (some(_), none) => false
+    }),
+  )
+
+  // A test's first result adds a row that has no rules.
+  tx.guard_rule(
+    "only a maintainer changes accepted rules",
+    tests.all_changes(
+      before.tests,
+      (_, was, now) => is_maintainer or (was is none and now == Accepted {}),
+    ),
+  )
+}
+
+// Each stored result can be found, and is about the build that ran it. The lists and retractions
+// find tests in `tests`, and would miss any other.
+inline fn keep_results_valid(before: State, after: State, edit tx: Tx) {
+  current = after.matrix()
+
+  // These conditions share one pass, since a posting changes up to 10,000 rows. A rename also moves
+  // the histories of configurations that have left the matrix.
+  kept_histories = tx.keeps_rule(
+    "a history has a run, and a new one has a listed test, and is moved or its configuration exists",
+    after.results.all_changes(before.results, ((name, key), was, now) => {
+      now?.runs.is_empty() != true
+        and (was is not none
+          or (after.tests.has(name)
+            and (current.configurations.has(key) or is_moved(before, after, key, now))))
+    }),
+  )
+  proved require kept_histories
+
+  kept_listed = tx.keeps_rule(
+    "a test that has results stays listed",
+    after.tests.all_changes(
+      before.tests,
+      (name, _, now) => now is not none or after.results.count_under(name) == 0,
+    ),
+  )
+  proved require kept_listed
+
+  kept_meaning = tx.keeps_rule(
+    "stored results stay about the builds that ran them",
+    before.results.size() == 0
+      or after.matrices.all_changes(
+        before.matrices,
+        (_, _, _) => current.misreads(before.matrix()) is none,
+      ),
+  )
+  proved require kept_meaning
+}
+
+// Returns true if a test that this change removes had just this history on that configuration.
+fn is_moved(before: State, after: State, key: Str, recent: History?) -> Bool {
+  any_changed_test(
+    before,
+    after,
+    (name, now) => now is none and before.results.get((name, key)) == recent,
+  )
+}
+
+// The store only has `all_changes`, so this makes an `any` of it.
+inline fn any_changed_test(
+  before: State,
+  after: State,
+  is_sought: fn(Text, Accepted?) -> Bool,
+) -> Bool {
+  not after.tests.all_changes(before.tests, (name, _, now) => not is_sought(name, now))
+}
+
+// A version that stayed the same, or came back, would let a stale change through.
+inline fn keep_versions_fresh(before: State, after: State, edit tx: Tx) {
+  kept_matrix_version = tx.keeps_rule(
+    "a changed matrix has a higher version",
+    after.matrices.all_changes(
+      before.matrices,
+      (_, _, _) => after.matrix_version() > before.matrix_version(),
+    ),
+  )
+  proved require kept_matrix_version
+
+  kept_versions = tx.keeps_rule(
+    "changed rules have a new version",
+    after.last_version >= before.last_version
+      and after.tests.all_changes(before.tests, (_, _, now) => match now {
+        none => true
+        some(accepted) =>
+          accepted == Accepted {} or before.last_version < accepted.version <= after.last_version
+      }),
+  )
+  proved require kept_versions
+}
+
+inline fn keep_rules_few(before: State, after: State, edit tx: Tx) {
+  kept_few_rules = tx.keeps_rule(
+    "changed rules are no more than a maintainer can send back",
+    after.tests.all_changes(before.tests, (_, _, now) => match now {
+      none => true
+      some(accepted) => accepted.set.rules.size <= max_rules
+    }),
+  )
+  proved require kept_few_rules
 }

@@ -44,7 +44,7 @@ test "only a maintainer changes accepted rules" {
 }
 
 const history_rule =
-  "a history has a run, and a new one has a listed test and a configuration that exists"
+  "a history has a run, and a new one has a listed test, and is moved or its configuration exists"
 
 test "a stored history has a run" {
   expect broken_rule(
