@@ -7,11 +7,9 @@ import server/verbs { Verbs }
 import ./access { Developer }
 import ./expectation_routes { max_acceptance_bytes }
 import ./outcomes { Outcome }
-import ./proposal { propose }
-import ./rules { equal_sets_say_the_same }
 import ./selector { Configuration }
 import ./state { database, State }
-import ./views { is_right_for, Proposal, RuleView, rule_views, shows }
+import ./views { is_right_for, Proposal, review, Review, RuleView, rule_views, shows }
 
 pub fn add_routes(edit router: http.Router<Text>) {
   router.read("GET /proposals", list_proposals)
@@ -105,17 +103,8 @@ fn proposal_for(state: State, name: Str, sought: Outcome?) -> (Proposal?, Int) {
     }
   }
 
-  accepted = state.accepted(name)
-  proposed = propose(state.matrix().value, state.observations(name), accepted.set)
-  proof equal_sets_say_the_same(proposed, accepted.set)
-  is_left_out = sought is some(outcome) and not proposed.has_rule_allowing(outcome)
-  change = if is_left_out or proposed == accepted.set {
-    none
-  } else {
-    some(Proposal(name, accepted, proposed, state.never_run(name)))
-  }
-
-  (change, accepted.set.rules.size + proposed.rules.size)
+  Review { accepted, proposed, proposal } = review(state, name, sought)
+  (proposal, accepted.set.rules.size + proposed.rules.size)
 }
 
 data Expectations { name: Text, version: Int, rules: List<RuleView>, guesses: Int }

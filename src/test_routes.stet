@@ -1,4 +1,6 @@
 // What's known about a test.
+part proofs/report
+
 import error
 import format
 import json { Json }
@@ -8,11 +10,9 @@ import ./access { Developer, Maintainer }
 import ./history { Run }
 import ./outcomes { Behavior, Outcomes }
 import ./outlook { Outlook }
-import ./proposal { propose }
-import ./rules { equal_sets_say_the_same }
 import ./selector { Configuration }
 import ./state { database, stale_rules, State, TestName }
-import ./views { is_right_for, Proposal, RuleView, rule_views, shows }
+import ./views { is_right_for, Proposal, review, Review, RuleView, rule_views, shows }
 
 pub fn add_routes(edit router: http.Router<Text>) {
   router.read("GET /test", show)
@@ -63,13 +63,9 @@ fn report(state: State, name: Str) -> Report {
       and is_right_for(result.proposal, state, name)
   }
 
-  accepted = error.found(state.tests.get(name))
-  (current, observations, never_run) =
-    (state.matrix(), state.observations(name), state.never_run(name))
-  proposed = propose(current.value, observations, accepted.set)
-  proof equal_sets_say_the_same(proposed, accepted.set)
-
-  cells = current.configurations.map((key, configuration) => {
+  if not state.tests.has(name) { fail error.not_found() }
+  Review { accepted, proposed, proposal } = review(state, name)
+  cells = state.matrix().configurations.map((key, configuration) => {
     recent = state.history(name, key)
     allowed = proposed.expected(configuration.value)
     Cell {
@@ -81,16 +77,15 @@ fn report(state: State, name: Str) -> Report {
     }
   })
 
+  // The cells already say where the test never ran, which saves another look at the store.
+  never_run = cells.filter(cell => cell.runs.is_empty()).map(cell => cell.configuration)
+  proof empty_cells_are_guesses(cells, state, name)
   Report {
     name,
     version: accepted.version,
-    is_unreliable: observations.any(seen => seen.outcomes.behavior() is :unreliable),
+    is_unreliable: cells.any(cell => cell.outlook.value.observed == :unreliable),
     rules: rule_views(accepted.set.rules, never_run),
-    proposal: if proposed == accepted.set {
-      none
-    } else {
-      Proposal(name, accepted, proposed, never_run)
-    },
+    proposal,
     configurations: cells,
   }
 }

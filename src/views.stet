@@ -1,7 +1,9 @@
 // Rules and proposals, as replies show them.
 import format
 import json { Json }
-import ./rules { Rule, RuleSet, WrittenRule }
+import ./outcomes { Outcome }
+import ./proposal { propose }
+import ./rules { equal_sets_say_the_same, Rule, RuleSet, WrittenRule }
 import ./selector { Configuration, matches, selects }
 import ./state { Accepted, State }
 
@@ -39,7 +41,7 @@ pub data Proposal {
 
 pub Proposal is Json { name as "test" }
 
-pub fn Proposal.new(
+fn Proposal.new(
   name: Str,
   accepted: Accepted,
   proposed: RuleSet,
@@ -70,4 +72,29 @@ pub spec fn is_right_for(proposal: Proposal?, state: State, name: Str) -> Bool {
     and any set: RuleSet {
       shows(made.rules, set.rules, state.guesses(name)) and state.is_reproduced_by(name, set)
     }
+}
+
+// A test's accepted rules, beside those that its results call for. There's a proposal only if they
+// differ.
+pub data Review { accepted: Accepted, proposed: RuleSet, proposal: Proposal? }
+
+// With `sought`, the proposal is also left out unless one of its rules allows that outcome.
+pub fn review(state: State, name: Str, sought: Outcome? = none) -> Review {
+  claim identical(result.accepted, state.accepted(name))
+  claim state.is_reproduced_by(name, result.proposed)
+  claim if state.is_valid() and (sought is none or result.proposal is not none) {
+    is_right_for(result.proposal, state, name)
+  }
+
+  accepted = state.accepted(name)
+  proposed = propose(state.matrix().value, state.observations(name), accepted.set)
+  proof equal_sets_say_the_same(proposed, accepted.set)
+  is_left_out = sought is some(outcome) and not proposed.has_rule_allowing(outcome)
+  proposal = if is_left_out or proposed == accepted.set {
+    none
+  } else {
+    some(Proposal(name, accepted, proposed, state.never_run(name)))
+  }
+
+  Review { accepted, proposed, proposal }
 }
