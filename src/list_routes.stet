@@ -31,20 +31,34 @@ Page<Item: Json> is Json { writes_null = true }
 // second's. One unit is matching a rule against a configuration.
 const work_per_page = 10_000_000
 
+// An estimate for reading one row from the store, which is a test or one of its histories. So even
+// tests that have no rules use up a page's work.
+const work_per_row = 20
+
+// An estimate for wording a rule and writing it out. It also ends a page once that has 10,000
+// rules, so with a last test's 5,000 it's still within the 15,000 that an acceptance may have.
+const work_per_rule = 1_000
+
 // A page of proposals has to fit in an acceptance, with room to spare for a client that reformats
 // it.
 const bytes_per_page = max_acceptance_bytes / 2
 
-fn work_for(state: State, name: Str, rule_count: Int) -> Int {
-  20 * (1 + state.results.count_under(name))
-    + rule_count * (1_000 + state.matrix().configurations.size)
+// What a list found for one test, with how many rules it went through and how many configurations
+// it lists.
+data Finding<Item> { entry: Item?, rules: Int = 0, configurations: Int = 0 }
+
+// A configuration takes as much room in the reply as a rule does, so it counts as one. Each rule is
+// also matched against every configuration.
+fn work_for<Item>(state: State, name: Str, finding: Finding<Item>) -> Int {
+  rows = 1 + state.results.count_under(name)
+  rules = finding.rules + finding.configurations
+  rows * work_per_row + rules * (work_per_rule + state.matrix().configurations.size)
 }
 
-// `examine` returns a test's item if it has one, and how many rules it handled.
 fn page_of<Item: Owned + Json>(
   state: State,
   wanted: Wanted,
-  examine: fn(Str) -> (Item?, Int),
+  examine: fn(Str) -> Finding<Item>,
   budget: Int = work_per_page,
 ) -> Page<Item> {
   claim if succeeds and result.tests.size > 1 {
@@ -60,8 +74,9 @@ fn page_of<Item: Owned + Json>(
 
     name = row.key()
     if tests.size == wanted.limit or work >= budget { return Page { tests, next: codec.hex(name) } }
-    (item, rule_count) = examine(name)
-    if take item is some(found) {
+    finding = examine(name)
+    work += work_for(state, name, finding)
+    if take finding.entry is some(found) {
       bytes += json.encode(found).size
       if bytes > bytes_per_page and not tests.is_empty() {
         return Page { tests, next: codec.hex(name) }
@@ -69,8 +84,6 @@ fn page_of<Item: Owned + Json>(
 
       tests.push(found)
     }
-
-    work += work_for(state, name, rule_count)
   }
 
   Page { tests, next: none }
@@ -83,17 +96,17 @@ fn list_proposals(_: Developer, request: Request, wanted: Wanted) -> Page<Propos
   )
 }
 
-fn proposal_for(state: State, name: Str, sought: Outcome?) -> (Proposal?, Int) {
-  claim if state.is_valid() and (sought is none or result.0 is not none) {
-    is_right_for(result.0, state, name)
+fn proposal_for(state: State, name: Str, sought: Outcome?) -> Finding<Proposal> {
+  claim if state.is_valid() and (sought is none or result.entry is not none) {
+    is_right_for(result.entry, state, name)
   }
 
-  claim if sought is some(outcome) and result.0 is some(shown) {
+  claim if sought is some(outcome) and result.entry is some(shown) {
     any view in shown.rules { view.rule.value.allowed().has(outcome) }
   }
 
   // Asking for crashes never hides a test with a crash that its accepted rules don't allow.
-  claim if sought is some(outcome) and result.0 is none {
+  claim if sought is some(outcome) and result.entry is none {
     every key, configuration in state.current_matrix().configurations {
       if outcome is not :passed
           and state.history(name, key).outcomes() is some(had)
@@ -104,7 +117,7 @@ fn proposal_for(state: State, name: Str, sought: Outcome?) -> (Proposal?, Int) {
   }
 
   Review { accepted, proposed, proposal } = review(state, name, sought)
-  (proposal, accepted.set.rules.size + proposed.rules.size)
+  Finding { entry: proposal, rules: accepted.set.rules.size + proposed.rules.size }
 }
 
 data Expectations { name: Text, version: Int, rules: List<RuleView>, guesses: Int }
@@ -117,12 +130,12 @@ fn list_expectations(_: Developer, request: Request, wanted: Wanted) -> Page<Exp
   )
 }
 
-fn expectations_for(state: State, name: Str, sought: Outcome?) -> (Expectations?, Int) {
-  claim (result.0 is not none) == any rule in state.accepted(name).set.rules {
+fn expectations_for(state: State, name: Str, sought: Outcome?) -> Finding<Expectations> {
+  claim (result.entry is not none) == any rule in state.accepted(name).set.rules {
     if sought is some(outcome) { rule.outcomes.has(outcome) }
   }
 
-  claim if state.is_valid() and result.0 is some(shown) {
+  claim if state.is_valid() and result.entry is some(shown) {
     shown.name == name
       and shown.version == state.accepted(name).version
       and shows(shown.rules, state.accepted(name).set.rules, state.guesses(name))
@@ -130,14 +143,17 @@ fn expectations_for(state: State, name: Str, sought: Outcome?) -> (Expectations?
   }
 
   accepted = state.accepted(name)
-  if accepted.set.rules.is_empty() { return (none, 0) }
+  if accepted.set.rules.is_empty() { return Finding { entry: none } }
   if sought is some(outcome) and not accepted.set.has_rule_allowing(outcome) {
-    return (none, accepted.set.rules.size)
+    return Finding { entry: none, rules: accepted.set.rules.size }
   }
 
   never_run = state.never_run(name)
   rules = rule_views(accepted.set.rules, never_run)
-  (Expectations { name, version: accepted.version, rules, guesses: never_run.size }, rules.size)
+  Finding {
+    entry: Expectations { name, version: accepted.version, rules, guesses: never_run.size },
+    rules: accepted.set.rules.size,
+  }
 }
 
 data Unreliable { name: Text, configurations: List<Frozen<Configuration>> }
@@ -150,20 +166,20 @@ fn list_unreliable(_: Developer, request: Request, wanted: Wanted) -> Page<Unrel
   )
 }
 
-fn unreliable_for(state: State, name: Str, sought: Outcome?) -> (Unreliable?, Int) {
-  claim (result.0 is not none) == any key, _ in state.current_matrix().configurations {
+fn unreliable_for(state: State, name: Str, sought: Outcome?) -> Finding<Unreliable> {
+  claim (result.entry is not none) == any key, _ in state.current_matrix().configurations {
     state.history(name, key).outcomes() is some(had)
       and had.behavior() is :unreliable
       and if sought is some(outcome) { had.has(outcome) }
   }
 
   claim every key, configuration in state.current_matrix().configurations {
-    if state.history(name, key).behavior() == :unreliable and result.0 is some(shown) {
+    if state.history(name, key).behavior() == :unreliable and result.entry is some(shown) {
       any each in shown.configurations { identical(each, configuration) }
     }
   }
 
-  claim if result.0 is some(shown) {
+  claim if result.entry is some(shown) {
     shown.name == name
       and not shown.configurations.is_empty()
       and every each in shown.configurations {
@@ -174,13 +190,11 @@ fn unreliable_for(state: State, name: Str, sought: Outcome?) -> (Unreliable?, In
   }
 
   found = state.observations(name).filter(seen => seen.outcomes.behavior() is :unreliable)
-  if found.is_empty() { return (none, 0) }
+  if found.is_empty() { return Finding { entry: none } }
   if sought is some(outcome) and not found.any(seen => seen.outcomes.has(outcome)) {
-    return (none, 0)
+    return Finding { entry: none }
   }
 
   configurations = found.map(seen => seen.configuration)
-
-  // A configuration takes as much room in the reply as a rule does.
-  (Unreliable { name, configurations }, configurations.size)
+  Finding { entry: Unreliable { name, configurations }, configurations: found.size }
 }

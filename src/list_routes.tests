@@ -11,7 +11,7 @@ test "pages that end for lack of time still list each test once" {
     page = page_of<Text>(
       state,
       Wanted { from },
-      name => (if name == "b" { none } else { some(Text(name)) }, 0),
+      name => Finding { entry: if name == "b" { none } else { some(Text(name)) } },
       budget: 1,
     )
     listed += page.tests
