@@ -4,6 +4,7 @@ import json { Json }
 import server/http { Request, Response }
 import server/verbs { Verbs }
 import ./access { Maintainer }
+import ./rules { JoinError }
 import ./state { database, max_rules, stale_rules, State, TestName }
 
 pub fn add_routes(edit router: http.Router<Text>) {
@@ -31,12 +32,13 @@ fn rename(caller: Maintainer, request: Request, renaming: Renaming) -> Response 
 // `seen` is the version of the rules that the maintainer means to move. Returns the new version.
 fn move_test(edit state: State, from: Str, to: TestName, seen: Int) -> Int {
   require from != to
+  spec own = (old state).accepted(to).set
+  spec brought = (old state).accepted(from).set
+
   claim succeeds
     == ((old state).tests.row(from)?.version == seen
-      and (old state).accepted(to).set.rules.size
-          + (old state).accepted(to).set.gains((old state).accepted(from).set).size
-        <= 5_000
-      and (old state).accepted(to).set.can_gain((old state).accepted(from).set))
+      and own.joined(brought).size <= 5_000
+      and own.can_gain(brought))
   claim if fails { identical(state, old state) }
   claim state.differs_only_in(old state, from, to)
   claim if succeeds {
@@ -44,28 +46,25 @@ fn move_test(edit state: State, from: Str, to: TestName, seen: Int) -> Int {
       and (every key: Text { state.has_moved_results(old state, from, to, key) })
       and state.accepted(to).version == result
       and result > (old state).last_version
-      and identical(
-        state.accepted(to).set.rules,
-        (old state).accepted(to).set.rules
-          + (old state).accepted(to).set.gains((old state).accepted(from).set),
-      )
+      and identical(state.accepted(to).set.rules, own.joined(brought))
   }
 
   moved = error.found(state.tests.get(from))
   if seen != moved.version { fail stale_rules("version") }
 
-  own = state.accepted(to).set
-  if own.rules.size + own.missing_rules(moved.set).size > max_rules {
-    fail error.conflict(
+  set = state.accepted(to).set.followed_by(moved.set, max_rules) catch e { fail refusal(e) }
+  state.rename(from, to, set)
+}
+
+fn refusal(reason: JoinError) -> error.Error {
+  match reason {
+    :too_many => error.conflict(
       "this would leave the new name with over {max_rules} rules",
       code: "too_many_rules",
     )
+    :conflict => error.conflict(
+      "this could give one configuration two rules that allow different outcomes",
+      code: "conflicting_rules",
+    )
   }
-
-  set = own.followed_by(moved.set) else fail error.conflict(
-    "this could give one configuration two rules that allow different outcomes",
-    code: "conflicting_rules",
-  )
-
-  state.rename(from, to, set)
 }

@@ -87,7 +87,9 @@ pub fn Rule.describe(self) -> Text {
   "{verb} where {conditions.join(" and ")}"
 }
 
-// One test's rules. Their order doesn't matter, since no two conflict.
+// One test's rules. No two conflict, so their order doesn't change what's allowed. It's kept all
+// the same, even by a rename, since replies list the rules in order and a check names the first
+// that applies.
 pub type RuleSet { pub readonly rules: List<Rule> = [] }
   // allow(slow-guard): only the store reads one, and most have a few rules
   claim every a in @rules {
@@ -110,14 +112,14 @@ pub fn RuleSet.of(take rules: List<Rule>) -> RuleSet? {
 }
 
 // The rules of `other`, in order, but for any with the outcomes and conditions of one of these.
-pub spec fn RuleSet.gains(self, other: RuleSet) -> [Rule] {
+spec fn RuleSet.gains(self, other: RuleSet) -> [Rule] {
   other.rules.filter(rule => not any own in @rules {
     own.outcomes == rule.outcomes and have_same_conditions(own.when, rule.when)
   })
 }
 
 // The same, without comparing every pair.
-pub fn RuleSet.missing_rules(self, other: RuleSet) -> List<Rule> {
+fn RuleSet.missing_rules(self, other: RuleSet) -> List<Rule> {
   claim identical(result, @gains(other))
 
   known = Set.of(@rules.map(rule => (rule.outcomes, sorted_conditions(rule.when))))
@@ -150,24 +152,35 @@ pub spec fn RuleSet.can_gain(self, other: RuleSet) -> Bool {
   }
 }
 
-// These rules, and then those of `other` that aren't among them. Returns none if two conflict.
-pub fn RuleSet.followed_by(self, other: RuleSet) -> RuleSet? {
-  claim if result is some(set) { identical(set.rules, @rules + @gains(other)) }
-  claim (result is not none) == @can_gain(other)
+// These rules, and then those of `other` that aren't among them.
+pub spec fn RuleSet.joined(self, other: RuleSet) -> [Rule] { @rules + @gains(other) }
+
+pub type JoinError = too_many | conflict
+
+// Fails if that would be more than `limit` rules, or else if two of them would conflict.
+pub fn RuleSet.followed_by(self, other: RuleSet, limit: Int) -> RuleSet {
+  claim if @joined(other).size > limit {
+    fails JoinError.too_many
+  } else if not @can_gain(other) {
+    fails JoinError.conflict
+  } else {
+    succeeds and identical(result.rules, @joined(other))
+  }
 
   // No failure that either set knew of becomes a surprise.
-  claim if result is some(set) {
+  claim if succeeds {
     every configuration: Configuration {
       every rule in @rules + other.rules {
-        if selects(rule.when, configuration) { set.says(configuration, rule.outcomes) }
+        if selects(rule.when, configuration) { result.says(configuration, rule.outcomes) }
       }
     }
   }
 
   gained = @missing_rules(other)
+  if @rules.size + gained.size > limit { fail JoinError.too_many }
 
   // Neither set has a conflict within it.
-  if not gained.all(a => @rules.all(b => a.agrees_with(b))) { return none }
+  if not gained.all(a => @rules.all(b => a.agrees_with(b))) { fail JoinError.conflict }
   prove every a in gained {
     every b in @rules { b.agrees_with(a) }
   } by {

@@ -32,8 +32,8 @@ test "rules that allow different outcomes conflict, and have different words" (a
   expect (a.describe() == Rule { ..b, when: a.when }.describe()) == (a.outcomes == b.outcomes)
 }
 
-fn merged(own: [Rule], moved: [Rule]) -> List<Text>? {
-  rule_set(own).followed_by(rule_set(moved)).map(set => set.rules.map(rule => rule.describe()))
+fn merged(own: [Rule], moved: [Rule], limit: Int = 10) -> List<Text> {
+  rule_set(own).followed_by(rule_set(moved), limit).rules.map(rule => rule.describe())
 }
 
 test "a set gains the rules that it doesn't have, whatever the order of their conditions" {
@@ -52,6 +52,18 @@ test "a rule that one set has twice stays twice" {
 }
 
 test "a set can't gain a rule that conflicts with one of its own" {
-  expect merged([failing("os=mac")], [allowing("crashed", each("os=mac", "mode=debug", ""))])
-    is none
+  expect merged(
+    [failing("os=mac")],
+    [allowing("crashed", each("os=mac", "mode=debug", ""))],
+  ) fails JoinError.conflict
+}
+
+test "only the rules that a set gains count toward its limit, which comes before any conflict" {
+  own = [failing("os=mac")]
+  expect merged(own, [failing("os=mac"), failing("os=win")], limit: 2).size == 2
+  expect merged(
+    own,
+    [each(failing("os=win"), allowing("crashed", ""))],
+    limit: 1,
+  ) fails JoinError.too_many
 }
