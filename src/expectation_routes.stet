@@ -7,6 +7,7 @@ import server/verbs { Verbs }
 import ./access { Maintainer }
 import ./rules { RuleSet, WrittenRule }
 import ./state { Accepted, database, max_rules, stale_rules, State, TestName }
+import ./views { NewVersion }
 
 pub const max_acceptance_bytes = 16_000_000
 
@@ -38,7 +39,6 @@ type Replacements = List<Replacement>
     "must have at most 1,000 tests and 15,000 rules"
 
 data Acceptance is Json { tests: Replacements, rest: OtherFields }
-data Receipt is Json { version: Int }
 
 // Proofs can't see into `request.compute`, so the limit comes out of it in a type.
 type SentSet = RuleSet where it.rules.size <= max_rules
@@ -58,7 +58,7 @@ fn accept(caller: Maintainer, request: Request, acceptance: Acceptance) -> Respo
   }))
 
   database.write(request, caller, (state, _) => {
-    http.json_of(200, Receipt { version: replace_all(edit state, tests, sets) })
+    http.json_of(200, NewVersion { version: replace_all(edit state, tests, sets) })
   })
 }
 

@@ -6,6 +6,7 @@ import server/verbs { Verbs }
 import ./access { Maintainer }
 import ./rules { JoinError }
 import ./state { database, max_rules, stale_rules, State, TestName }
+import ./views { NewVersion }
 
 pub fn add_routes(edit router: http.Router<Text>) {
   // Each of the two names may have as many rules as an acceptance can hold.
@@ -15,7 +16,6 @@ pub fn add_routes(edit router: http.Router<Text>) {
 
 // `version` is that of the old name's accepted rules.
 data Renaming is Json { from: TestName, to: TestName, version: Int }
-data Receipt is Json { version: Int }
 
 fn rename(caller: Maintainer, request: Request, renaming: Renaming) -> Response {
   if renaming.from == renaming.to {
@@ -23,7 +23,7 @@ fn rename(caller: Maintainer, request: Request, renaming: Renaming) -> Response 
   }
 
   database.write(request, caller, (state, _) => {
-    http.json_of(200, Receipt {
+    http.json_of(200, NewVersion {
       version: move_test(edit state, renaming.from, renaming.to, renaming.version),
     })
   })

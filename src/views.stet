@@ -1,4 +1,4 @@
-// Rules and proposals, as replies show them.
+// Rules, their versions and proposals, as replies show them.
 import format
 import json { Json }
 import ./outcomes { Outcome }
@@ -6,6 +6,9 @@ import ./proposal { propose }
 import ./rules { equal_sets_say_the_same, Rule, RuleSet, WrittenRule }
 import ./selector { Configuration, matches, selects }
 import ./state { Accepted, State }
+
+// The reply to an acceptance or a rename, with the version that the rules now have.
+pub data NewVersion is Json { version: Int }
 
 // `guesses` counts the configurations that the rule applies to, but on which the test never ran.
 pub data RuleView is Json { rule: format.Flat<WrittenRule>, text: Text, guesses: Int }
