@@ -156,6 +156,8 @@ fn length(axes: [Axis], draft: Draft) -> Int {
   })
 }
 
+fn total_length(axes: [Axis], drafts: [Draft]) -> Int { drafts.sum(draft => length(axes, draft)) }
+
 // Narrows each fresh rule to the observations that only it covers, longest rule first, and then
 // joins those that can be joined. Where few configurations have run, a rule from `cover` may sprawl
 // over failures that a later, shorter rule explains.
@@ -195,12 +197,38 @@ fn ruled_sets(seen: [Point]) -> List<Outcomes> {
   sets.sorted_by(set => (set.list().size, set.list().map(outcome => Int(outcome))))
 }
 
-// Returns true if it removed a rule, which may have been all that called for another's condition.
-fn tidy(axes: [Axis], seen: [Point], ruled: [Outcomes], edit drafts: List<Draft>) -> Bool {
-  for outcomes in ruled { shorten(axes, seen, outcomes, edit drafts) }
-  count = drafts.size
-  prune(seen, edit drafts)
-  drafts.size < count
+// Drafts that cover every observation. If tidying them removed a rule, that rule may have been all
+// that called for another's condition.
+type Tidied { drafts: List<Draft>, has_lost_rule: Bool }
+
+fn tidy(axes: [Axis], seen: [Point], ruled: [Outcomes], take drafts: List<Draft>) -> Tidied {
+  var tidied = drafts
+  for outcomes in ruled { shorten(axes, seen, outcomes, edit tidied) }
+  count = tidied.size
+  prune(seen, edit tidied)
+  Tidied { has_lost_rule: tidied.size < count, drafts: tidied }
+}
+
+// Regroups the rules for as long as that leaves less to read.
+fn improve(axes: [Axis], seen: [Point], ruled: [Outcomes], take first: Tidied) -> Tidied {
+  var best = first
+  while best.drafts.size <= max_regrouped {
+    var drafts = copy best.drafts
+    for outcomes in ruled { regroup(axes, seen, outcomes, edit drafts) }
+    other = tidy(axes, seen, ruled, drafts)
+    if total_length(axes, other.drafts) >= total_length(axes, best.drafts) { break }
+    best = other
+  }
+
+  best
+}
+
+// Tidies until no rule goes, and so no new rule has a condition that only a removed one called for.
+// This ends, since tidying adds no rule, and each round but the last removes one.
+fn settle(axes: [Axis], seen: [Point], ruled: [Outcomes], take first: Tidied) -> List<Draft> {
+  var last = first
+  while last.has_lost_rule { last = tidy(axes, seen, ruled, take last.drafts) }
+  last.drafts
 }
 
 // Each observation has to be of a different configuration of these dimensions. The rules in `kept`
@@ -222,21 +250,15 @@ pub fn find_rules(
     origin: :kept(rule),
   })
 
+  // There are four stages. The first gives every observation a rule, and the others make the rules
+  // fewer and shorter.
   ruled = ruled_sets(seen)
   for outcomes in ruled { cover(axes, seen, outcomes, edit drafts) }
-  var may_shorten = tidy(axes, seen, ruled, edit drafts)
-  while drafts.size <= max_regrouped {
-    var other = copy drafts
-    for outcomes in ruled { regroup(axes, seen, outcomes, edit other) }
-    other_may_shorten = tidy(axes, seen, ruled, edit other)
-    if other.sum(draft => length(axes, draft)) >= drafts.sum(draft => length(axes, draft)) { break }
-    drafts = other
-    may_shorten = other_may_shorten
-  }
+  tidied = tidy(axes, seen, ruled, drafts)
+  improved = improve(axes, seen, ruled, tidied)
+  settled = settle(axes, seen, ruled, improved)
 
-  while may_shorten { may_shorten = tidy(axes, seen, ruled, edit drafts) }
-
-  drafts.map(draft => match draft.origin {
+  settled.map(draft => match draft.origin {
     :kept(rule) => rule
     :merged | :fresh => Rule { outcomes: draft.outcomes, when: selector_from(axes, draft.bits) }
   })
