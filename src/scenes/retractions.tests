@@ -89,6 +89,20 @@ test "a retraction in batches takes all of a posting that it overlaps, or none" 
   })
 }
 
+test "a retraction makes more batches for a large posting that comes between its first ones"
+    with scenarios {
+  with_small_batches(() => {
+    _ = posting(1, linux_debug, ["a.js", "b.js"], "failed").send()
+    replies = send_overlapping([
+      retraction(1, linux_debug),
+      posting(1, linux_debug, ["c.js", "d.js", "e.js"], "failed"),
+    ])
+
+    expect replies.map(reply => reply.body) == [`{"retracted":5}`, `{"recorded":3,"too_old":0}`]
+    expect developer().get("/proposals").json_at("tests") == "[]"
+  })
+}
+
 test "a retraction that overlaps a new default never takes another build's results" with scenarios {
   with_server(() => {
     _ = definition(0, [asan]).send()
