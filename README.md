@@ -1,102 +1,148 @@
 # Test expectations by configuration
 
-An HTTP service for an engine team. Maintainers define the build dimensions and which combinations exist, build machines post outcomes, and the service condenses them into short rules, such as "fails where mode is debug and optimizer is off". Developers ask whether a result is a surprise. When results stop fitting the accepted rules, the service proposes changes.
+This is an HTTP service for a team that tests a browser's scripting engine on many kinds of build. Build machines post how each test ended, and the service condenses those results into short rules, such as "fails where mode is debug and optimizer is off". A developer can then ask whether a failure is a surprise. When the results stop fitting the rules, the service proposes new ones for a maintainer to accept.
 
-## Running it
+## The words that it uses
 
-    stet build
-    export TOKEN=$(openssl rand -hex 16)
-    MAINTAINER_TOKENS=mia:$TOKEN tmp/main &
+- A **dimension** is a way in which builds differ, such as `os`. A **configuration** has one value for each dimension, and the **matrix** says which configurations exist.
+- A **result** says that a test `passed`, `failed`, `crashed` or `timed_out` on one configuration at one **revision** of the engine. A revision is a number, and a later one is higher.
+- Results are **kept** for the ten newest revisions of each test on each configuration, and only those count.
+- A test is **unreliable** on a configuration if two different outcomes are kept there for one revision.
+- A **rule** says which outcomes a test is allowed on some configurations. Where no rule applies, only a pass is allowed. A result that the accepted rules don't allow is a **surprise**.
+- What the service says about a configuration is a **guess** if the test has no kept result there.
+- The matrix and each test's accepted rules have a **version**, which starts at 0. To change either, a maintainer sends the version that they read, and gets 409 `stale` if it's no longer current.
 
-It listens on `HOST`:`PORT` (127.0.0.1:8080), and saves in the folder `DATA` (data/). `MAINTAINER_TOKENS`, and optionally `BUILDER_TOKENS` and `DEVELOPER_TOKENS`, are lists of `name:token` with commas between. A maintainer may do what a builder may, and a builder what a developer may.
+## An example
 
-    api() { path=$1; shift; curl -s "127.0.0.1:8080$path" -H "Authorization: Bearer $TOKEN" "$@"; }
+Build the server and start it with one maintainer and an empty data folder. The last two lines wait until it's ready, and define a short way to call it.
 
-    api /matrix -X PUT --json '{"version": 0, "dimensions": [
-      {"name": "os", "values": ["linux", "mac"]},
-      {"name": "mode", "values": ["debug", "release"]},
-      {"name": "optimizer", "values": ["on", "off"]}],
-      "excluded": [{"mode": ["release"], "optimizer": ["off"]}]}'
+```sh
+stet build
+TOKEN=$(openssl rand -hex 16)
+MAINTAINER_TOKENS=mia:$TOKEN DATA=$(mktemp -d) tmp/main >tmp/server.log 2>&1 &
+curl -s -o /dev/null --retry 10 --retry-connrefused 127.0.0.1:8080/healthz
+api() { route=$1; shift; curl -s -w '\n' "127.0.0.1:8080$route" -H "Authorization: Bearer $TOKEN" "$@"; }
+```
 
-    api /results --json '{"revision": 100, "results": [{"test": "es6/proxy.js", "outcome": "failed"}],
-      "configuration": {"os": "linux", "mode": "debug", "optimizer": "off"}}'
-    api /results --json '{"revision": 100, "results": [{"test": "es6/proxy.js", "outcome": "passed"}],
-      "configuration": {"os": "linux", "mode": "debug", "optimizer": "on"}}'
+Define four configurations. Then post that a test failed on a Linux debug build, and passed on a Linux release build. The lines that begin with `#` show what each command prints.
 
-    api /proposals                                # "fails where optimizer is off", with 1 guess
-    api /proposals | api /expectations --json @-  # accepts them
+```sh
+api /matrix -X PUT --json '{"version": 0, "dimensions": [
+  {"name": "os", "values": ["linux", "mac"]}, {"name": "mode", "values": ["debug", "release"]}]}'
+# {"version":1,"dimensions":[{"name":"os","values":["linux","mac"]},{"name":"mode","values":["debug","release"]}],"combinations":[{}],"excluded":[]}
 
-    # This is no surprise, but that's a guess, since the test never ran on a Mac.
-    api /checks --json '{"results": [{"test": "es6/proxy.js", "outcome": "failed"}],
-      "configuration": {"os": "mac", "mode": "debug", "optimizer": "off"}}'
+api /results --json '{"revision": 100, "configuration": {"os": "linux", "mode": "debug"},
+  "results": [{"test": "proxy.js", "outcome": "failed"}]}'
+# {"recorded":1,"too_old":0}
+
+api /results --json '{"revision": 100, "configuration": {"os": "linux", "mode": "release"},
+  "results": [{"test": "proxy.js", "outcome": "passed"}]}'
+# {"recorded":1,"too_old":0}
+```
+
+The service proposes a rule. The test never ran on a Mac, so it has two guesses, and the rule applies to one of them. Sending the proposals back accepts them.
+
+```sh
+api /proposals
+# {"tests":[{"test":"proxy.js","version":0,"rules":[{"expect":"failing","when":{"mode":["debug"]},"text":"fails where mode is debug","guesses":1}],"added":["fails where mode is debug"],"removed":[],"guesses":2}],"next":null}
+
+api /proposals | api /expectations --json @-
+# {"version":1}
+```
+
+A failure on a Mac debug build is now no surprise, though the reply says that this is a guess. The last line stops the server.
+
+```sh
+api /checks --json '{"configuration": {"os": "mac", "mode": "debug"},
+  "results": [{"test": "proxy.js", "outcome": "failed"}]}'
+# {"surprises":0,"results":[{"test":"proxy.js","outcome":"failed","is_surprise":false,"expected":"failing","expected_outcomes":["failed"],"is_guess":true,"observed":null,"observed_outcomes":null,"rule":"fails where mode is debug"}]}
+
+kill $!
+```
+
+## Settings
+
+The server listens on `HOST` and `PORT`, which default to 127.0.0.1 and 8080, and saves its data in the folder `DATA`, which defaults to data/. It needs `MAINTAINER_TOKENS`, and may have `BUILDER_TOKENS` and `DEVELOPER_TOKENS`. Each is a list of `name:token` with commas between, and the server won't start if two roles share a token. A maintainer may do what a builder may, and a builder what a developer may.
+
+Data that was saved when tests could only pass or fail opens with the same meaning: a failure is still `failed`, and an unreliable rule allows a pass and a failure. Going back to that release takes a backup from before the upgrade.
 
 ## Routes
 
 | Route | Who | What it does |
 |-|-|-|
-| `PUT /matrix` | maintainer | Replaces the matrix of that `version`. A configuration exists if one of `combinations` selects it (by default, all do) and none of `excluded` does. A dimension that's added later needs a `default`: the value that builds had until then |
-| `GET /matrix`, `GET /configurations` | developer | The definition, and the configurations that exist |
-| `POST /results` | builder | Records outcomes, `passed`, `failed`, `crashed` or `timed_out`, for a `revision` and a `configuration`. A later revision has a higher number |
-| `POST /checks` | developer | Says for each result whether it `is_surprise`, what's `expected` and by which `rule`, whether that `is_guess`, and what was lately `observed`. It saves nothing |
-| `GET /test?name=` | developer | A test's rules, its `proposal` if there is one, and what it did on every configuration |
-| `GET /proposals` | developer | The tests whose rules should change, each with its new `rules` and what's `added` and `removed` |
-| `POST /expectations` | maintainer | Accepts `{"tests": [{"test", "version", "rules"}]}`, proposed or written by hand, all or none. `version` is that of the rules being replaced, and 0 at first |
-| `GET /expectations` | developer | The accepted rules |
-| `GET /unreliable` | developer | The unreliable tests, and where |
-| `POST /retractions` | maintainer | Takes back the results of a `revision` on a `configuration` |
-| `POST /renames` | maintainer | Takes `{"from", "to", "version"}`, moves a test's results and rules to the new name, and forgets the old one. `version` is that of the old name's rules, even if it's 0. The reply has the new name's new `version` |
-| `DELETE /test?name=&version=` | maintainer | Forgets a test's results and rules. `version` is that of those rules, and may be left out if it's 0 |
+| `PUT /matrix` | maintainer | Replaces the matrix of that `version`. A configuration exists if one of `combinations` selects it and none of `excluded` does, and by default all exist. For example, `"excluded": [{"os": ["mac"], "mode": ["debug"]}]` leaves out Mac debug builds. A dimension that's added later needs a `default`, which is the value that builds had until then. |
+| `GET /matrix`, `GET /configurations` | developer | Show the matrix, and the configurations that exist. |
+| `POST /results` | builder | Records a posting, which is the `results` for one `revision` and `configuration`. |
+| `POST /checks` | developer | Says for each result whether it `is_surprise`, what's `expected` and by which `rule`, whether that `is_guess`, and what was lately `observed`. It saves nothing. |
+| `GET /test?name=` | developer | Reports a test's rules, its `proposal` if there is one, and what it did on every configuration. |
+| `GET /proposals` | developer | Lists the tests whose rules should change, each with its new `rules` and what's `added` and `removed`. |
+| `POST /expectations` | maintainer | Accepts all or none of `{"tests": [{"test", "version", "rules"}]}`, whether the rules were proposed or written by hand. `version` is that of the rules being replaced. |
+| `GET /expectations` | developer | Lists the accepted rules. |
+| `GET /unreliable` | developer | Lists the unreliable tests, and where they are so. |
+| `POST /retractions` | maintainer | Takes back the results of a `revision` on a `configuration`. |
+| `POST /renames` | maintainer | Takes `{"from", "to", "version"}`, moves a test's results and rules to the new name, and forgets the old one. `version` is the old name's, even if it's 0, and the reply has the new name's. |
+| `DELETE /test?name=&version=` | maintainer | Forgets a test's results and rules. `version` may be left out if it's 0. |
+| `GET /healthz` | anyone | Answers 200 while the server is up. |
 
-A rule is `{"expect": "failing", "when": {"os": ["linux", "mac"], "mode": ["debug"]}}`, or expects `crashing` or `timing_out`, and allows that one outcome. One that expects `unreliable` allows the two or more in its `outcomes`, such as `["passed", "timed_out"]`, or a pass and a failure if that's left out. Only a pass is allowed where no rule applies. An acceptance ignores a rule's `text` and `guesses`, and unknown fields outside a rule, so a page of proposals or of accepted rules can be sent back whole. Any other field in a rule gets 400 `unknown_name`, with its path in `field`, and nothing is accepted.
+**Rules.** A rule such as `{"expect": "failing", "when": {"os": ["linux", "mac"], "mode": ["debug"]}}` allows one outcome, and may expect `crashing` or `timing_out` instead. One that expects `unreliable` allows the two or more in its `outcomes`, such as `["passed", "timed_out"]`, or a pass and a failure if that's left out. An acceptance ignores a rule's `text` and `guesses`, and unknown fields outside a rule, so a page of proposals or of accepted rules can be sent back whole. Any other field in a rule gets 400 `unknown_name`, with its path in `field`.
 
-A reply gives the outcomes of each `expected`, `observed` and `proposed` beside it, as `expected_outcomes`, `observed_outcomes` and `proposed_outcomes`. Its `guesses` counts the configurations of a rule or a test on which the test never ran.
+**Replies.** Beside each `expected`, `observed` and `proposed`, a reply lists the outcomes, as in `expected_outcomes`. Its `guesses` counts the configurations of a rule or a test on which the test has no kept result. An error is `{"error", "message", "field"}`.
 
-If a rename's new name is already known, it keeps what it has. The moved results count as if they had been posted under it, and the moved rules follow its own, leaving out those that it has. If that would leave the new name with over 5,000 rules, the rename gets 409 `too_many_rules`, and otherwise if two of them would conflict, 409 `conflicting_rules`. It then changes nothing, so accept other rules for either name first.
+**Lists.** The three lists of tests take `limit`, and `from` with the last page's `next`. A page may be short or even empty before the end, so go on until `next` is null. With `outcome=failed`, `crashed` or `timed_out`, they give only the tests with a proposed rule that allows it, with an accepted one that does, or that have it where they're unreliable.
 
-The three lists of tests take `limit`, and `from` with the last page's `next`. A page may be short or even empty before the end, so go on until `next` is null. With `outcome=failed`, `crashed` or `timed_out`, they give only the tests with a proposed rule that allows it, with an accepted one that does, or that have it where they're unreliable. An error is `{"error", "message", "field"}`, and a stale `version` gets 409.
+**Renames.** If the new name is already known, it keeps what it has. The moved results count as if they had been posted under it, and the moved rules follow its own, leaving out those that it has. A rename that would leave too many rules gets 409 `too_many_rules`, and otherwise one whose rules would conflict gets 409 `conflicting_rules`. It then changes nothing, so accept other rules for either name first.
 
-The limits are 32 dimensions of 64 values, 4,096 configurations, 10,000 results in a request, and 500 bytes in a test's name. The data is held in memory: 10,000 tests on 100 configurations, with two revisions each, took about 200 MB, and 6 seconds to start. Telling crashes and timeouts apart has since added about a quarter to each. Other writes wait while a retraction looks through the tests, which takes about 50 ms for 100,000. Looking for conflicts among a test's rules is slow if thousands of them each list dozens of values: 1,000 such rules took 4 seconds to accept and again at each start, and 5,000 got 503. A test whose 4,096 configurations each need their own rule, of every kind, took 4 seconds to accept and 7 to report on.
+## Limits
 
-Other writes also wait for a rename. One with ten revisions on 4,096 configurations under both names took half a second, and so did one that joined 2,500 short rules to 2,500 of another kind. Long rules of different kinds can take several seconds to join, and as long again at each later start.
+| What | Limit |
+|-|-|
+| A matrix | It may have 32 dimensions of 64 values, 256 exclusions, 65,536 combinations before those, and 4,096 configurations after. |
+| A dimension's or a value's name | It has 1 to 64 letters, digits, or any of `_ - . +`, and case matters. |
+| A test's name | It has 1 to 500 bytes. |
+| A revision | It's from 0 to 9,007,199,254,740,991. |
+| A posting or a check | It may have 10,000 results, and its body may have 8 MB (8,000,000 bytes). 10,000 long names can be over that when they're escaped, as with `\u`, and then get 413 `too_large`. |
+| A test's rules | There may be 5,000. Looking for conflicts is slow if thousands each list dozens of values, and an acceptance of 5,000 such rules has got 503. |
+| An acceptance | It may have 1,000 tests and 15,000 rules, in 16 MB. |
+| A page of a list | It has up to 100 tests, or up to 1,000 with `limit`. |
+| A retraction | It has been refused at millions of tests, with 413 `over_memory` for two million results, and with 422 `over_cpu` when three million tests were known. |
 
-Data that was saved when tests could only pass or fail opens as it is. Going back to that release takes a backup from before the upgrade.
+## Timings
 
-## What's proved, checked and tested
+These depend on the machine, and are only a guide.
 
-The numbers are those of the rules in NOTES.md.
+- The data is held in memory. 10,000 tests on 100 configurations, with short names and two revisions each, take about 70 MB, and 3 seconds to start.
+- A test whose 4,096 configurations each need their own rule takes about 4 seconds to accept, and 7 to report on.
+- 1,000 rules that each list dozens of values take about 4 seconds to accept, and as long at each start.
+- Other writes wait while a retraction looks through the tests, which takes about 50 ms for 100,000.
+- Other writes also wait for a rename. Joining ten revisions on 4,096 configurations takes half a second, and so does joining 2,500 short rules to 2,500 of another kind. Long rules of different kinds can take several seconds, and as long at each later start.
 
-**Proved, for every input:**
-- **No conflicts (2).** Among a test's rules, accepted or proposed, no two allow different outcomes on one configuration, even one that doesn't exist yet.
-- **Which results count (5).** A posting stores each result that isn't behind ten newer revisions, and its receipt counts the others as too old. It stores nothing else, and loses an earlier result only to ten newer revisions. With no retraction among them, results leave the same ones kept in any order. A retraction of up to 10,000 tests leaves none with that revision on that configuration, and takes no other result. Forgetting a test touches no other.
-- **Unreliable tests (3).** A test is called unreliable on a configuration exactly when two different outcomes for one revision are kept there, in a check, in its report and in its entry in the list. Its outcomes there are exactly those of all such revisions and of the newest. Otherwise it's said to pass, fail, crash or time out there as its newest revision did.
-- **What a proposal is made from (1).** It goes by what the test did on every configuration that exists and has a kept result. If a test has no proposal, its accepted rules already reproduce all of those.
-- **Guesses and surprises (4, 10).** In a check or a report, the expectation is what the accepted rules that apply allow, or only a pass if none does, and it's marked as a guess exactly when no result is kept there. Each count of guesses takes in exactly those configurations, or for a rule, those of them that it selects. A surprise is exactly an outcome that isn't allowed, so a crash or a timeout is one unless an accepted rule for that configuration allows that very outcome.
-- **Asking a list for one outcome.** Take `outcome=crashed`, though the others are alike. A test has an entry among the expectations exactly when one of its accepted rules allows a crash, and among the unreliable exactly when it crashes on a configuration where it's unreliable. Each proposal that's given has a rule that allows a crash, and a test gets one whenever it crashes on a configuration where its accepted rules don't match what it did.
-- **Whose results they are (9).** Two configurations share stored results exactly when they're the same build, in one matrix or across any changes that are allowed once there are results. The configuration that's found for a caller has the values that they gave, and the defaults for the rest.
-- **Renames (2, 5, 6, 11, 12).**
-  - A rename to a different name is refused exactly when the old name is unknown, its version is stale, the new name would have over 5,000 rules, or the check for conflicts finds one between the two names' rules. A refused one changes nothing.
-  - The old name is left with nothing, and no third test's results or rules change.
-  - The new name has just the results that it would have kept if both names' had been posted under it, even on a configuration that has left the matrix.
-  - It has its own rules and then the old name's, in order, less those that it already had. So wherever a rule of either name applied, the same outcomes are still allowed.
-- **A page's size.** A page with more than one test has at most 8 MB of entries, which is half of what an acceptance may have.
-- **Stale versions (6).** Replacing the matrix, replacing a test's rules and forgetting a test each succeed only with the current version. As long as that version is current, the matrix or the rules are the ones that the maintainer read. A version says nothing about a test's results.
+## What's proved, and what's only tested
 
-**Proved of every route, and also checked on every change (6, 8, 9, 15):** a stored history has a run, a test with results is among those that the lists go through, and a new history is for a configuration that exists, unless it's moved unchanged from a test that the same change removes. Once there are results, no dimension goes or changes its default, and a new one has a default. A changed matrix gets a higher version, and changed rules get one that's never been used, unless they go back to none at version 0. No change gives a test over 5,000 rules.
+`stet prove` checks the proofs, and `stet test --scripts` runs the tests. The numbers are those of the rules in NOTES.md.
 
-**Where the proofs stop.** They're about the functions that handlers call, from the request's values and the stored data to the reply's records, and they take the store's word for how tables work. They don't promise an answer: a valid request can still run out of time or memory, as the largest acceptances do. Those on guesses, proposals, retractions, versions and finding a configuration start from an empty server. Data that an earlier release saved is assumed to follow the same rules, apart from the limit of 5,000, and isn't checked at startup.
+**These are proved for every input:**
+- No two of a test's rules allow different outcomes on one configuration, even one that's added later (2).
+- A posting stores each result that isn't behind ten newer revisions, and nothing else. Unless a retraction comes between them, results leave the same ones kept in any order. A retraction of up to 10,000 tests takes its revision on its configuration, and no other result (5).
+- A test is called unreliable exactly where it is so, and is said to have just the outcomes that its kept results give (3).
+- A proposal goes by all of a test's results on the configurations that exist. If there's no proposal, the accepted rules already reproduce them (1).
+- Guesses are marked and counted exactly, and a result is a surprise exactly when the accepted rules don't allow it (4, 10).
+- Two configurations share results only if they're the same build, and each keeps its own as the matrix changes (9).
+- After a rename, the new name has the rules of both names, and the results that it would have kept if both had been posted under it. A refused rename changes nothing. Neither renaming nor forgetting touches another test (5, 11, 12).
+- Replacing the matrix or a test's rules, and forgetting or renaming a test, succeed only with the current version, so the matrix or rules are those that the maintainer read. A version says nothing about a test's results (6).
+- Asked for one outcome, the lists of accepted rules and of unreliable tests pick exactly the right tests. The list of proposals picks every test that has that outcome where its accepted rules don't fit.
+- No route leaves a test that has results out of those that the lists go through, or gives a test over 5,000 rules (8, 15).
+- A page with more than one test has at most 8 MB of entries.
 
-**Checked on every call:**
-- A proposal's rules allow exactly the outcomes that they're handed, and don't conflict (1). The check is proved, but the search that finds the rules isn't, so a bug there could give a 500 or a needlessly long rule, but never a proposal that contradicts those outcomes.
-- Each change is checked against the caller's role, as well as each route (6, 7). Only a maintainer's can alter the matrix or the accepted rules, or remove or rewrite a result. A builder's can lose one only to ten newer revisions.
+**These are checked on every call:**
+- A proposal's rules reproduce the results exactly (1). The check is proved, but the search for rules isn't, so a bug there could give a 500 or a needlessly long rule.
+- Each change is checked against the caller's role, as well as each route (6, 7).
 
-**Only tested:**
-- That the search succeeds, and that a new rule needs each of its conditions. It's greedy, so the rules aren't always the fewest or the shortest.
-- Which combinations exist, that each of them is found, and that a valid matrix or acceptance is taken.
-- That the check for conflicts refuses no more than it should, and which status a refused rename gets.
-- That handlers pass the request's values on to the proved functions, and send their answers. That includes storing the rules that were sent.
-- That the pages of a list reach every test, and that a page of proposals can be sent back as an acceptance.
-- That a proposal keeps the accepted rules that nothing contradicts, and what it guesses where the test never ran.
-- The rules' wording, which `rule` a check names, a proposal's `added` and `removed`, and the total of `surprises`.
-- That a list for one outcome has the other proposals with a rule that allows it, such as a rule that's only kept.
-- Reading a rule's `outcomes`, refusing its unknown fields, the order of outcomes in a reply, and that data from before crashes and timeouts opens with the same meaning.
-- Sign-in, and surviving crashes and simultaneous or repeated requests. That includes a rename's being saved whole or not at all (11), a repeated retraction's sparing later results (13), and a retraction of over 10,000 tests, whose batches are each proved, but not their sum.
+**The proofs stop** at the functions that handlers call, and they take the store's word for how tables work. They don't promise an answer, since a valid request can run out of time or memory. Those on guesses, proposals, retractions, versions and finding a configuration start from an empty server. Data that an earlier release saved is assumed to follow the same rules, apart from the limit of 5,000, and isn't checked at startup.
+
+**Treat everything else as only tested,** including these:
+- Handlers read requests, pass their values on, store the rules that were sent, and send the answers.
+- Sign-in works, old data opens, and the server survives crashes and simultaneous or repeated requests (11, 13). The batches of a retraction of over 10,000 tests add up to the whole.
+- The search succeeds, keeps the accepted rules that nothing contradicts, and leaves out needless conditions. It's greedy, so the rules aren't always the fewest or the shortest.
+- The right combinations exist, a valid matrix or acceptance is taken, and rules are refused only for a real conflict.
+- A list's pages reach every test and can be sent back (14), and a list for one outcome has the other proposals that allow it.
+- A reply has the right status, wording, named `rule`, `added`, `removed` and total of `surprises`.
