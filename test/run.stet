@@ -1,5 +1,5 @@
 // Runs the built server on real sockets and files, with the largest matrix, the largest posting,
-// and a test whose failures can't be condensed at all. Behavior is tested in src/main.tests.
+// and a test whose failures can't be condensed at all. Behavior is tested in src/scenes/.
 import exec
 import json { Json }
 import unix
