@@ -55,6 +55,7 @@ pub proof fn uniting_is_posting(united: History, a: [Posted], b: [Posted], poste
     prove every (revision, outcome) in a {
       united.saw(revision, outcome) or united.has_moved_past(revision)
     } by {
+      // The reason is the same for both names.
       stays_too_old(united, history_of(a), revision)
     }
 
